@@ -1,0 +1,3 @@
+# Interview Panel Bulk Swaps
+
+An HTTP service that restaffs booked interviews when interviewers drop out. SPEC.md describes it.

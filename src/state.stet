@@ -1,0 +1,44 @@
+// The stored data, and the rules that every change to it has to follow.
+import server/saved_state { Tx }
+import server/store
+import ./schedule { Interviewer }
+
+pub const max_interviewers = 1_000
+
+pub data InterviewerIndexes { account: store.Index<Text> }
+
+pub InterviewerIndexes is store.Indexes<Text, Interviewer> {
+  fn add_keys(edit self, _name: Text, interviewer: Interviewer) {
+    @account.add_unique(interviewer.account)
+  }
+}
+
+pub type State {
+  pub interviewers: store.Table<Text, Interviewer, store.InMemory, InterviewerIndexes> =
+    store.Table(),
+}
+
+pub State is store.Tables
+
+pub const database = saved_state.Database<State>.new()
+
+pub State is saved_state.Stored {
+  keeps_members = true
+
+  fn rules(before: State, after: State, edit tx: Tx) {
+    // A new table won't compile until it's listed here. Give it a rule, or write `name: _`.
+    State { interviewers } = after
+
+    keeps_accounts = interviewers.all_changes(before.interviewers, (_, was, now) => {
+      was is none or was?.account == now?.account
+    })
+
+    tx.guard_rule("an interviewer stays with their own account", keeps_accounts)
+
+    tx.guard_rule(
+      "there's room for every interviewer",
+      interviewers.size() <= max_interviewers,
+      message: "The service holds at most 1,000 interviewers.",
+    )
+  }
+}
