@@ -1,5 +1,6 @@
 // Who may do what. A handler's first parameter is one of these callers, or `SignedIn` for anyone
 // who has an account.
+import server/http
 import server/verbs
 
 // Each role may do all that the earlier ones may. Accounts store the rank, so it mustn't change.
@@ -11,3 +12,7 @@ pub table Role | rank: Int {
 }
 
 pub type Coordinator = verbs.HasRole<Text, 1>
+
+// Only an admin manages accounts. Whoever invites someone could sign in as them, so a lead who
+// could invite would be able to confirm other people's moves.
+pub type Admin = http.Staff<Text>

@@ -1,17 +1,59 @@
-// Logging in and out.
+// Inviting people, giving them roles, and logging in and out.
+import error
+import json { Json }
+import server/account
+import server/auth
 import server/http { Anyone, NoLimit, Request, Response, SignedIn }
 import server/members
+import server/password_reset
 import server/verbs { Verbs }
+import ./access { Admin, Role }
+import ./schedule { Name }
 import ./state { database }
 
 pub fn add_routes(edit router: http.Router<Text>) {
+  router.write("POST /people", invite)
+  router.write("PUT /people/:name/role", set_role)
   router.write("POST /logout", log_out)
 
   // These hash a password, so they get a longer time limit.
-  router.with(members.slow, group => { group.write("POST /login", log_in) })
+  router.with(members.slow, group => {
+    group.write("POST /join", join)
+    group.write("POST /login", log_in)
+  })
 }
 
-// server/members limits wrong guesses itself.
+data Invitation is Json { name: Name }
+
+// Replies with a code, which the admin hands over. Inviting someone again replaces their code.
+fn invite(admin: Admin, request: Request, invitation: Invitation) -> Response {
+  code = auth.new_token()
+  response = database.write(request, admin, (_, tx) => {
+    permission = members.as_staff(admin)
+    _ = password_reset.invite_by_hand(edit tx, invitation.name, code, permission, database)
+    http.json_of(201, invitation)
+  })
+
+  response.with_token("code", code)
+}
+
+data NewRole is Json { role: Role }
+
+fn set_role(admin: Admin, request: Request, name: Name, new: NewRole) -> Response {
+  database.write(request, admin, (_, tx) => {
+    member = error.found(tx.members.by_name(name))
+    members.set_role(edit tx, member.id, new.role.rank, members.as_staff(admin), database)
+    http.empty(204)
+  })
+}
+
+data Acceptance is Json { code: Text, password: account.Password }
+
+// server/members limits wrong guesses at these two itself.
+fn join(_: Anyone<NoLimit>, request: Request, form: Acceptance) -> Response {
+  password_reset.finish(request, form.code, form.password, database, (_, _) => http.empty(204))
+}
+
 fn log_in(_: Anyone<NoLimit>, request: Request) -> Response {
   members.log_in_by_name(request, database)
 }

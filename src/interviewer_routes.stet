@@ -7,13 +7,26 @@ import ./access { Coordinator }
 import ./schedule { Interviewer, Name, Skills, WeeklyLimit }
 import ./state { database }
 
-pub fn add_routes(edit router: http.Router<Text>) { router.write("PUT /interviewers/:name", save) }
+pub fn add_routes(edit router: http.Router<Text>) {
+  router.read("GET /interviewers", list)
+  router.write("PUT /interviewers/:name", save)
+}
 
 data Profile is Json { skills: Skills, weekly_limit: WeeklyLimit }
 data InterviewerView is Json { name: Text, skills: List<Name>, weekly_limit: Int }
 
 fn view(name: Str, interviewer: Interviewer) -> InterviewerView {
   InterviewerView { name, skills: interviewer.skills, weekly_limit: interviewer.weekly_limit }
+}
+
+data InterviewerList is Json { interviewers: List<InterviewerView> }
+
+fn list(_: Coordinator, request: Request) -> InterviewerList {
+  database.read(request, state => {
+    InterviewerList {
+      interviewers: state.interviewers.all().map(row => view(row.key(), row.value())),
+    }
+  })
 }
 
 // An interviewer needs an account first, since nobody else can confirm their moves.
