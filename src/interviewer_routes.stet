@@ -5,6 +5,7 @@ import server/http { Request, Response }
 import server/verbs { Verbs }
 import ./access { Coordinator }
 import ./schedule { Interviewer, Name, Skills, WeeklyLimit }
+import ./staffing
 import ./state { database }
 
 pub fn add_routes(edit router: http.Router<Text>) {
@@ -35,7 +36,10 @@ fn save(by: Coordinator, request: Request, name: Name, profile: Profile) -> Resp
     member = tx.members.by_name(name) else fail error.not_found("no account has that name")
     Profile { skills, weekly_limit } = profile
     interviewer = Interviewer { account: member.id, skills, weekly_limit }
-    state.interviewers.put(name, interviewer)
+    staffing.save_interviewer(edit state, name, interviewer, tx.now) catch conflict {
+      fail conflict.to_error()
+    }
+
     http.json_of(200, view(name, interviewer))
   })
 }

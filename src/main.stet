@@ -1,11 +1,12 @@
 // A service that restaffs booked interviews by chains of swaps when interviewers drop out.
 //
-// Settings: ADMIN_NAME and ADMIN_PASSWORD for the first account, DATA for the folder that holds the
-// data, HOST and PORT to listen on, and HOSTS for the names that the server answers to.
+// Settings: ADMIN_NAME and ADMIN_PASSWORD for the first account, TIME_ZONE for where a week begins,
+// DATA for the data's folder, HOST and PORT to listen on, and HOSTS for the server's names.
 
 import cores
 import settings
 import system
+import tzdata
 import server/auth
 import server/config
 import server/http
@@ -13,12 +14,14 @@ import server/members
 import server/saved_state
 import ./access { Role }
 import ./accounts
+import ./interview_routes
 import ./interviewer_routes
 import ./state { database }
 
 fn add_routes(edit router: http.Router<Text>) {
   accounts.add_routes(edit router)
   interviewer_routes.add_routes(edit router)
+  interview_routes.add_routes(edit router)
   router.health("/healthz", () => true)
 }
 
@@ -30,11 +33,13 @@ fn main() {
   system.private_file_modes()  // so that this machine's other users can't read what it saves
   host = settings.host("HOST") else "127.0.0.1"
   port = settings.port("PORT") else 8080
+  time_zone = tzdata.load(Env.get("TIME_ZONE") else "UTC")
+    else fail settings.invalid("TIME_ZONE", "it isn't a name such as Europe/Berlin")
   http_config = http.Config { max_body: 65_536, logged_params: ["id"], staff_role: Role.admin.rank }
 
   // Check the settings first, since opening the data may upgrade it, and that can't be undone.
   http_config.validate(host)
-  with saved_state.Store = database.open() {
+  with saved_state.Store = database.open(), settings.Given = settings.give(time_zone) {
     members.add_admin_from_env("ADMIN_NAME", "ADMIN_PASSWORD", database, role: Role.admin.rank)
     cores.each(config.core_count(port), _ => {
       http.serve(

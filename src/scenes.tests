@@ -1,7 +1,8 @@
 // Helpers for the tests that run the real server on a simulated network, disk and clock. A scene
 // starts on Monday 2027-03-01, just after 09:00 UTC.
 import json
-import server/scenarios { TestClient, anonymous, as_user }
+import time
+import server/scenarios { Reply, TestClient, anonymous, as_user }
 import ./main
 
 pub fn with_server(scene: fn()) {
@@ -20,4 +21,40 @@ pub fn join(admin: TestClient, name: Str, role: Str = "interviewer") -> TestClie
   expect anonymous().post("/join", form).status() == 204
   expect admin.put("/people/{name}/role", json.object().put("role", role).finish()).status() == 204
   log_in(name)
+}
+
+pub fn set_profile(by: TestClient, name: Str, skills: List<Text>, weekly_limit: Int) -> Reply {
+  profile = json.object().put("skills", skills).put("weekly_limit", weekly_limit).finish()
+  by.put("/interviewers/{name}", profile)
+}
+
+// Adds an interviewer, and returns their client.
+pub fn hire(admin: TestClient, name: Str, skills: List<Text>, weekly_limit: Int = 5) -> TestClient {
+  client = join(admin, name)
+  expect set_profile(admin, name, skills, weekly_limit).status() == 200
+  client
+}
+
+// Turns "02T10:00" into that day and time of March 2027, in UTC.
+pub fn march(day_and_time: Str) -> Text { "2027-03-{day_and_time}:00Z" }
+
+// The JSON for an interview of an hour. Its panel is written as "coding:ann design:bo coding".
+pub fn interview(id: Str, candidate: Str, day_and_time: Str, panel: Str) -> Text {
+  start = time.parse(march(day_and_time)) else panic("bad time")
+  seats = panel.words().map(word => {
+    (skill, name) = word.cut(':')
+    json.object().put("skill", skill).put("interviewer", name).finish()
+  })
+
+  head = json.object()
+    .put("id", id)
+    .put("candidate", candidate)
+    .put("start", start)
+    .put("end", start + 1h)
+    .finish()
+  head.trim_suffix("}") + `,"seats":[` + seats.join(",") + "]}"
+}
+
+pub fn book(by: TestClient, interviews: List<Text>) -> Reply {
+  by.post("/interviews", `{"interviews":[` + interviews.join(",") + "]}")
 }

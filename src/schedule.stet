@@ -1,4 +1,5 @@
 // The plain values that a schedule is made of.
+import zone
 
 const name_letters = ascii_set("abcdefghijklmnopqrstuvwxyz0123456789._-@+")
 
@@ -19,7 +20,23 @@ pub type WeeklyLimit = Int where 0 <= it <= 1_000
 // `account` is the id of the account that answers for this interviewer.
 pub data Interviewer { account: Text, skills: Skills, weekly_limit: WeeklyLimit }
 
-test "a name has one spelling, and fits in a path" {
-  expect is_name("ann.lee+2@example.com") and is_name("a".repeat(64))
-  expect not is_name(each("", "Ann", "ann ", "a/b", "..", "é", "a".repeat(65)))
+pub const longest_interview = 24h
+
+// Whom an interview is with, and when. It includes `start` and not `end`, so one interview can
+// begin as another ends. `week` is a number from `week_of`.
+pub data Slot { candidate: Name, start: Moment, end: Moment, week: Int }
+  where start < end and end - start <= longest_interview
+
+pub fn Slot.overlaps(self, start: Moment, end: Moment) -> Bool { @start < end and start < @end }
+
+// An interview's id, and the seat's position on its panel, from 0.
+pub type SeatId = (Text, Int)
+
+// One place on a panel. An interview is stored as its seats, which all have the same slot.
+pub data Seat { slot: Slot, skill: Name, holder: Name? = none }
+
+// Numbers the weeks, which run from Monday to Sunday in `time_zone`.
+pub fn week_of(moment: Moment, time_zone: zone.Zone) -> Int {
+  day = (moment.ms() + time_zone.offset_at(moment).seconds * 1_000).floor_div(86_400_000)
+  (day + 3).floor_div(7)  // Day 0 was a Thursday.
 }

@@ -1,7 +1,7 @@
 // The stored data, and the rules that every change to it has to follow.
 import server/saved_state { Tx }
 import server/store
-import ./schedule { Interviewer }
+import ./schedule { Interviewer, Seat, SeatId }
 
 pub const max_interviewers = 1_000
 
@@ -13,9 +13,30 @@ pub InterviewerIndexes is store.Indexes<Text, Interviewer> {
   }
 }
 
+pub data SeatIndexes {
+  start: store.Index<Moment>,
+  candidate: store.Index<(Text, Moment)>,
+  holder: store.Index<(Text, Moment)>,
+  holder_week: store.Index<(Text, Int)>,
+  holder_candidate: store.Index<(Text, Text)>,
+}
+
+pub SeatIndexes is store.Indexes<SeatId, Seat> {
+  fn add_keys(edit self, _id: SeatId, seat: Seat) {
+    @start.add(seat.slot.start)
+    @candidate.add((seat.slot.candidate, seat.slot.start))
+    if seat.holder is some(name) {
+      @holder.add((name, seat.slot.start))
+      @holder_week.add((name, seat.slot.week))
+      @holder_candidate.add((name, seat.slot.candidate))
+    }
+  }
+}
+
 pub type State {
   pub interviewers: store.Table<Text, Interviewer, store.InMemory, InterviewerIndexes> =
     store.Table(),
+  pub seats: store.Table<SeatId, Seat, store.InMemory, SeatIndexes> = store.Table(),
 }
 
 pub State is store.Tables
@@ -27,7 +48,13 @@ pub State is saved_state.Stored {
 
   fn rules(before: State, after: State, edit tx: Tx) {
     // A new table won't compile until it's listed here. Give it a rule, or write `name: _`.
-    State { interviewers } = after
+    State { interviewers, seats } = after
+
+    keeps_times = seats.all_changes(before.seats, (_, was, now) => {
+      was is none or now is none or was?.slot == now?.slot
+    })
+
+    tx.guard_rule("a candidate's interview time never changes", keeps_times)
 
     keeps_accounts = interviewers.all_changes(before.interviewers, (_, was, now) => {
       was is none or was?.account == now?.account
