@@ -58,3 +58,10 @@ fn is_candidate_booked(state: State, slot: Slot) -> Bool {
     .before((slot.candidate, slot.end))
   nearby.values().any(seat => seat.slot.overlaps(slot.start, slot.end))
 }
+
+// Forgets an interview, as if it had never been booked.
+pub fn cancel(edit state: State, id: Str) {
+  seats = state.seats.keys_in(:under(id))
+  if seats.is_empty() { fail error.not_found() }
+  for seat in seats { state.seats.remove(seat) }
+}

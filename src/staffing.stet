@@ -1,6 +1,6 @@
 // Who may take a seat. Every seat gets its holder through `assign`.
 import error
-import ./schedule { Interviewer, Name, SeatId, Slot, longest_interview }
+import ./schedule { Interviewer, Name, Seat, SeatId, Slot, longest_interview }
 import ./state { State }
 
 // Why someone can't take a seat.
@@ -50,13 +50,16 @@ fn load(state: State, name: Str, week: Int) -> Int {
   state.seats.count_by(it => it.holder_week, (name, week))
 }
 
+// Someone's seats in the interviews that haven't begun, soonest first.
+pub fn upcoming_seats(state: State, name: Str, now: Moment) -> List<(SeatId, Seat)> {
+  state.seats.all_by(it => it.holder).under(name).after((name, now)).to_list()
+}
+
 // Adds or changes an interviewer. It fails if the new limit is below what they're booked for in a
 // week where they still have an interview to come.
 pub fn save_interviewer(edit state: State, name: Name, interviewer: Interviewer, now: Moment) {
-  for row in state.seats.all_by(it => it.holder).under(name).after((name, now)) {
-    if load(state, name, row.value().slot.week) > interviewer.weekly_limit {
-      fail Conflict.over_limit
-    }
+  for (_, seat) in upcoming_seats(state, name, now) {
+    if load(state, name, seat.slot.week) > interviewer.weekly_limit { fail Conflict.over_limit }
   }
 
   state.interviewers.put(name, interviewer)

@@ -41,6 +41,12 @@ pub type State {
 
 pub State is store.Tables
 
+// The name of the interviewer whom an account answers for, if there is one.
+pub fn State.interviewer_of(self, account: Str) -> Text? {
+  (name, _) = try @interviewers.find(it => it.account, account)
+  name
+}
+
 pub const database = saved_state.Database<State>.new()
 
 pub State is saved_state.Stored {
