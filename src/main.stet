@@ -12,6 +12,7 @@ import server/config
 import server/http
 import server/members
 import server/saved_state
+import ./absence_routes
 import ./access { Role }
 import ./accounts
 import ./interview_routes
@@ -22,6 +23,7 @@ fn add_routes(edit router: http.Router<Text>) {
   accounts.add_routes(edit router)
   interviewer_routes.add_routes(edit router)
   interview_routes.add_routes(edit router)
+  absence_routes.add_routes(edit router)
   router.health("/healthz", () => true)
 }
 

@@ -58,3 +58,19 @@ pub fn interview(id: Str, candidate: Str, day_and_time: Str, panel: Str) -> Text
 pub fn book(by: TestClient, interviews: List<Text>) -> Reply {
   by.post("/interviews", `{"interviews":[` + interviews.join(",") + "]}")
 }
+
+pub fn absence(name: Str, start: Str, end: Str) -> Text {
+  json.object().put("interviewer", name).put("start", march(start)).put("end", march(end)).finish()
+}
+
+pub fn upload(by: TestClient, absences: List<Text>) -> Reply {
+  by.post("/absences", `{"absences":[` + absences.join(",") + "]}")
+}
+
+// Who is on an interview's panel, as in "ann - bo", where a dash is an empty seat.
+pub fn panel(by: TestClient, id: Str) -> Text {
+  shown = json.parse(by.get("/interviews/{id}").body)
+  var names = List<Text>()
+  for seat in shown.at("seats").items() { names.push(seat.at("interviewer").opt_text() else "-") }
+  names.join(" ")
+}

@@ -33,7 +33,11 @@ pub fn Slot.overlaps(self, start: Moment, end: Moment) -> Bool { @start < end an
 pub type SeatId = (Text, Int)
 
 // One place on a panel. An interview is stored as its seats, which all have the same slot.
-pub data Seat { slot: Slot, skill: Name, holder: Name? = none }
+// While it's empty, `dropped_out` says who had it last.
+pub data Seat { slot: Slot, skill: Name, holder: Name? = none, dropped_out: Name? = none }
+
+// Like a slot, it includes `start` and not `end`.
+pub data Absence { interviewer: Name, start: Moment, end: Moment } where start < end
 
 // Numbers the weeks, which run from Monday to Sunday in `time_zone`.
 pub fn week_of(moment: Moment, time_zone: zone.Zone) -> Int {

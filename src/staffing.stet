@@ -1,14 +1,21 @@
 // Who may take a seat. Every seat gets its holder through `assign`.
 import error
-import ./schedule { Interviewer, Name, Seat, SeatId, Slot, longest_interview }
+import ./schedule { Absence, Interviewer, Name, Seat, SeatId, Slot, longest_interview }
 import ./state { State }
 
 // Why someone can't take a seat.
-pub type Conflict = not_an_interviewer | not_qualified | double_booked | same_candidate | over_limit
+pub type Conflict =
+  | not_an_interviewer
+  | not_qualified
+  | absent
+  | double_booked
+  | same_candidate
+  | over_limit
 
 table describe(conflict: Conflict) -> Literal {
   :not_an_interviewer => "that person isn't an interviewer"
   :not_qualified      => "the interviewer doesn't have the seat's skill"
+  :absent             => "the interviewer is absent at that time"
   :double_booked      => "the interviewer has another interview at that time"
   :same_candidate     => "the interviewer is already assigned to that candidate"
   :over_limit         => "the interviewer would be over their weekly limit"
@@ -22,12 +29,14 @@ pub fn assign(edit state: State, id: SeatId, name: Name) {
   if seat.holder is not none { panic("only an empty seat is assigned") }
   if conflict(state, name, seat.skill, seat.slot) is some(found) { fail found }
   seat.holder = name
+  seat.dropped_out = none
   state.seats.put(id, seat)
 }
 
 fn conflict(state: State, name: Str, skill: Name, slot: Slot) -> Conflict? {
   interviewer = state.interviewers.get(name) else return :not_an_interviewer
   if not interviewer.skills.has(skill) { return :not_qualified }
+  if is_absent(state, name, slot) { return :absent }
   if state.seats.count_by(it => it.holder_candidate, (name, slot.candidate)) > 0 {
     return :same_candidate
   }
@@ -37,12 +46,23 @@ fn conflict(state: State, name: Str, skill: Name, slot: Slot) -> Conflict? {
   none
 }
 
+fn is_absent(state: State, name: Str, slot: Slot) -> Bool {
+  not_over = state.absences.all_by(it => it.interviewer).under(name).after((name, slot.start))
+  not_over.values().any(absence => slot.overlaps(absence.start, absence.end))
+}
+
 fn is_booked(state: State, name: Str, slot: Slot) -> Bool {
-  nearby = state.seats
+  seats_near(state, name, slot.start, slot.end)
+    .any(((_, seat)) => seat.slot.overlaps(slot.start, slot.end))
+}
+
+// Someone's seats that start at a time from which they could overlap this period.
+fn seats_near(state: State, name: Str, start: Moment, end: Moment) -> List<(SeatId, Seat)> {
+  state.seats
     .all_by(it => it.holder)
-    .from((name, slot.start - longest_interview))
-    .before((name, slot.end))
-  nearby.values().any(seat => seat.slot.overlaps(slot.start, slot.end))
+    .from((name, start - longest_interview))
+    .before((name, end))
+    .to_list()
 }
 
 // How many interviews someone has in a week.
@@ -55,12 +75,32 @@ pub fn upcoming_seats(state: State, name: Str, now: Moment) -> List<(SeatId, Sea
   state.seats.all_by(it => it.holder).under(name).after((name, now)).to_list()
 }
 
-// Adds or changes an interviewer. It fails if the new limit is below what they're booked for in a
-// week where they still have an interview to come.
+// Adds or changes an interviewer, who drops out of the seats that they no longer have the skill
+// for. It fails if their limit is below their load in a week where they keep a seat that's to come.
 pub fn save_interviewer(edit state: State, name: Name, interviewer: Interviewer, now: Moment) {
+  state.interviewers.put(name, interviewer)
+  for (id, seat) in upcoming_seats(state, name, now) {
+    if not interviewer.skills.has(seat.skill) { drop_out(edit state, id) }
+  }
+
   for (_, seat) in upcoming_seats(state, name, now) {
     if load(state, name, seat.slot.week) > interviewer.weekly_limit { fail Conflict.over_limit }
   }
+}
 
-  state.interviewers.put(name, interviewer)
+// Saves an absence, unless the same one is there already. Its interviewer drops out of each
+// interview that it touches and that hasn't begun.
+pub fn add_absence(edit state: State, id: Str, absence: Absence, now: Moment) {
+  Absence { interviewer: name, start, end } = absence
+  if not state.interviewers.has(name) { fail Conflict.not_an_interviewer }
+  if state.absences.all_with_key(it => it.interviewer, (name, end)).values().has(absence) { return }
+
+  state.absences.insert(id, absence)
+  for (seat_id, seat) in seats_near(state, name, start, end) {
+    if now < seat.slot.start and seat.slot.overlaps(start, end) { drop_out(edit state, seat_id) }
+  }
+}
+
+fn drop_out(edit state: State, id: SeatId) {
+  _ = state.seats.update(id, seat => seat.dropped_out = seat.holder.take())
 }

@@ -1,7 +1,7 @@
 // The stored data, and the rules that every change to it has to follow.
 import server/saved_state { Tx }
 import server/store
-import ./schedule { Interviewer, Seat, SeatId }
+import ./schedule { Absence, Interviewer, Seat, SeatId }
 
 pub const max_interviewers = 1_000
 
@@ -33,10 +33,20 @@ pub SeatIndexes is store.Indexes<SeatId, Seat> {
   }
 }
 
+pub data AbsenceIndexes { end: store.Index<Moment>, interviewer: store.Index<(Text, Moment)> }
+
+pub AbsenceIndexes is store.Indexes<Text, Absence> {
+  fn add_keys(edit self, _id: Text, absence: Absence) {
+    @end.add(absence.end)
+    @interviewer.add((absence.interviewer, absence.end))
+  }
+}
+
 pub type State {
   pub interviewers: store.Table<Text, Interviewer, store.InMemory, InterviewerIndexes> =
     store.Table(),
   pub seats: store.Table<SeatId, Seat, store.InMemory, SeatIndexes> = store.Table(),
+  pub absences: store.Table<Text, Absence, store.InMemory, AbsenceIndexes> = store.Table(),
 }
 
 pub State is store.Tables
@@ -54,7 +64,7 @@ pub State is saved_state.Stored {
 
   fn rules(before: State, after: State, edit tx: Tx) {
     // A new table won't compile until it's listed here. Give it a rule, or write `name: _`.
-    State { interviewers, seats } = after
+    State { interviewers, seats, absences: _ } = after
 
     keeps_times = seats.all_changes(before.seats, (_, was, now) => {
       was is none or now is none or was?.slot == now?.slot

@@ -1,0 +1,60 @@
+// The routes for absences.
+import error
+import json { Json }
+import server/http { Request, Response }
+import server/verbs { Verbs }
+import ./access { Coordinator }
+import ./schedule { Absence, Name }
+import ./staffing
+import ./state { database }
+import ./views
+
+pub fn add_routes(edit router: http.Router<Text>) {
+  router.with(http.Options { max_body: 500_000 }, group => group.write("POST /absences", upload))
+  router.read("GET /absences", list)
+  router.write("DELETE /absences/:id", remove)
+}
+
+data NewAbsence { interviewer: Name, start: Moment, end: Moment }
+  where start < end, "must end after it starts"
+
+type Batch = List<NewAbsence> where it.size <= 1_000, "can't have more than 1,000 absences"
+data Upload is Json { absences: Batch }
+
+fn upload(by: Coordinator, request: Request, sent: Upload) -> Response {
+  database.write(request, by.caller, (state, tx) => {
+    for position, new in sent.absences {
+      absence = Absence { interviewer: new.interviewer, start: new.start, end: new.end }
+      staffing.add_absence(edit state, tx.new_id(), absence, tx.now) catch conflict {
+        fail error.with_field(conflict.to_error(), "absences[{position}].interviewer")
+      }
+    }
+
+    http.empty(204)
+  })
+}
+
+data Wanted is http.Query { cursor: Text = "" }
+data AbsenceView is Json { id: Text, interviewer: Text, start: Moment, end: Moment }
+data AbsencePage is Json { absences: List<AbsenceView>, next: Text? }
+
+// Lists the absences that aren't over.
+fn list(_: Coordinator, request: Request, wanted: Wanted) -> AbsencePage {
+  now = Clock.now()
+  database.read(request, state => {
+    rows = state.absences.all_by(it => it.end).after(now)
+    page = rows.page(wanted.cursor, views.page_size, (id, absence) => {
+      AbsenceView { id, interviewer: absence.interviewer, start: absence.start, end: absence.end }
+    })
+
+    AbsencePage { absences: page.items, next: page.next }
+  })
+}
+
+fn remove(by: Coordinator, request: Request, id: Str) -> Response {
+  database.write(request, by.caller, (state, _) => {
+    if not state.absences.has(id) { fail error.not_found() }
+    state.absences.remove(id)
+    http.empty(204)
+  })
+}

@@ -1,0 +1,69 @@
+import server/scenarios
+import ./scenes { absence, book, hire, interview, log_in, panel, set_profile, with_server }
+
+with scenarios
+
+test "an absence empties the seats that it touches, unless their interviews have begun" {
+  with_server(() => {
+    root = log_in("root")
+    _ = hire(root, "ann", ["coding"])
+    _ = hire(root, "bo", ["design"])
+    _ = book(root, [
+      interview("begun", "c1", "01T08:30", "coding:ann"),
+      interview("during", "c2", "02T10:00", "coding:ann design:bo"),
+      interview("partly", "c3", "02T16:30", "coding:ann"),
+      interview("just-before", "c4", "04T08:00", "coding:ann"),
+      interview("just-after", "c5", "04T10:00", "coding:ann"),
+    ])
+
+    absences = [absence("ann", "01T00:00", "02T16:31"), absence("ann", "04T09:00", "04T10:00")]
+    expect scenes.upload(root, absences).status() == 204
+    panels = ["begun", "during", "partly", "just-before", "just-after"].map(id => panel(root, id))
+    expect panels == ["ann", "- bo", "-", "ann", "ann"]
+  })
+}
+
+test "nobody is booked during an absence, until it's removed" {
+  with_server(() => {
+    root = log_in("root")
+    _ = hire(root, "ann", ["coding"])
+    for _ in 0..2 {
+      _ = scenes.upload(root, [absence("ann", "02T10:59", "03T00:00")])
+    }
+
+    booking = interview("a", "c1", "02T10:00", "coding:ann")
+    expect book(root, [booking]).text_at("error") == "absent"
+
+    listed = root.get("/absences")
+    expect listed.int_at("absences.size") == 1
+    expect root.delete("/absences/{listed.text_at("absences.0.id")}").status() == 204
+    expect book(root, [booking]).status() == 201
+  })
+}
+
+test "an upload with one bad absence saves none" {
+  with_server(() => {
+    root = log_in("root")
+    _ = hire(root, "ann", ["coding"])
+    _ = book(root, [interview("a", "c1", "02T10:00", "coding:ann")])
+    good = absence("ann", "02T00:00", "03T00:00")
+    unknown = scenes.upload(root, [good, absence("anne", "02T00:00", "03T00:00")])
+    expect unknown.status() == 409 and unknown.text_at("field") == "absences[1].interviewer"
+    expect scenes.upload(root, [good, absence("ann", "03T00:00", "03T00:00")]).status() == 400
+    expect panel(root, "a") == "ann" and root.get("/absences").int_at("absences.size") == 0
+  })
+}
+
+test "losing a skill empties the seats that need it" {
+  with_server(() => {
+    root = log_in("root")
+    _ = hire(root, "ann", ["coding", "design"])
+    _ = book(root, [
+      interview("a", "c1", "02T10:00", "coding:ann"),
+      interview("b", "c2", "03T10:00", "design:ann"),
+    ])
+
+    expect set_profile(root, "ann", ["design"], 1).status() == 200
+    expect panel(root, "a") == "-" and panel(root, "b") == "ann"
+  })
+}
