@@ -1,0 +1,171 @@
+// The planner's working copy of the schedule. People and seats are known by their positions in it.
+//
+// It also holds the chains that have been proposed. Any of them may be committed, in any order, or
+// never, so a person counts as having both the seats that they hold and those they've been offered.
+import ./schedule { Absence, Name, Seat, SeatId, Slot }
+import ./state { State }
+
+// Seats that started longer ago than this can't share a week with one that's to come.
+const look_back = 9 * 24h
+
+// `person` takes `seat`. In a chain, they give up the seat of the next step, if there is one.
+pub data Step { person: Size, seat: Size }
+
+// A chain is known by its first seat, which is the empty one that it fills.
+pub data Offer { chain: Size, seat: Size, adds_to_week: Bool }
+
+pub data Person {
+  name: Text,
+  weekly_limit: Int,
+  absences: List<Absence> = [],
+  held: List<Size> = [],
+  offers: List<Offer> = [],
+}
+
+// A locked seat can't be given up, because its interview has begun or a chain is using it.
+pub data Place { id: SeatId, seat: Seat, is_locked: Bool }
+
+pub type Board {
+  pub readonly people: List<Person> = [],
+  pub readonly places: List<Place> = [],
+  pub readonly chains: Map<Size, List<Step>> = Map(),
+  person_named: Map<Text, Size> = Map(),
+  with_skill: Map<Text, List<Size>> = Map(),
+}
+
+pub fn Board.new(state: State, now: Moment) -> Board {
+  var board = Board {}
+  for (name, interviewer) in state.interviewers.all().to_list() {
+    person = board.people.size
+    board.person_named[name] = person
+    board.people.push(Person { name, weekly_limit: interviewer.weekly_limit })
+    for skill in interviewer.skills {
+      board.with_skill.get_or_insert(skill, []).push_unique(person)
+    }
+  }
+
+  for absence in state.absences.all_by(it => it.end).after(now).values() {
+    board.people[board.find_person(absence.interviewer)].absences.push(absence)
+  }
+
+  for (id, seat) in relevant_seats(state, now) {
+    if seat.holder is some(name) {
+      board.people[board.find_person(name)].held.push(board.places.size)
+    }
+
+    board.places.push(Place { id, seat, is_locked: seat.slot.start <= now })
+  }
+
+  board
+}
+
+// The recent and upcoming seats by their start, and then the older ones of upcoming candidates.
+fn relevant_seats(state: State, now: Moment) -> List<(SeatId, Seat)> {
+  var seats = state.seats.all_by(it => it.start).from(now - look_back).to_list()
+  var candidates = Set<Text>()
+  for (_, seat) in seats {
+    if now < seat.slot.start { candidates.add(seat.slot.candidate) }
+  }
+
+  for candidate in candidates {
+    older =
+      state.seats.all_by(it => it.candidate).under(candidate).before((candidate, now - look_back))
+    seats.append(older.to_list())
+  }
+
+  seats
+}
+
+fn Board.find_person(self, name: Str) -> Size {
+  @person_named.get(name) else panic("interviewers are never removed")
+}
+
+// The empty seats that are still to come and have no chain, soonest first.
+pub fn Board.waiting_seats(self) -> List<Size> {
+  var waiting = List<Size>()
+  for seat, place in @places {
+    if place.seat.holder is none and not place.is_locked { waiting.push(seat) }
+  }
+
+  waiting
+}
+
+pub fn Board.qualified_for(self, seat: Size) -> [Size] {
+  @with_skill.get(@places[seat].seat.skill) else return []
+}
+
+pub fn Board.slot(self, seat: Size) -> read Slot { @places[seat].seat.slot }
+
+// Whether `person` could be asked to take `seat`, leaving aside their other interviews.
+pub fn Board.is_available(self, person: Size, seat: Size) -> Bool {
+  slot = @slot(seat)
+  not @people[person].absences.any(absence => slot.overlaps(absence.start, absence.end))
+}
+
+// What someone would have to give up to take a seat. `load` is their count for its week.
+pub type Price = nothing(load: Int) | this_seat(Size) | any_seat_that_week | too_much
+
+// The price for `person` to take `seat`, once the other `steps` of the same chain are made.
+pub fn Board.price(self, person: Size, seat: Size, steps: [Step]) -> Price {
+  slot = @slot(seat)
+  var load = 0, in_the_way: Size? = none
+  for held in @people[person].held {
+    if held == seat { return :too_much }
+    if steps.any(step => step.seat == held) { continue }
+    if clash(@slot(held), slot) {
+      if in_the_way is not none { return :too_much }
+      in_the_way = held
+    } else if @slot(held).week == slot.week {
+      load += 1
+    }
+  }
+
+  for offer in @people[person].offers {
+    if clash(@slot(offer.seat), slot) { return :too_much }
+    if offer.adds_to_week and @slot(offer.seat).week == slot.week { load += 1 }
+  }
+
+  for step in steps {
+    if step.person != person { continue }
+    if clash(@slot(step.seat), slot) { return :too_much }
+    if @slot(step.seat).week == slot.week { load += 1 }
+  }
+
+  limit = @people[person].weekly_limit
+  match in_the_way {
+    some(held) if load < limit => :this_seat(held)
+    none if load < limit => :nothing(load)
+    none if load == limit => :any_seat_that_week
+    else => :too_much
+  }
+}
+
+// Whether one person can't have both.
+fn clash(a: Slot, b: Slot) -> Bool { a.overlaps(b.start, b.end) or a.candidate == b.candidate }
+
+// Sets aside the seats and the room that a chain needs.
+pub fn Board.hold(edit self, steps: [Step]) {
+  require not steps.is_empty()
+
+  chain = steps[0].seat
+  for position, step in steps {
+    offer = Offer { chain, seat: step.seat, adds_to_week: @adds_to_week(steps, position) }
+    @people[step.person].offers.push(offer)
+    @places[step.seat].is_locked = true
+  }
+
+  @chains[chain] = copy steps
+}
+
+// A step needs no room in its week if the chain also takes the person off a seat in that week.
+fn Board.adds_to_week(self, steps: [Step], position: Size) -> Bool {
+  (person, week) = (steps[position].person, @slot(steps[position].seat).week)
+  var gained = 0
+  for i, step in steps {
+    if step.person != person { continue }
+    if i <= position and @slot(step.seat).week == week { gained += 1 }
+    if steps.get(i + 1) is some(next) and @slot(next.seat).week == week { gained -= 1 }
+  }
+
+  gained > 0
+}

@@ -1,0 +1,65 @@
+import ./worlds { book, hire, hour, slot, week }
+
+fn Board.seat_of(self, interview: Str) -> Size {
+  @places.find_where(place => place.id.0 == interview) else panic("it isn't on the board")
+}
+
+// Ann has a limit of two, and holds "a" and "b".
+fn with_ann() -> State {
+  var state = State {}
+  hire(edit state, "ann", "coding", weekly_limit: 2)
+  book(edit state, "a", slot("c1", 10), "coding:ann")
+  book(edit state, "b", slot("c2", 11), "coding:ann")
+  state
+}
+
+fn price_for_ann(at: Slot) -> Price {
+  var state = with_ann()
+  book(edit state, "new", at, "coding")
+  board = Board(state, hour(0))
+  board.price(0, board.seat_of("new"), [])
+}
+
+test "a seat costs whatever is in its way" {
+  expect price_for_ann(slot("c3", week + 10)) == :nothing(0)
+  expect price_for_ann(slot("c3", 12)) == :any_seat_that_week
+  expect price_for_ann(slot("c3", 11)) == :this_seat(1)
+  expect price_for_ann(slot("c1", week + 10)) == :this_seat(0)
+  expect price_for_ann(slot("c3", 10, hours: 2)) == :too_much
+  expect price_for_ann(slot("c1", 11)) == :too_much
+}
+
+test "a candidate who was met long ago is remembered, and that seat is locked" {
+  var state = with_ann()
+  book(edit state, "old", slot("c9", -50 * week), "coding:ann")
+  book(edit state, "unrelated", slot("c8", -51 * week), "coding:ann")
+  book(edit state, "new", slot("c9", week), "coding")
+  board = Board(state, hour(0))
+  expect board.price(0, board.seat_of("new"), []) == :this_seat(board.seat_of("old"))
+  expect board.places[board.seat_of("old")].is_locked and board.places.size == 4
+}
+
+test "an offer takes up its time and a place in its week" {
+  var state = with_ann()
+  for id in ["x", "y"] { book(edit state, id, slot(id, week + 10), "coding") }
+  book(edit state, "z", slot("z", week + 20), "coding")
+  var board = Board(state, hour(0))
+  board.hold([Step { person: 0, seat: board.seat_of("x") }])
+  expect board.price(0, board.seat_of("y"), []) == :too_much
+  expect board.price(0, board.seat_of("z"), []) == :nothing(1)
+  expect board.waiting_seats() == [board.seat_of("y"), board.seat_of("z")]
+}
+
+test "a swap within a week takes up no more of it" {
+  var state = State {}
+  for name in ["ann", "bo"] { hire(edit state, name, "coding", weekly_limit: 2) }
+  book(edit state, "a", slot("c1", 10), "coding:ann")
+  book(edit state, "x", slot("c2", 10), "coding")
+  book(edit state, "y", slot("c3", 20), "coding")
+  var board = Board(state, hour(0))
+  board.hold([
+    Step { person: 0, seat: board.seat_of("x") },
+    Step { person: 1, seat: board.seat_of("a") },
+  ])
+  expect board.price(0, board.seat_of("y"), []) == :nothing(1)
+}
