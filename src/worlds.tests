@@ -1,6 +1,7 @@
 // Helpers that build a small schedule, for tests that need no server. Times are whole hours from
 // the midnight that begins a Monday, and it's now hour 0.
 import zone
+import ./board { Board, Step }
 import ./schedule { Absence, Interviewer, Name, Seat, Slot, WeeklyLimit }
 import ./staffing
 import ./state { State }
@@ -38,4 +39,9 @@ pub fn book(edit state: State, id: Str, at: Slot, panel: Str) {
 pub fn send_away(edit state: State, name: Str, start: Int, end: Int) {
   absence = Absence { interviewer: name_of(name), start: hour(start), end: hour(end) }
   staffing.add_absence(edit state, "{name} {start} {end}", absence, hour(0))
+}
+
+// Writes a chain as "ann>a bo>b", for the interview that each person joins.
+pub fn show_chain(board: Board, steps: [Step]) -> Text {
+  steps.map(step => "{board.people[step.person].name}>{board.places[step.seat].id.0}").join(" ")
 }

@@ -1,0 +1,113 @@
+// Finds the shortest chain that fills one empty seat.
+//
+// The search is breadth first, over seats. From an empty seat it goes to each seat that someone
+// could give up in order to take it, and it ends at one that someone can take for nothing.
+import ./board { Board, Person, Price, Step }
+
+// Why a seat has no chain.
+pub type Reason = nobody_qualified | nobody_available | no_chain | search_cut_short
+
+// `asked` is the people who were considered for any seat on the way.
+pub type Outcome = found(List<Step>) | failed(reason: Reason, asked: List<Size>)
+
+// How much work may still be done, counted roughly in the seats that are compared.
+pub data Budget { left: Int }
+
+// What someone can take depends on their earlier moves, so a second route to a seat may work where
+// the first didn't. Routes multiply quickly, so past this many, each seat gets only its first.
+const max_exhaustive_routes = 500
+
+// A way to leave `seat` as the only empty one. Its holder, `mover`, takes the seat that an earlier
+// `route` left empty.
+data Route { seat: Size, link: Link? }
+data Link { route: Size, mover: Size }
+
+// It always looks for a direct replacement, even if the budget is spent.
+pub fn find_chain(board: Board, empty_seat: Size, edit budget: Budget) -> Outcome {
+  var routes: List<Route> = [Route { seat: empty_seat, link: none }]
+  var is_reached = List.filled(board.places.size, false)
+  var was_asked = List.filled(board.people.size, false), asked = List<Size>()
+  var next = 0
+  while next < routes.size {
+    seat = routes[next].seat
+    var steps = steps_of(routes, next)
+    options = options_for(board, seat, steps, edit budget)
+    if best_free(board, seat, options) is some(person) {
+      steps.push(Step { person, seat })
+      return :found(steps)
+    }
+
+    if next == 0 and options.is_empty() {
+      is_anyone_qualified = not board.qualified_for(seat).is_empty()
+      return :failed(if is_anyone_qualified { :nobody_available } else { :nobody_qualified }, [])
+    }
+
+    if budget.left <= 0 { return :failed(:search_cut_short, asked) }
+    for option in options {
+      if not replace(edit was_asked[option.person], true) { asked.push(option.person) }
+      for given_up in seats_to_give_up(board, option, seat) {
+        if board.places[given_up].is_locked or steps.any(step => step.seat == given_up) { continue }
+        if replace(edit is_reached[given_up], true) and routes.size >= max_exhaustive_routes {
+          continue
+        }
+
+        routes.push(Route { seat: given_up, link: Link { route: next, mover: option.person } })
+      }
+    }
+
+    next += 1
+  }
+
+  :failed(:no_chain, asked)
+}
+
+fn steps_of(routes: [Route], last: Size) -> List<Step> {
+  var steps = List<Step>(), at = last
+  while routes[at].link is some(link) {
+    steps.push(Step { person: link.mover, seat: routes[link.route].seat })
+    at = link.route
+  }
+
+  steps.reversed()
+}
+
+data Option { person: Size, price: Price }
+
+// Everyone who is qualified and available for `seat`, with what it would cost them.
+fn options_for(board: Board, seat: Size, steps: [Step], edit budget: Budget) -> List<Option> {
+  var options = List<Option>()
+  for person in board.qualified_for(seat) {
+    Person { absences, held, offers, .. } = board.people[person]
+    budget.left -= (1 + absences.size + held.size + offers.size) * (1 + steps.size)
+    if board.is_available(person, seat) {
+      options.push(Option { person, price: board.price(person, seat, steps) })
+    }
+  }
+
+  options
+}
+
+// Of those who can take `seat` for nothing, picks whoever had it before, or else the least busy.
+fn best_free(board: Board, seat: Size, options: [Option]) -> Size? {
+  var best: (Int, Size)? = none
+  for option in options {
+    :nothing(load) = option.price else continue
+    if board.places[seat].seat.dropped_out == board.people[option.person].name {
+      return option.person
+    }
+
+    if best is not some((least, _)) or load < least { best = (load, option.person) }
+  }
+
+  best?.1
+}
+
+fn seats_to_give_up(board: Board, option: Option, seat: Size) -> List<Size> {
+  match option.price {
+    :this_seat(held) => [held]
+    :any_seat_that_week => board.people[option.person].held.filter(
+      held => board.slot(held).week == board.slot(seat).week
+    )
+    :nothing(_) | :too_much => []
+  }
+}
