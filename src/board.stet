@@ -169,3 +169,14 @@ fn Board.adds_to_week(self, steps: [Step], position: Size) -> Bool {
 
   gained > 0
 }
+
+// Undoes `hold`, and returns the chain's steps.
+pub fn Board.release(edit self, chain: Size) -> List<Step> {
+  steps = @chains.swap_remove(chain) else panic("only a chain that's held is released")
+  for step in steps {
+    @people[step.person].offers.retain(offer => offer.chain != chain)
+    @places[step.seat].is_locked = false
+  }
+
+  steps
+}

@@ -1,0 +1,86 @@
+// Finds chains for all of the empty seats together.
+import ./board { Board }
+import ./search { Budget, Reason }
+
+// Planning runs inside a change, which other writers wait for, so its work is bounded. The search
+// for chains gets this much, and rerouting gets as much again.
+pub const usual_work = 10_000_000
+
+// Holds a chain on the board for each seat that it can fill, and returns the others' reasons. It
+// may reroute the chains that are already held, apart from those that are `settled`.
+pub fn plan(edit board: Board, settled: Set<Size>, work: Int = usual_work) -> Map<Size, Reason> {
+  // Direct replacements go first, since they disturb the fewest people and need no budget.
+  _ = fill_waiting_seats(edit board, 0)
+  var unfilled = fill_waiting_seats(edit board, work)
+  reroute(edit board, edit unfilled, settled, work)
+  unfilled
+}
+
+// Each seat gets an even share of the work that's left, so that a hopeless one can't use it all.
+fn fill_waiting_seats(edit board: Board, work: Int) -> Map<Size, Reason> {
+  waiting = board.waiting_seats()
+  var unfilled = Map<Size, Reason>(), left = work
+  for done, seat in waiting {
+    share = left / (waiting.size - done)
+    var budget = Budget { left: share }
+    match search.find_chain(board, seat, edit budget) {
+      :found(steps) => board.hold(steps)
+      :failed(reason, _) => unfilled[seat] = reason
+    }
+
+    left -= share - budget.left
+  }
+
+  unfilled
+}
+
+// An early chain may have taken the only person who can fill a later seat, though it had another
+// choice. This undoes such choices, as the augmenting paths of a bipartite matching do.
+fn reroute(edit board: Board, edit unfilled: Map<Size, Reason>, settled: Set<Size>, work: Int) {
+  var budget = Budget { left: work }
+  loop {
+    // A chain that couldn't move for one seat isn't tried for the next, until the next pass.
+    var tried = copy settled
+    count = unfilled.size
+    unfilled.retain((seat, reason) => {
+      reason is not :no_chain or not fill_by_rerouting(edit board, seat, edit tried, edit budget)
+    })
+
+    if unfilled.size == count { return }
+  }
+}
+
+// Finds `seat` a chain, even if another seat then has to find a new one in the same way. If that
+// doesn't work out for them all, every chain is left as it was.
+fn fill_by_rerouting(
+  edit board: Board,
+  seat: Size,
+  edit tried: Set<Size>,
+  edit budget: Budget,
+) -> Bool {
+  if budget.left <= 0 { return false }
+  tried.add(seat)
+  rivals = match search.find_chain(board, seat, edit budget) {
+    :found(steps) => {
+      board.hold(steps)
+      return true
+    }
+    :failed(_, asked) =>
+      Set.of(asked.flat_map(person => board.people[person].offers.map(offer => offer.chain)))
+  }
+
+  for rival in rivals {
+    if budget.left <= 0 { break }
+    if tried.has(rival) { continue }
+    rival_steps = board.release(rival)
+    if search.find_chain(board, seat, edit budget) is :found(steps) {
+      board.hold(steps)
+      if fill_by_rerouting(edit board, rival, edit tried, edit budget) { return true }
+      _ = board.release(seat)
+    }
+
+    board.hold(rival_steps)
+  }
+
+  false
+}

@@ -1,0 +1,108 @@
+import random
+import ./board { Step }
+import ./model
+import ./state { State }
+import ./worlds { book, hire, hour, show_chain, slot }
+
+fn planned(state: State) -> Board {
+  var board = Board(state, hour(0))
+  _ = plan(edit board, Set())
+  board
+}
+
+fn chains_on(board: Board) -> List<Text> {
+  board.chains.values().map(steps => show_chain(board, steps)).sorted()
+}
+
+// Ann is the first choice for "a", and the only one for "b".
+fn with_two_seats_for_ann() -> State {
+  var state = State {}
+  hire(edit state, "ann", "coding design", weekly_limit: 1)
+  hire(edit state, "bo", "coding")
+  book(edit state, "a", slot("c1", 10), "coding")
+  book(edit state, "b", slot("c2", 20), "design")
+  state
+}
+
+test "an early seat doesn't keep the only person who can fill a later one" {
+  expect chains_on(planned(with_two_seats_for_ann())) == ["ann>b", "bo>a"]
+}
+
+test "a settled chain isn't rerouted" {
+  var board = Board(with_two_seats_for_ann(), hour(0))
+  board.hold([Step { person: 0, seat: 0 }])
+  expect plan(edit board, Set.of([0])).entry_list().map(it => (it.key, it.value))
+    == [(1, Reason.no_chain)]
+  expect chains_on(board) == ["ann>a"]
+}
+
+test "with no budget, direct replacements are still found, for the soonest seats" {
+  var state = State {}
+  hire(edit state, "ann", "coding", weekly_limit: 2)
+  for start in [30, 10, 20] {
+    book(edit state, "at{start}", slot("c{start}", start), "coding")
+  }
+
+  var board = Board(state, hour(0))
+  expect plan(edit board, Set(), work: 0).values() == [Reason.search_cut_short]
+  expect chains_on(board) == ["ann>at10", "ann>at20"]
+}
+
+test "one seat gets a chain exactly when the model has one, and it's as short" {
+  var with_swaps = 0
+  for seed in u64(0)..1_500 {
+    state = model.random_world(seed, people: 4, filled: 6, empty: 1)
+    fewest = model.fewest_moves(state, model.seats_of(state), ("i0", 0))
+    expect planned(state).chains.values().first()?.size == fewest
+    if (fewest else 0) > 1 { with_swaps += 1 }
+  }
+
+  expect with_swaps > 100  // The worlds are crowded enough to test something.
+}
+
+test "any of the chains can be committed without the others" (seed: u64) {
+  state = model.random_world(seed, people: 6, filled: 9, empty: 5)
+  var board = Board(state, hour(0))
+  unfilled = plan(edit board, Set())
+  chains = board.chains.values()
+  expect chains.size + unfilled.size == 5
+
+  for chosen in 0..1 << chains.size {
+    var seats = model.seats_of(state)
+    for position, steps in chains {
+      if ((chosen >> position) & 1) == 0 { continue }
+      for step in steps {
+        id = board.places[step.seat].id
+        expect seats[id] == state.seats.get(id) and seats[id].slot.start > hour(0)
+        model.set_holder(edit seats, id, board.people[step.person].name)
+      }
+    }
+
+    expect model.is_proper(state, seats)
+  }
+}
+
+// The most seats from `seat` on that can each get a different one of the people who are `able`.
+fn best_matching(able: [List<Int>], seat: Int = 0, busy: List<Int> = []) -> Int {
+  if seat == able.size { return 0 }
+  var best = best_matching(able, seat + 1, busy)
+  for person in able[seat] {
+    if not busy.has(person) {
+      best = max(best, 1 + best_matching(able, seat + 1, busy + [person]))
+    }
+  }
+
+  best
+}
+
+test "seats at the same time are filled as fully as they can be" (seed: u64) {
+  var rng = random.new(seed), state = State {}
+  able = List.filled_by(6, _ => [0, 1, 2, 3, 4, 5].filter(_ => rng.below(3) == 0))
+  for person in 0..6 {
+    skills = [0, 1, 2, 3, 4, 5].filter(seat => able[seat].has(person)).map(seat => "s{seat}")
+    hire(edit state, "p{person}", skills.join(" "))
+  }
+
+  for seat in 0..6 { book(edit state, "i{seat}", slot("c{seat}", 10), "s{seat}") }
+  expect planned(state).chains.size == best_matching(able)
+}
