@@ -2,6 +2,7 @@
 //
 // It also holds the chains that have been proposed. Any of them may be committed, in any order, or
 // never, so a person counts as having both the seats that they hold and those they've been offered.
+import ./chain { Move }
 import ./schedule { Absence, Name, Seat, SeatId, Slot }
 import ./state { State }
 
@@ -30,6 +31,7 @@ pub type Board {
   pub readonly places: List<Place> = [],
   pub readonly chains: Map<Size, List<Step>> = Map(),
   person_named: Map<Text, Size> = Map(),
+  place_of: Map<SeatId, Size> = Map(),
   with_skill: Map<Text, List<Size>> = Map(),
 }
 
@@ -53,6 +55,7 @@ pub fn Board.new(state: State, now: Moment) -> Board {
       board.people[board.find_person(name)].held.push(board.places.size)
     }
 
+    board.place_of[id] = board.places.size
     board.places.push(Place { id, seat, is_locked: seat.slot.start <= now })
   }
 
@@ -179,4 +182,37 @@ pub fn Board.release(edit self, chain: Size) -> List<Step> {
   }
 
   steps
+}
+
+pub fn Board.moves_for(self, steps: [Step]) -> List<Move> {
+  steps.map(step => {
+    Place { id, seat, .. } = @places[step.seat]
+    Move {
+      seat: id,
+      slot: seat.slot,
+      skill: seat.skill,
+      interviewer: Name(@people[step.person].name),
+    }
+  })
+}
+
+// The steps of a stored chain, or none if it no longer works beside the chains that are held.
+pub fn Board.steps_for(self, moves: [Move]) -> List<Step>? {
+  var steps = List<Step>(), holder: Name? = none
+  for move in moves {
+    seat = try @place_of.get(move.seat)
+    place = @places[seat]
+    is_as_offered = place.seat.slot == move.slot and place.seat.skill == move.skill
+    if place.is_locked or place.seat.holder != holder or not is_as_offered { return none }
+    steps.push(Step { person: @find_person(move.interviewer), seat })
+    holder = move.interviewer
+  }
+
+  works = steps.all(step => {
+    @qualified_for(step.seat).has(step.person)
+      and @is_available(step.person, step.seat)
+      and @price(step.person, step.seat, steps.filter(other => other != step)) is :nothing(_)
+  })
+
+  if works { steps } else { none }
 }

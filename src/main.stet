@@ -10,6 +10,7 @@ import tzdata
 import server/auth
 import server/config
 import server/http
+import server/jobs
 import server/members
 import server/saved_state
 import ./absence_routes
@@ -17,6 +18,7 @@ import ./access { Role }
 import ./accounts
 import ./interview_routes
 import ./interviewer_routes
+import ./replanning
 import ./state { database }
 
 fn add_routes(edit router: http.Router<Text>) {
@@ -24,6 +26,10 @@ fn add_routes(edit router: http.Router<Text>) {
   interviewer_routes.add_routes(edit router)
   interview_routes.add_routes(edit router)
   absence_routes.add_routes(edit router)
+  router.background(() => {
+    jobs.when_due(database, state => state.chains.times(it => it.deadline), replanning.lapse)
+  })
+
   router.health("/healthz", () => true)
 }
 

@@ -1,6 +1,7 @@
 // Finds chains for all of the empty seats together.
 import ./board { Board }
-import ./search { Budget, Reason }
+import ./chain { Reason }
+import ./search { Budget }
 
 // Planning runs inside a change, which other writers wait for, so its work is bounded. The search
 // for chains gets this much, and rerouting gets as much again.

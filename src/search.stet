@@ -3,9 +3,7 @@
 // The search is breadth first, over seats. From an empty seat it goes to each seat that someone
 // could give up in order to take it, and it ends at one that someone can take for nothing.
 import ./board { Board, Person, Price, Step }
-
-// Why a seat has no chain.
-pub type Reason = nobody_qualified | nobody_available | no_chain | search_cut_short
+import ./chain { Reason }
 
 // `asked` is the people who were considered for any seat on the way.
 pub type Outcome = found(List<Step>) | failed(reason: Reason, asked: List<Size>)

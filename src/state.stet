@@ -1,6 +1,7 @@
 // The stored data, and the rules that every change to it has to follow.
 import server/saved_state { Tx }
 import server/store
+import ./chain { Chain, Reason }
 import ./schedule { Absence, Interviewer, Seat, SeatId }
 
 pub const max_interviewers = 1_000
@@ -42,11 +43,22 @@ pub AbsenceIndexes is store.Indexes<Text, Absence> {
   }
 }
 
+// Only proposed chains are in it.
+pub data ChainIndexes { deadline: store.Due }
+
+pub ChainIndexes is store.Indexes<Text, Chain> {
+  fn add_keys(edit self, _id: Text, chain: Chain) {
+    if chain.status is :proposed { @deadline.add(chain.deadline()) }
+  }
+}
+
 pub type State {
   pub interviewers: store.Table<Text, Interviewer, store.InMemory, InterviewerIndexes> =
     store.Table(),
   pub seats: store.Table<SeatId, Seat, store.InMemory, SeatIndexes> = store.Table(),
   pub absences: store.Table<Text, Absence, store.InMemory, AbsenceIndexes> = store.Table(),
+  pub chains: store.Table<Text, Chain, store.InMemory, ChainIndexes> = store.Table(),
+  pub unfilled: store.Table<SeatId, Reason> = store.Table(),  // as of the latest planning
 }
 
 pub State is store.Tables
@@ -57,6 +69,11 @@ pub fn State.interviewer_of(self, account: Str) -> Text? {
   name
 }
 
+// The chains that may still be committed, most urgent first.
+pub fn State.proposed_chains(self) -> List<(Text, Chain)> {
+  @chains.all_by(it => it.deadline.index).to_list()
+}
+
 pub const database = saved_state.Database<State>.new()
 
 pub State is saved_state.Stored {
@@ -64,7 +81,7 @@ pub State is saved_state.Stored {
 
   fn rules(before: State, after: State, edit tx: Tx) {
     // A new table won't compile until it's listed here. Give it a rule, or write `name: _`.
-    State { interviewers, seats, absences: _ } = after
+    State { interviewers, seats, absences: _, chains: _, unfilled: _ } = after
 
     keeps_times = seats.all_changes(before.seats, (_, was, now) => {
       was is none or now is none or was?.slot == now?.slot

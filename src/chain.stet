@@ -1,0 +1,20 @@
+// A chain of swaps, as it's stored.
+import ./schedule { Name, SeatId, Slot }
+
+// `interviewer` takes `seat`. The slot and the skill are what they're being asked to agree to.
+pub data Move { seat: SeatId, slot: Slot, skill: Name, interviewer: Name }
+
+// A chain is `outdated` when the schedule has changed under it, or it was rerouted.
+pub type Status = proposed | outdated
+
+// The first move fills an empty seat. Each later one fills the seat that the interviewer of the
+// move before it gives up, and the last interviewer gives up nothing.
+pub data Chain { moves: List<Move>, status: Status = :proposed } where not moves.is_empty()
+
+// When the first of its interviews begins, after which it can't be committed.
+pub fn Chain.deadline(self) -> Moment {
+  @moves.map(move => move.slot.start).min() else panic("a chain has a move")
+}
+
+// Why an empty seat has no chain.
+pub type Reason = nobody_qualified | nobody_available | no_chain | search_cut_short

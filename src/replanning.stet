@@ -1,0 +1,53 @@
+// Keeps the stored chains, and the list of unfilled seats, in step with the schedule.
+import server/saved_state { Tx }
+import ./board { Board, Step }
+import ./chain { Chain, Reason }
+import ./planner
+import ./state { State }
+
+// A stored chain that still works.
+data Kept { id: Text, steps: List<Step> }
+
+// Call this at the end of any change that could spoil a chain or make a new one possible.
+pub fn replan(edit state: State, edit tx: Tx) {
+  var board = Board(state, tx.now), kept = Map<Size, Kept>()
+  for (id, chain) in state.proposed_chains() {
+    if board.steps_for(chain.moves) is some(steps) {
+      board.hold(steps)
+      kept[steps[0].seat] = Kept { id, steps }
+    } else {
+      mark_outdated(edit state, id)
+    }
+  }
+
+  unfilled = planner.plan(edit board, Set())
+  for seat, steps in board.chains {
+    if kept.get(seat) is some(earlier) {
+      if earlier.steps == steps { continue }
+      mark_outdated(edit state, earlier.id)
+    }
+
+    state.chains.insert(tx.new_id(), Chain { moves: board.moves_for(steps) })
+  }
+
+  save_unfilled(edit state, board, unfilled)
+}
+
+fn mark_outdated(edit state: State, id: Str) {
+  _ = state.chains.update(id, chain => chain.status = :outdated)
+}
+
+// Only the rows that differ are written, since most changes leave most of them as they were.
+fn save_unfilled(edit state: State, board: Board, unfilled: Map<Size, Reason>) {
+  reasons = Map.of(unfilled.entry_list(), it => (board.places[it.key].id, it.value))
+  for id in state.unfilled.all().keys() {
+    if not reasons.has(id) { state.unfilled.remove(id) }
+  }
+
+  for id, reason in reasons {
+    if state.unfilled.get(id) != reason { state.unfilled.put(id, reason) }
+  }
+}
+
+// The step for a chain whose deadline has come. Its empty seat may still have time for another.
+pub fn lapse(edit state: State, edit tx: Tx, _chain_id: Str) { replan(edit state, edit tx) }
