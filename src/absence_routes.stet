@@ -4,6 +4,7 @@ import json { Json }
 import server/http { Request, Response }
 import server/verbs { Verbs }
 import ./access { Coordinator }
+import ./replanning
 import ./schedule { Absence, Name }
 import ./staffing
 import ./state { database }
@@ -21,6 +22,7 @@ data NewAbsence { interviewer: Name, start: Moment, end: Moment }
 type Batch = List<NewAbsence> where it.size <= 1_000, "can't have more than 1,000 absences"
 data Upload is Json { absences: Batch }
 
+// Replies with the plan.
 fn upload(by: Coordinator, request: Request, sent: Upload) -> Response {
   database.write(request, by.caller, (state, tx) => {
     for position, new in sent.absences {
@@ -30,7 +32,8 @@ fn upload(by: Coordinator, request: Request, sent: Upload) -> Response {
       }
     }
 
-    http.empty(204)
+    replanning.replan(edit state, edit tx)
+    http.json_of(200, views.PlanView(state, tx.now))
   })
 }
 
@@ -52,9 +55,10 @@ fn list(_: Coordinator, request: Request, wanted: Wanted) -> AbsencePage {
 }
 
 fn remove(by: Coordinator, request: Request, id: Str) -> Response {
-  database.write(request, by.caller, (state, _) => {
+  database.write(request, by.caller, (state, tx) => {
     if not state.absences.has(id) { fail error.not_found() }
     state.absences.remove(id)
+    replanning.replan(edit state, edit tx)
     http.empty(204)
   })
 }

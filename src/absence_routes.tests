@@ -17,7 +17,7 @@ test "an absence empties the seats that it touches, unless their interviews have
     ])
 
     absences = [absence("ann", "01T00:00", "02T16:31"), absence("ann", "04T09:00", "04T10:00")]
-    expect scenes.upload(root, absences).status() == 204
+    expect scenes.upload(root, absences).status() == 200
     panels = ["begun", "during", "partly", "just-before", "just-after"].map(id => panel(root, id))
     expect panels == ["ann", "- bo", "-", "ann", "ann"]
   })

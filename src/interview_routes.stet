@@ -7,6 +7,7 @@ import server/http { Request, Response, SignedIn }
 import server/verbs { Verbs }
 import ./access { Coordinator }
 import ./booking { NewInterview }
+import ./replanning
 import ./schedule { Name }
 import ./staffing
 import ./state { State, database }
@@ -25,15 +26,17 @@ data Bookings is Json { interviews: Batch }
 data Booked is Json { booked: Int }
 
 fn book(by: Coordinator, request: Request, bookings: Bookings) -> Response {
-  database.write(request, by.caller, (state, _) => {
+  database.write(request, by.caller, (state, tx) => {
     booking.book_all(edit state, bookings.interviews, settings.Given<zone.Zone>.get())
+    replanning.replan(edit state, edit tx)
     http.json_of(201, Booked { booked: bookings.interviews.size })
   })
 }
 
 fn cancel(by: Coordinator, request: Request, id: Name) -> Response {
-  database.write(request, by.caller, (state, _) => {
+  database.write(request, by.caller, (state, tx) => {
     booking.cancel(edit state, id)
+    replanning.replan(edit state, edit tx)
     http.empty(204)
   })
 }
@@ -89,7 +92,8 @@ fn list_own_seats(caller: SignedIn<Text>, request: Request) -> OwnSeats {
   database.read(request, state => {
     name = state.interviewer_of(caller.id) else return OwnSeats { seats: [] }
     OwnSeats {
-      seats: staffing.upcoming_seats(state, name, now).map(((id, seat)) => SeatView(id, seat)),
+      seats: staffing.upcoming_seats(state, name, now)
+        .map(((id, seat)) => SeatView(id, seat.slot, seat.skill)),
     }
   })
 }

@@ -4,6 +4,7 @@ import json { Json }
 import server/http { Request, Response }
 import server/verbs { Verbs }
 import ./access { Coordinator }
+import ./replanning
 import ./schedule { Interviewer, Name, Skills, WeeklyLimit }
 import ./staffing
 import ./state { database }
@@ -40,6 +41,7 @@ fn save(by: Coordinator, request: Request, name: Name, profile: Profile) -> Resp
       fail conflict.to_error()
     }
 
+    replanning.replan(edit state, edit tx)
     http.json_of(200, view(name, interviewer))
   })
 }

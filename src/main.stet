@@ -18,6 +18,7 @@ import ./access { Role }
 import ./accounts
 import ./interview_routes
 import ./interviewer_routes
+import ./plan_routes
 import ./replanning
 import ./state { database }
 
@@ -26,6 +27,7 @@ fn add_routes(edit router: http.Router<Text>) {
   interviewer_routes.add_routes(edit router)
   interview_routes.add_routes(edit router)
   absence_routes.add_routes(edit router)
+  plan_routes.add_routes(edit router)
   router.background(() => {
     jobs.when_due(database, state => state.chains.times(it => it.deadline), replanning.lapse)
   })

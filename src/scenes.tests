@@ -74,3 +74,42 @@ pub fn panel(by: TestClient, id: Str) -> Text {
   for seat in shown.at("seats").items() { names.push(seat.at("interviewer").opt_text() else "-") }
   names.join(" ")
 }
+
+// The plan in a reply, as in ["ann>a bo>b", "c: no_chain"], with its chains first.
+pub fn plan_in(reply: Reply) -> List<Text> {
+  plan = json.parse(reply.body)
+  var lines = List<Text>()
+  for chain in plan.at("chains").items() {
+    var moves = List<Text>()
+    for move in chain.at("moves").items() {
+      moves.push("{move.at("interviewer").text()}>{move.at("takes").at("interview").text()}")
+    }
+
+    lines.push(moves.join(" "))
+  }
+
+  for row in plan.at("unfilled").items() {
+    lines.push("{row.at("seat").at("interview").text()}: {row.at("reason").text()}")
+  }
+
+  lines
+}
+
+pub data Offsite { root: TestClient, ann: TestClient, bo: TestClient, cy: TestClient, chain: Text }
+
+// Dee is away for "design". Only Ann can stand in, and then Bo or Cy has to take her "coding",
+// which is at the same time. The chain that's proposed asks Bo.
+pub fn offsite() -> Offsite {
+  root = log_in("root")
+  ann = hire(root, "ann", ["coding", "design"])
+  (bo, cy) = (hire(root, "bo", ["coding"]), hire(root, "cy", ["coding"]))
+  _ = hire(root, "dee", ["design"])
+  _ = book(root, [
+    interview("design", "c1", "02T10:00", "design:dee"),
+    interview("coding", "c2", "02T10:00", "coding:ann"),
+  ])
+
+  plan = upload(root, [absence("dee", "02T00:00", "04T00:00")])
+  expect plan_in(plan) == ["ann>design bo>coding"]
+  Offsite { root, ann, bo, cy, chain: plan.text_at("chains.0.id") }
+}

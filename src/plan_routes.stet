@@ -1,0 +1,31 @@
+// The routes for the plan: the chains that are proposed, and the seats that have none.
+import error
+import server/http { Request, Response }
+import server/verbs { Verbs }
+import ./access { Coordinator }
+import ./replanning
+import ./state { database }
+import ./views { ChainView, PlanView }
+
+pub fn add_routes(edit router: http.Router<Text>) {
+  router.read("GET /plan", show_plan)
+  router.write("POST /plan", plan_again)
+  router.read("GET /chains/:id", show_chain)
+}
+
+fn show_plan(_: Coordinator, request: Request) -> PlanView {
+  now = Clock.now()
+  database.read(request, state => PlanView(state, now))
+}
+
+// Other changes plan by themselves. This is for going on after a search was cut short.
+fn plan_again(by: Coordinator, request: Request) -> Response {
+  database.write(request, by.caller, (state, tx) => {
+    replanning.replan(edit state, edit tx)
+    http.json_of(200, PlanView(state, tx.now))
+  })
+}
+
+fn show_chain(_: Coordinator, request: Request, id: Str) -> ChainView {
+  database.read(request, state => ChainView(id, error.found(state.chains.get(id))))
+}

@@ -1,0 +1,45 @@
+import server/scenarios { becomes_true, move_clock }
+import ./scenes { Offsite, book, interview, offsite, panel, plan_in, set_profile, with_server }
+
+with scenarios
+
+test "a chain is only a preview, which shows what each person takes and leaves" {
+  with_server(() => {
+    Offsite { root, ann, chain, .. } = offsite()
+    shown = root.get("/chains/{chain}")
+    expect shown.text_at("moves.0.takes.start") == "2027-03-02T10:00:00.000Z"
+    expect shown.text_at("moves.0.leaves.interview") == "coding"
+    expect not shown.json_at("moves.1").contains("leaves")
+    expect panel(root, "design") == "-" and panel(root, "coding") == "ann"
+    expect root.post("/plan", "").text_at("chains.0.id") == chain
+    expect ann.get("/plan").status() == 403 and ann.get("/chains/{chain}").status() == 403
+  })
+}
+
+test "the plan follows bookings, skills, cancellations and absences" {
+  with_server(() => {
+    Offsite { root, chain, .. } = offsite()
+    _ = book(root, [interview("extra", "c3", "02T10:30", "coding:bo")])
+    expect plan_in(root.get("/plan")) == ["ann>design cy>coding"]
+    expect root.get("/chains/{chain}").text_at("status") == "outdated"
+
+    _ = set_profile(root, "cy", [], 5)
+    expect plan_in(root.get("/plan")) == ["design: no_chain"]
+    expect root.get("/plan").text_at("unfilled.0.dropped_out") == "dee"
+
+    _ = root.delete("/absences/{root.get("/absences").text_at("absences.0.id")}")
+    expect plan_in(root.get("/plan")) == ["dee>design"]
+
+    _ = root.delete("/interviews/design")
+    expect plan_in(root.get("/plan")).is_empty()
+  })
+}
+
+test "a chain lapses by itself when its interview begins" {
+  with_server(() => {
+    Offsite { root, chain, .. } = offsite()
+    move_clock(25h)
+    expect becomes_true(10s, () => root.get("/chains/{chain}").text_at("status") == "outdated")
+    expect plan_in(root.get("/plan")).is_empty()
+  })
+}
