@@ -24,7 +24,7 @@ pub data Person {
 }
 
 // A locked seat can't be given up, because its interview has begun or a chain is using it.
-pub data Place { id: SeatId, seat: Seat, is_locked: Bool }
+pub data Place { id: SeatId, seat: Seat, is_locked: Bool, ruled_out: List<Size> }
 
 pub type Board {
   pub readonly people: List<Person> = [],
@@ -56,7 +56,8 @@ pub fn Board.new(state: State, now: Moment) -> Board {
     }
 
     board.place_of[id] = board.places.size
-    board.places.push(Place { id, seat, is_locked: seat.slot.start <= now })
+    ruled_out = state.ruled_out.keys_in(:under(id.0)).map(((_, name)) => board.find_person(name))
+    board.places.push(Place { id, seat, is_locked: seat.slot.start <= now, ruled_out })
   }
 
   board
@@ -102,7 +103,8 @@ pub fn Board.slot(self, seat: Size) -> read Slot { @places[seat].seat.slot }
 // Whether `person` could be asked to take `seat`, leaving aside their other interviews.
 pub fn Board.is_available(self, person: Size, seat: Size) -> Bool {
   slot = @slot(seat)
-  not @people[person].absences.any(absence => slot.overlaps(absence.start, absence.end))
+  not @places[seat].ruled_out.has(person)
+    and not @people[person].absences.any(absence => slot.overlaps(absence.start, absence.end))
 }
 
 // What someone would have to give up to take a seat. `load` is their count for its week.

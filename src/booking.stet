@@ -64,4 +64,5 @@ pub fn cancel(edit state: State, id: Str) {
   seats = state.seats.keys_in(:under(id))
   if seats.is_empty() { fail error.not_found() }
   for seat in seats { state.seats.remove(seat) }
+  _ = state.ruled_out.remove_range(:under(id))
 }

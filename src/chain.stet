@@ -5,11 +5,22 @@ import ./schedule { Name, SeatId, Slot }
 pub data Move { seat: SeatId, slot: Slot, skill: Name, interviewer: Name }
 
 // A chain is `outdated` when the schedule has changed under it, or it was rerouted.
-pub type Status = proposed | outdated
+pub type Status = proposed | declined | withdrawn | outdated
 
 // The first move fills an empty seat. Each later one fills the seat that the interviewer of the
 // move before it gives up, and the last interviewer gives up nothing.
-pub data Chain { moves: List<Move>, status: Status = :proposed } where not moves.is_empty()
+pub data Chain {
+  moves: List<Move>,
+  status: Status = :proposed,
+  confirmed_by: List<Name> = [],
+  ruled_out: Name? = none,  // whoever it was declined by, or withdrawn from
+} where not moves.is_empty()
+
+pub fn Chain.asks(self, name: Str) -> Bool { @moves.any(move => move.interviewer == name) }
+
+pub fn Chain.unconfirmed_moves(self) -> Int {
+  @moves.count(move => not @confirmed_by.has(move.interviewer))
+}
 
 // When the first of its interviews begins, after which it can't be committed.
 pub fn Chain.deadline(self) -> Moment {

@@ -16,6 +16,7 @@ import server/saved_state
 import ./absence_routes
 import ./access { Role }
 import ./accounts
+import ./answer_routes
 import ./interview_routes
 import ./interviewer_routes
 import ./plan_routes
@@ -28,6 +29,7 @@ fn add_routes(edit router: http.Router<Text>) {
   interview_routes.add_routes(edit router)
   absence_routes.add_routes(edit router)
   plan_routes.add_routes(edit router)
+  answer_routes.add_routes(edit router)
   router.background(() => {
     jobs.when_due(database, state => state.chains.times(it => it.deadline), replanning.lapse)
   })

@@ -10,17 +10,20 @@ data Kept { id: Text, steps: List<Step> }
 
 // Call this at the end of any change that could spoil a chain or make a new one possible.
 pub fn replan(edit state: State, edit tx: Tx) {
-  var board = Board(state, tx.now), kept = Map<Size, Kept>()
-  for (id, chain) in state.proposed_chains() {
+  var board = Board(state, tx.now), kept = Map<Size, Kept>(), settled = Set<Size>()
+
+  // If two chains no longer fit together, the one that's closer to being committed is kept.
+  for (id, chain) in state.proposed_chains().sorted_by(row => row.1.unconfirmed_moves()) {
     if board.steps_for(chain.moves) is some(steps) {
       board.hold(steps)
       kept[steps[0].seat] = Kept { id, steps }
+      if not chain.confirmed_by.is_empty() { settled.add(steps[0].seat) }
     } else {
       mark_outdated(edit state, id)
     }
   }
 
-  unfilled = planner.plan(edit board, Set())
+  unfilled = planner.plan(edit board, settled)
   for seat, steps in board.chains {
     if kept.get(seat) is some(earlier) {
       if earlier.steps == steps { continue }

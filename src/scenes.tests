@@ -113,3 +113,8 @@ pub fn offsite() -> Offsite {
   expect plan_in(plan) == ["ann>design bo>coding"]
   Offsite { root, ann, bo, cy, chain: plan.text_at("chains.0.id") }
 }
+
+// Confirms, declines or commits a chain.
+pub fn act(by: TestClient, action: Str, chain: Str) -> Reply {
+  by.post("/chains/{chain}/{action}", "")
+}

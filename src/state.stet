@@ -43,12 +43,14 @@ pub AbsenceIndexes is store.Indexes<Text, Absence> {
   }
 }
 
-// Only proposed chains are in it.
-pub data ChainIndexes { deadline: store.Due }
+// Only proposed chains are in these.
+pub data ChainIndexes { deadline: store.Due, interviewer: store.Index<Text> }
 
 pub ChainIndexes is store.Indexes<Text, Chain> {
   fn add_keys(edit self, _id: Text, chain: Chain) {
-    if chain.status is :proposed { @deadline.add(chain.deadline()) }
+    if chain.status is not :proposed { return }
+    @deadline.add(chain.deadline())
+    for move in chain.moves { @interviewer.add(move.interviewer) }
   }
 }
 
@@ -59,6 +61,9 @@ pub type State {
   pub absences: store.Table<Text, Absence, store.InMemory, AbsenceIndexes> = store.Table(),
   pub chains: store.Table<Text, Chain, store.InMemory, ChainIndexes> = store.Table(),
   pub unfilled: store.Table<SeatId, Reason> = store.Table(),  // as of the latest planning
+
+  // When someone was ruled out of an interview, by the interview's id and their name.
+  pub ruled_out: store.Table<(Text, Text), Moment> = store.Table(),
 }
 
 pub State is store.Tables
@@ -81,13 +86,28 @@ pub State is saved_state.Stored {
 
   fn rules(before: State, after: State, edit tx: Tx) {
     // A new table won't compile until it's listed here. Give it a rule, or write `name: _`.
-    State { interviewers, seats, absences: _, chains: _, unfilled: _ } = after
+    State { interviewers, seats, absences: _, chains, unfilled: _, ruled_out: _ } = after
 
     keeps_times = seats.all_changes(before.seats, (_, was, now) => {
       was is none or now is none or was?.slot == now?.slot
     })
 
     tx.guard_rule("a candidate's interview time never changes", keeps_times)
+
+    keeps_terms = chains.all_changes(before.chains, (_, was, now) => {
+      was is not some(earlier) or (earlier.status is :proposed and now?.moves == earlier.moves)
+    })
+
+    tx.guard_rule("a chain's moves never change, and nor does a chain that has ended", keeps_terms)
+
+    only_own_answers = chains.all_changes(before.chains, (_, was, now) => {
+      now is not some(chain) or chain.confirmed_by.all(name => {
+        (was is some(earlier) and earlier.confirmed_by.has(name))
+          or before.interviewers.get(name)?.account == tx.user_id
+      })
+    })
+
+    tx.guard_rule("nobody confirms for someone else", only_own_answers)
 
     keeps_accounts = interviewers.all_changes(before.interviewers, (_, was, now) => {
       was is none or was?.account == now?.account

@@ -29,26 +29,40 @@ pub fn SeatView.new(id: SeatId, slot: Slot, skill: Str) -> SeatView {
   }
 }
 
-pub data MoveView { interviewer: Text, takes: SeatView, leaves: SeatView? }
+pub data MoveView { interviewer: Text, takes: SeatView, leaves: SeatView?, is_confirmed: Bool }
 pub MoveView is Json
 
-pub fn MoveView.new(chain: Chain, position: Size) -> MoveView {
-  move = chain.moves[position]
-  MoveView {
-    interviewer: move.interviewer,
-    takes: SeatView(move.seat, move.slot, move.skill),
-    leaves: chain.moves.get(position + 1).map(next => SeatView(next.seat, next.slot, next.skill)),
-  }
+pub fn moves_of(chain: Chain) -> List<MoveView> {
+  List.filled_by(chain.moves.size, position => {
+    move = chain.moves[position]
+    MoveView {
+      interviewer: move.interviewer,
+      takes: SeatView(move.seat, move.slot, move.skill),
+      leaves: chain.moves.get(position + 1).map(next => SeatView(next.seat, next.slot, next.skill)),
+      is_confirmed: chain.confirmed_by.has(move.interviewer),
+    }
+  })
 }
 
-pub data ChainView { id: Text, status: Status, moves: List<MoveView> }
+// A chain `is_ready` when it's waiting only for a lead.
+pub data ChainView {
+  id: Text,
+  status: Status,
+  is_ready: Bool,
+  ruled_out: Text?,
+  moves: List<MoveView>,
+}
+
 pub ChainView is Json
 
 pub fn ChainView.new(id: Str, chain: Chain) -> ChainView {
+  is_ready = chain.status is :proposed and chain.unconfirmed_moves() == 0
   ChainView {
     id,
     status: chain.status,
-    moves: List.filled_by(chain.moves.size, position => MoveView(chain, position)),
+    is_ready,
+    ruled_out: chain.ruled_out,
+    moves: moves_of(chain),
   }
 }
 
