@@ -12,6 +12,7 @@ pub table Role | rank: Int {
 }
 
 pub type Coordinator = verbs.HasRole<Text, 1>
+pub type Lead = verbs.HasRole<Text, 2>
 
 // Only an admin manages accounts. Whoever invites someone could sign in as them, so a lead who
 // could invite would be able to confirm other people's moves.

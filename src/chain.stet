@@ -5,7 +5,7 @@ import ./schedule { Name, SeatId, Slot }
 pub data Move { seat: SeatId, slot: Slot, skill: Name, interviewer: Name }
 
 // A chain is `outdated` when the schedule has changed under it, or it was rerouted.
-pub type Status = proposed | declined | withdrawn | outdated
+pub type Status = proposed | committed | declined | withdrawn | outdated
 
 // The first move fills an empty seat. Each later one fills the seat that the interviewer of the
 // move before it gives up, and the last interviewer gives up nothing.

@@ -2,7 +2,8 @@
 import error
 import server/http { Request, Response }
 import server/verbs { Verbs }
-import ./access { Coordinator }
+import ./access { Coordinator, Lead }
+import ./committing
 import ./replanning
 import ./state { database }
 import ./views { ChainView, PlanView }
@@ -11,6 +12,7 @@ pub fn add_routes(edit router: http.Router<Text>) {
   router.read("GET /plan", show_plan)
   router.write("POST /plan", plan_again)
   router.read("GET /chains/:id", show_chain)
+  router.write("POST /chains/:id/commit", commit)
 }
 
 fn show_plan(_: Coordinator, request: Request) -> PlanView {
@@ -28,4 +30,14 @@ fn plan_again(by: Coordinator, request: Request) -> Response {
 
 fn show_chain(_: Coordinator, request: Request, id: Str) -> ChainView {
   database.read(request, state => ChainView(id, error.found(state.chains.get(id))))
+}
+
+fn commit(by: Lead, request: Request, id: Str) -> Response {
+  database.write(request, by.caller, (state, tx) => {
+    committing.commit(edit state, id, tx.now)
+
+    // Those who moved have left seats that may have been in the way of other chains.
+    replanning.replan(edit state, edit tx)
+    http.json_of(200, ChainView(id, error.found(state.chains.get(id))))
+  })
 }

@@ -80,7 +80,7 @@ pub fn upcoming_seats(state: State, name: Str, now: Moment) -> List<(SeatId, Sea
 pub fn save_interviewer(edit state: State, name: Name, interviewer: Interviewer, now: Moment) {
   state.interviewers.put(name, interviewer)
   for (id, seat) in upcoming_seats(state, name, now) {
-    if not interviewer.skills.has(seat.skill) { drop_out(edit state, id) }
+    if not interviewer.skills.has(seat.skill) { vacate(edit state, id) }
   }
 
   for (_, seat) in upcoming_seats(state, name, now) {
@@ -97,10 +97,10 @@ pub fn add_absence(edit state: State, id: Str, absence: Absence, now: Moment) {
 
   state.absences.insert(id, absence)
   for (seat_id, seat) in seats_near(state, name, start, end) {
-    if now < seat.slot.start and seat.slot.overlaps(start, end) { drop_out(edit state, seat_id) }
+    if now < seat.slot.start and seat.slot.overlaps(start, end) { vacate(edit state, seat_id) }
   }
 }
 
-fn drop_out(edit state: State, id: SeatId) {
+pub fn vacate(edit state: State, id: SeatId) {
   _ = state.seats.update(id, seat => seat.dropped_out = seat.holder.take())
 }

@@ -1,0 +1,42 @@
+// Makes a chain's moves. Nothing here trusts the planner: every move is checked again.
+import error
+import ./answers
+import ./chain { Move }
+import ./schedule { Name }
+import ./staffing
+import ./state { State }
+
+// If it fails, the caller has to discard `state`, as a change does.
+pub fn commit(edit state: State, id: Str, now: Moment) {
+  var chain = answers.open_chain(state, id, now)
+  if chain.unconfirmed_moves() > 0 {
+    fail error.conflict("not everyone in the chain has confirmed", code: "not_confirmed")
+  }
+
+  if not is_as_offered(state, chain.moves) {
+    fail error.conflict("the chain's seats have changed", code: "outdated")
+  }
+
+  make_moves(edit state, chain.moves) catch conflict { fail conflict.to_error() }
+  chain.status = :committed
+  state.chains.put(id, chain)
+}
+
+// Whether each seat is the one that was agreed to, and is held by the person who agreed to leave
+// it.
+fn is_as_offered(state: State, moves: [Move]) -> Bool {
+  var leaver: Name? = none
+  for move in moves {
+    seat = state.seats.get(move.seat) else return false
+    if seat.slot != move.slot or seat.skill != move.skill or seat.holder != leaver { return false }
+    leaver = move.interviewer
+  }
+
+  true
+}
+
+// Everyone stands up before anyone sits down, so that the seat they're leaving isn't in their way.
+fn make_moves(edit state: State, moves: [Move]) {
+  for move in moves { staffing.vacate(edit state, move.seat) }
+  for move in moves { staffing.assign(edit state, move.seat, move.interviewer) }
+}
