@@ -1,6 +1,7 @@
 // The stored data, and the rules that every change to it has to follow.
 import server/saved_state { Tx }
 import server/store
+import ./access { Role }
 import ./chain { Chain, Reason }
 import ./schedule { Absence, Interviewer, Seat, SeatId }
 
@@ -109,6 +110,35 @@ pub State is saved_state.Stored {
 
     tx.guard_rule("nobody confirms for someone else", only_own_answers)
 
+    commits_whole = chains.all_changes(before.chains, (_, was, now) => {
+      now is not some(chain)
+        or chain.status is not :committed
+        or (tx.role >= Role.lead.rank
+          and was?.confirmed_by == chain.confirmed_by
+          and chain.moves.all(move => chain.confirmed_by.has(move.interviewer))
+          and chain.moves.all(move => seats.get(move.seat)?.holder == move.interviewer))
+    })
+
+    tx.guard_rule("a chain is committed whole, by a lead, once it's confirmed", commits_whole)
+
+    moves_by_chain = seats.all_changes(before.seats, (id, was, now) => {
+      was is none
+        or now?.holder is not some(name)
+        or was?.holder == name
+        or commits_move(before, after, id, name)
+    })
+
+    tx.guard_rule("a booked seat goes to someone else only by a chain", moves_by_chain)
+
+    keeps_seats_filled = seats.all_changes(before.seats, (_, was, now) => {
+      now is not some(seat)
+        or seat.holder is not none
+        or was?.holder is not some(name)
+        or after.has_dropped_out(name, seat)
+    })
+
+    tx.guard_rule("a seat that's properly filled is never emptied", keeps_seats_filled)
+
     keeps_accounts = interviewers.all_changes(before.interviewers, (_, was, now) => {
       was is none or was?.account == now?.account
     })
@@ -121,4 +151,22 @@ pub State is saved_state.Stored {
       message: "The service holds at most 1,000 interviewers.",
     )
   }
+}
+
+// Whether this change commits a chain in which `name` takes that seat.
+fn commits_move(before: State, after: State, seat: SeatId, name: Str) -> Bool {
+  before.chains.all_with_key(it => it.interviewer, name).to_list().any(((id, chain)) => {
+    after.chains.get(id)?.status == :committed
+      and chain.moves.any(move => move.seat == seat and move.interviewer == name)
+  })
+}
+
+// Whether `name` lacks the seat's skill, or is absent for some of its time.
+fn State.has_dropped_out(self, name: Str, seat: Seat) -> Bool {
+  if @interviewers.get(name) is some(it) and not it.skills.has(seat.skill) { return true }
+  for row in @absences.all_by(it => it.interviewer).under(name).after((name, seat.slot.start)) {
+    if row.value().start < seat.slot.end { return true }
+  }
+
+  false
 }

@@ -1,0 +1,98 @@
+// These tests break each rule in `State.rules` on purpose. The routes never do, so nothing else
+// would notice if a rule were weakened or removed.
+import ./chain { Move }
+import ./schedule { Name }
+import ./worlds { book, hire, hour, send_away, slot }
+
+// The chain "swap" has Ann take "empty", and Bo take her seat.
+fn with_a_chain(confirmed_by: List<Name>) -> State {
+  var state = State {}
+  for name in ["ann", "bo"] { hire(edit state, name, "coding") }
+  book(edit state, "empty", slot("c1", 10), "coding")
+  book(edit state, "anns", slot("c2", 10), "coding:ann")
+  moves: List<Move> = [
+    Move { seat: ("empty", 0), slot: slot("c1", 10), skill: "coding", interviewer: "ann" },
+    Move { seat: ("anns", 0), slot: slot("c2", 10), skill: "coding", interviewer: "bo" },
+  ]
+
+  state.chains.insert("swap", Chain { moves, confirmed_by })
+  state
+}
+
+fn is_allowed(before: State, user: Str, role: Role, make_edit: fn(edit State)) -> Bool {
+  var after = copy before, tx = saved_state.fake_tx(user, hour(0), role.rank)
+  make_edit(edit after)
+  saved_state.run_rules(before, after, edit tx)
+  tx.broken_rule is none
+}
+
+fn lead_may(make_edit: fn(edit State)) -> Bool {
+  is_allowed(with_a_chain(["ann", "bo"]), "lee", :lead, make_edit)
+}
+
+fn set_holder(edit state: State, id: Str, holder: Name?) {
+  _ = state.seats.update((id, 0), seat => seat.holder = holder)
+}
+
+fn mark_committed(edit state: State) {
+  _ = state.chains.update("swap", chain => chain.status = :committed)
+}
+
+fn commit_swap(edit state: State) {
+  set_holder(edit state, "empty", "ann")
+  set_holder(edit state, "anns", "bo")
+  mark_committed(edit state)
+}
+
+test "an interview's time can't change" {
+  expect not lead_may(state => {
+    _ = state.seats.update(("anns", 0), seat => seat.slot = slot("c2", 11))
+  })
+}
+
+test "a commit needs a lead, every confirmation and every move" {
+  expect lead_may(commit_swap)
+  expect not is_allowed(with_a_chain(["ann", "bo"]), "cora", :coordinator, commit_swap)
+  expect not is_allowed(with_a_chain(["ann"]), "lee", :lead, commit_swap)
+  expect not lead_may(state => {
+    set_holder(edit state, "anns", "bo")
+    mark_committed(edit state)
+  })
+}
+
+test "a seat doesn't change hands without a commit" {
+  expect not lead_may(state => set_holder(edit state, "anns", "bo"))
+  expect not lead_may(state => set_holder(edit state, "empty", "bo"))
+}
+
+test "a seat is emptied only when its holder drops out" {
+  expect lead_may(state => send_away(edit state, "ann", 10, 11))
+  expect not lead_may(state => {
+    send_away(edit state, "ann", 9, 10)
+    send_away(edit state, "ann", 11, 12)
+    send_away(edit state, "bo", 10, 11)
+    set_holder(edit state, "anns", none)
+  })
+}
+
+fn confirm_for_bo(edit state: State) {
+  _ = state.chains.update("swap", chain => chain.confirmed_by.push("bo"))
+}
+
+test "only Bo confirms for Bo" {
+  expect is_allowed(with_a_chain(["ann"]), "bo", :interviewer, confirm_for_bo)
+  expect not is_allowed(with_a_chain(["ann"]), each("ann", "lee", ""), :admin, confirm_for_bo)
+  expect not lead_may(state => {
+    _ = state.interviewers.update("bo", bo => bo.account = "lee")
+  })
+}
+
+test "what people confirmed can't be changed, and a chain that has ended stays ended" {
+  expect not lead_may(state => {
+    _ = state.chains.update("swap", chain => chain.moves[1].skill = "design")
+  })
+
+  var declined = with_a_chain(["ann", "bo"])
+  _ = declined.chains.update("swap", chain => chain.status = :declined)
+  expect not is_allowed(declined, "lee", :lead, commit_swap)
+}
