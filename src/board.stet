@@ -26,10 +26,15 @@ pub data Person {
 // A locked seat can't be given up, because its interview has begun or a chain is using it.
 pub data Place { id: SeatId, seat: Seat, is_locked: Bool, ruled_out: List<Size> }
 
+// A seat's slot, with a number for its candidate. The search spends most of its time comparing
+// these, so they're small, and are kept apart from the places.
+pub data Span { start: Moment, end: Moment, week: Int, candidate: Size }
+
 pub type Board {
   pub readonly people: List<Person> = [],
   pub readonly places: List<Place> = [],
   pub readonly chains: Map<Size, List<Step>> = Map(),
+  spans: List<Span> = [],
   person_named: Map<Text, Size> = Map(),
   place_of: Map<SeatId, Size> = Map(),
   with_skill: Map<Text, List<Size>> = Map(),
@@ -50,7 +55,12 @@ pub fn Board.new(state: State, now: Moment) -> Board {
     board.people[board.find_person(absence.interviewer)].absences.push(absence)
   }
 
+  var candidate_numbers = Map<Text, Size>()
   for (id, seat) in relevant_seats(state, now) {
+    Slot { candidate, start, end, week } = seat.slot
+    number = candidate_numbers.get(candidate) else board.places.size
+    candidate_numbers[candidate] = number
+    board.spans.push(Span { start, end, week, candidate: number })
     if seat.holder is some(name) {
       board.people[board.find_person(name)].held.push(board.places.size)
     }
@@ -98,11 +108,11 @@ pub fn Board.qualified_for(self, seat: Size) -> [Size] {
   @with_skill.get(@places[seat].seat.skill) else return []
 }
 
-pub fn Board.slot(self, seat: Size) -> read Slot { @places[seat].seat.slot }
+pub fn Board.span(self, seat: Size) -> Span { @spans[seat] }
 
 // Whether `person` could be asked to take `seat`, leaving aside their other interviews.
 pub fn Board.is_available(self, person: Size, seat: Size) -> Bool {
-  slot = @slot(seat)
+  slot = @places[seat].seat.slot
   not @places[seat].ruled_out.has(person)
     and not @people[person].absences.any(absence => slot.overlaps(absence.start, absence.end))
 }
@@ -112,28 +122,28 @@ pub type Price = nothing(load: Int) | this_seat(Size) | any_seat_that_week | too
 
 // The price for `person` to take `seat`, once the other `steps` of the same chain are made.
 pub fn Board.price(self, person: Size, seat: Size, steps: [Step]) -> Price {
-  slot = @slot(seat)
+  span = @span(seat)
   var load = 0, in_the_way: Size? = none
   for held in @people[person].held {
     if held == seat { return :too_much }
     if steps.any(step => step.seat == held) { continue }
-    if clash(@slot(held), slot) {
+    if clash(@span(held), span) {
       if in_the_way is not none { return :too_much }
       in_the_way = held
-    } else if @slot(held).week == slot.week {
+    } else if @span(held).week == span.week {
       load += 1
     }
   }
 
   for offer in @people[person].offers {
-    if clash(@slot(offer.seat), slot) { return :too_much }
-    if offer.adds_to_week and @slot(offer.seat).week == slot.week { load += 1 }
+    if clash(@span(offer.seat), span) { return :too_much }
+    if offer.adds_to_week and @span(offer.seat).week == span.week { load += 1 }
   }
 
   for step in steps {
     if step.person != person { continue }
-    if clash(@slot(step.seat), slot) { return :too_much }
-    if @slot(step.seat).week == slot.week { load += 1 }
+    if clash(@span(step.seat), span) { return :too_much }
+    if @span(step.seat).week == span.week { load += 1 }
   }
 
   limit = @people[person].weekly_limit
@@ -146,7 +156,9 @@ pub fn Board.price(self, person: Size, seat: Size, steps: [Step]) -> Price {
 }
 
 // Whether one person can't have both.
-fn clash(a: Slot, b: Slot) -> Bool { a.overlaps(b.start, b.end) or a.candidate == b.candidate }
+fn clash(a: Span, b: Span) -> Bool {
+  (a.start < b.end and b.start < a.end) or a.candidate == b.candidate
+}
 
 // Sets aside the seats and the room that a chain needs.
 pub fn Board.hold(edit self, steps: [Step]) {
@@ -164,12 +176,12 @@ pub fn Board.hold(edit self, steps: [Step]) {
 
 // A step needs no room in its week if the chain also takes the person off a seat in that week.
 fn Board.adds_to_week(self, steps: [Step], position: Size) -> Bool {
-  (person, week) = (steps[position].person, @slot(steps[position].seat).week)
+  (person, week) = (steps[position].person, @span(steps[position].seat).week)
   var gained = 0
   for i, step in steps {
     if step.person != person { continue }
-    if i <= position and @slot(step.seat).week == week { gained += 1 }
-    if steps.get(i + 1) is some(next) and @slot(next.seat).week == week { gained -= 1 }
+    if i <= position and @span(step.seat).week == week { gained += 1 }
+    if steps.get(i + 1) is some(next) and @span(next.seat).week == week { gained -= 1 }
   }
 
   gained > 0

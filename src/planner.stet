@@ -11,28 +11,36 @@ pub const usual_work = 10_000_000
 // may reroute the chains that are already held, apart from those that are `settled`.
 pub fn plan(edit board: Board, settled: Set<Size>, work: Int = usual_work) -> Map<Size, Reason> {
   // Direct replacements go first, since they disturb the fewest people and need no budget.
-  _ = fill_waiting_seats(edit board, 0)
-  var unfilled = fill_waiting_seats(edit board, work)
+  var unfilled = Map<Size, Reason>()
+  for seat in board.waiting_seats() { _ = fill(edit board, seat, edit unfilled, 0) }
+  search_on(edit board, edit unfilled, work)
   reroute(edit board, edit unfilled, settled, work)
   unfilled
 }
 
-// Each seat gets an even share of the work that's left, so that a hopeless one can't use it all.
-fn fill_waiting_seats(edit board: Board, work: Int) -> Map<Size, Reason> {
-  waiting = board.waiting_seats()
-  var unfilled = Map<Size, Reason>(), left = work
-  for done, seat in waiting {
-    share = left / (waiting.size - done)
-    var budget = Budget { left: share }
-    match search.find_chain(board, seat, edit budget) {
-      :found(steps) => board.hold(steps)
-      :failed(reason, _) => unfilled[seat] = reason
-    }
+// Searches again for the seats whose search was cut short. Each gets an even share of the work
+// that's left, so that a hopeless one can't use it all.
+fn search_on(edit board: Board, edit unfilled: Map<Size, Reason>, work: Int) {
+  seats = board.waiting_seats().filter(seat => unfilled.get(seat) == :search_cut_short)
+  var left = work
+  for done, seat in seats {
+    if left <= 0 { return }
+    left -= fill(edit board, seat, edit unfilled, left / (seats.size - done))
+  }
+}
 
-    left -= share - budget.left
+// Holds a chain for `seat`, or records why there's none. Returns the work that it took.
+fn fill(edit board: Board, seat: Size, edit unfilled: Map<Size, Reason>, work: Int) -> Int {
+  var budget = Budget { left: work }
+  match search.find_chain(board, seat, edit budget) {
+    :found(steps) => {
+      board.hold(steps)
+      _ = unfilled.swap_remove(seat)
+    }
+    :failed(reason, _) => unfilled[seat] = reason
   }
 
-  unfilled
+  work - budget.left
 }
 
 // An early chain may have taken the only person who can fill a later seat, though it had another
@@ -43,9 +51,11 @@ fn reroute(edit board: Board, edit unfilled: Map<Size, Reason>, settled: Set<Siz
     // A chain that couldn't move for one seat isn't tried for the next, until the next pass.
     var tried = copy settled
     count = unfilled.size
-    unfilled.retain((seat, reason) => {
-      reason is not :no_chain or not fill_by_rerouting(edit board, seat, edit tried, edit budget)
-    })
+    for seat in board.waiting_seats().filter(seat => unfilled.get(seat) == :no_chain) {
+      if fill_by_rerouting(edit board, seat, edit tried, edit budget) {
+        _ = unfilled.swap_remove(seat)
+      }
+    }
 
     if unfilled.size == count { return }
   }

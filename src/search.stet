@@ -104,7 +104,7 @@ fn seats_to_give_up(board: Board, option: Option, seat: Size) -> List<Size> {
   match option.price {
     :this_seat(held) => [held]
     :any_seat_that_week => board.people[option.person].held.filter(
-      held => board.slot(held).week == board.slot(seat).week
+      held => board.span(held).week == board.span(seat).week
     )
     :nothing(_) | :too_much => []
   }
