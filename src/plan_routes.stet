@@ -20,10 +20,12 @@ fn show_plan(_: Coordinator, request: Request) -> PlanView {
   database.read(request, state => PlanView(state, now))
 }
 
-// Other changes plan by themselves. This is for going on after a search was cut short.
-fn plan_again(by: Coordinator, request: Request) -> Response {
+data Focus is http.Query { interview: Text? = none }
+
+// Other changes plan by themselves. This is for searching harder where a search was cut short.
+fn plan_again(by: Coordinator, request: Request, focus: Focus) -> Response {
   database.write(request, by.caller, (state, tx) => {
-    replanning.replan(edit state, edit tx)
+    replanning.replan(edit state, edit tx, focus.interview)
     http.json_of(200, PlanView(state, tx.now))
   })
 }

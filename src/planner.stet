@@ -8,20 +8,29 @@ import ./search { Budget }
 pub const usual_work = 10_000_000
 
 // Holds a chain on the board for each seat that it can fill, and returns the others' reasons. It
-// may reroute the chains that are already held, apart from those that are `settled`.
-pub fn plan(edit board: Board, settled: Set<Size>, work: Int = usual_work) -> Map<Size, Reason> {
+// may reroute the chains that are already held, apart from those that are `settled`. The seats of
+// the interview `focus` get a whole budget to themselves.
+pub fn plan(
+  edit board: Board,
+  settled: Set<Size>,
+  focus: Str? = none,
+  work: Int = usual_work,
+) -> Map<Size, Reason> {
   // Direct replacements go first, since they disturb the fewest people and need no budget.
   var unfilled = Map<Size, Reason>()
   for seat in board.waiting_seats() { _ = fill(edit board, seat, edit unfilled, 0) }
-  search_on(edit board, edit unfilled, work)
+
+  in_focus = board.waiting_seats().filter(seat => focus == board.places[seat].id.0)
+  search_on(edit board, in_focus, edit unfilled, work)
+  search_on(edit board, board.waiting_seats(), edit unfilled, work)
   reroute(edit board, edit unfilled, settled, work)
   unfilled
 }
 
 // Searches again for the seats whose search was cut short. Each gets an even share of the work
 // that's left, so that a hopeless one can't use it all.
-fn search_on(edit board: Board, edit unfilled: Map<Size, Reason>, work: Int) {
-  seats = board.waiting_seats().filter(seat => unfilled.get(seat) == :search_cut_short)
+fn search_on(edit board: Board, among: [Size], edit unfilled: Map<Size, Reason>, work: Int) {
+  seats = among.filter(seat => unfilled.get(seat) == :search_cut_short)
   var left = work
   for done, seat in seats {
     if left <= 0 { return }

@@ -48,6 +48,18 @@ test "with no budget, direct replacements are still found, for the soonest seats
   expect chains_on(board) == ["ann>at10", "ann>at20"]
 }
 
+test "an interview in focus gets a chain that its share of the budget is too small for" {
+  var state = State {}
+  for i in 0..=5 { hire(edit state, "p{i}", "s{i} s{i + 1}") }
+  for i in 1..=5 { book(edit state, "i{i}", slot("c{i}", 10), "s{i}:p{i - 1}") }
+  for id in ["a", "b", "c"] { book(edit state, id, slot(id, 10), "s0") }
+
+  var even = Board(state, hour(0)), focused = Board(state, hour(0))
+  expect plan(edit even, Set(), work: 60).size == 3
+  _ = plan(edit focused, Set(), focus: "b", work: 60)
+  expect chains_on(focused) == ["p0>b p1>i1 p2>i2 p3>i3 p4>i4 p5>i5"]
+}
+
 test "one seat gets a chain exactly when the model has one, and it's as short" {
   var with_swaps = 0
   for seed in u64(0)..1_500 {

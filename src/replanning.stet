@@ -9,7 +9,7 @@ import ./state { State }
 data Kept { id: Text, steps: List<Step> }
 
 // Call this at the end of any change that could spoil a chain or make a new one possible.
-pub fn replan(edit state: State, edit tx: Tx) {
+pub fn replan(edit state: State, edit tx: Tx, focus: Str? = none) {
   var board = Board(state, tx.now), kept = Map<Size, Kept>(), settled = Set<Size>()
 
   // If two chains no longer fit together, the one that's closer to being committed is kept.
@@ -23,7 +23,7 @@ pub fn replan(edit state: State, edit tx: Tx) {
     }
   }
 
-  unfilled = planner.plan(edit board, settled)
+  unfilled = planner.plan(edit board, settled, focus)
   for seat, steps in board.chains {
     if kept.get(seat) is some(earlier) {
       if earlier.steps == steps { continue }
