@@ -32,6 +32,7 @@ fn upload(by: Coordinator, request: Request, sent: Upload) -> Response {
       }
     }
 
+    state.check_room(tx.now)
     replanning.replan(edit state, edit tx)
     http.json_of(200, views.PlanView(state, tx.now))
   })

@@ -14,7 +14,7 @@ import ./state { State, database }
 import ./views { SeatView }
 
 pub fn add_routes(edit router: http.Router<Text>) {
-  router.with(http.Options { max_body: 2_000_000 }, group => group.write("POST /interviews", book))
+  router.with(http.Options { max_body: 4_000_000 }, group => group.write("POST /interviews", book))
   router.read("GET /interviews", list)
   router.read("GET /interviews/:id", show)
   router.write("DELETE /interviews/:id", cancel)
@@ -28,6 +28,7 @@ data Booked is Json { booked: Int }
 fn book(by: Coordinator, request: Request, bookings: Bookings) -> Response {
   database.write(request, by.caller, (state, tx) => {
     booking.book_all(edit state, bookings.interviews, settings.Given<zone.Zone>.get())
+    state.check_room(tx.now)
     replanning.replan(edit state, edit tx)
     http.json_of(201, Booked { booked: bookings.interviews.size })
   })

@@ -1,11 +1,16 @@
 // The stored data, and the rules that every change to it has to follow.
+import error
 import server/saved_state { Tx }
 import server/store
 import ./access { Role }
 import ./chain { Chain, Reason }
 import ./schedule { Absence, Interviewer, Seat, SeatId }
 
+// Planning reads all of these in one change, which has about a second. test/largest.stet tries
+// them.
 pub const max_interviewers = 1_000
+pub const max_upcoming_seats = 10_000
+pub const max_current_absences = 10_000
 
 pub data InterviewerIndexes { account: store.Index<Text> }
 
@@ -73,6 +78,23 @@ pub State is store.Tables
 pub fn State.interviewer_of(self, account: Str) -> Text? {
   (name, _) = try @interviewers.find(it => it.account, account)
   name
+}
+
+// Call this after adding seats or absences, and before planning for them.
+pub fn State.check_room(self, now: Moment) {
+  if @seats.all_by(it => it.start).after(now).count() > max_upcoming_seats {
+    fail error.conflict(
+      "the service holds at most {max_upcoming_seats} upcoming seats",
+      code: "full",
+    )
+  }
+
+  if @absences.all_by(it => it.end).after(now).count() > max_current_absences {
+    fail error.conflict(
+      "the service holds at most {max_current_absences} absences that aren't over",
+      code: "full",
+    )
+  }
 }
 
 // The chains that may still be committed, most urgent first.

@@ -1,0 +1,154 @@
+// Runs the built server at its largest sizes: 1,000 interviewers, 10,000 seats and 10,000 absences.
+// Half of the interviewers then drop out at once, and a chain is taken through to its commit.
+import exec
+import json { Json }
+import settings
+import web
+
+const people = 1_000
+const skills = 4   // Each panel has a seat for each, and each person has two.
+const rounds = 10  // In each, everyone is on a panel.
+
+data Login is Json { name: Text, password: Text }
+data Session is Json { token: Text }
+data Named is Json { name: Text }
+data Invitation is Json { code: Text }
+data Acceptance is Json { code: Text, password: Text }
+data Profile is Json { skills: List<Text>, weekly_limit: Int }
+data Seat { skill: Text, interviewer: Text? }
+data Interview is Json { id: Text, candidate: Text, start: Moment, end: Moment, seats: List<Seat> }
+data Bookings is Json { interviews: List<Interview> }
+data Absence { interviewer: Text, start: Moment, end: Moment }
+data Upload is Json { absences: List<Absence> }
+data Place { interview: Text, seat: Size }
+data Move { interviewer: Text, takes: Place }
+data Chain { id: Text, moves: List<Move> }
+data Unfilled { reason: Text }
+data Plan is Json { chains: List<Chain>, unfilled: List<Unfilled> }
+
+// A Monday in 2100.
+fn hour(number: Int) -> Moment { Moment.from_seconds(4_102_704_000) + 1h * number }
+
+fn start() -> exec.Child {
+  program = settings.program("PROGRAM") else panic("PROGRAM isn't set")
+  options = exec.Start {
+    output: :pipe,
+    overrides: exec.any_environment(),
+    settings: [
+      exec.EnvVar { name: "ADMIN_NAME", value: "root" },
+      exec.EnvVar { name: "ADMIN_PASSWORD", value: "root password" },
+    ],
+  }
+
+  :started(server) = exec.start(program, options) else panic("the server didn't start")
+  if Exec.stream(server, :output)?.next() is none { panic("the server didn't start") }
+  server
+}
+
+fn guest() -> web.Client {
+  web.Client { site: web.site(settings.url("URL") else panic("URL isn't set")) }
+}
+
+fn log_in(name: Str) -> web.Client {
+  var api = guest()
+  login = Login { name, password: "{name} password" }
+  token = api.post_json<Session>("/login", json.encode(login)).token
+  api.auth = web.bearer_from_secret(token, settings.url("URL") else panic("URL isn't set"))
+  api
+}
+
+fn post(body: Str) -> web.Request { web.Request { method: "POST", body: :json(body) } }
+
+// Returns each person's invitation code.
+fn hire_everyone(root: web.Client) -> Map<Text, Text> {
+  var codes = Map<Text, Text>()
+  for person in 0..people {
+    name = "p{person}"
+    codes[name] = root.post_json<Invitation>("/people", json.encode(Named { name })).code
+    profile = Profile {
+      skills: ["s{person % skills}", "s{(person + 1) % skills}"],
+      weekly_limit: 18,
+    }
+
+    _ = root.request("/interviewers/{name}", web.Request {
+      method: "PUT",
+      body: :json(json.encode(profile)),
+    })
+  }
+
+  codes
+}
+
+fn interview(number: Int) -> Interview {
+  (round, first) = (number / (people / skills), number * skills % people)
+  start = hour(round * 4 + number % 4)
+  seats = List.filled_by(skills, seat => Seat { skill: "s{seat}", interviewer: "p{first + seat}" })
+  Interview { id: "i{number}", candidate: "c{number}@example.com", start, end: start + 1h, seats }
+}
+
+fn book_everyone(root: web.Client) {
+  for batch in List.filled_by(rounds * people / skills, interview).chunks(1_000) {
+    _ = root.request("/interviews", post(json.encode(Bookings { interviews: copy batch })))
+  }
+
+  one_more = Interview {
+    ..interview(0),
+    id: "extra",
+    candidate: "extra",
+    seats: [Seat { skill: "s0", interviewer: none }],
+  }
+
+  if root.send("/interviews", post(json.encode(Bookings { interviews: [one_more] }))).status()
+      != 409 {
+    panic("there's no limit on seats")
+  }
+}
+
+fn away(count: Int, start: Int, end: Int) -> Text {
+  absences = List.filled_by(count, person => Absence {
+    interviewer: "p{person}",
+    start: hour(start),
+    end: hour(end),
+  })
+
+  json.encode(Upload { absences })
+}
+
+fn main() {
+  var server = start()
+  root = log_in("root")
+  codes = hire_everyone(root)
+  book_everyone(root)
+  for later in 1_000..1_009 {
+    _ = root.request("/absences", post(away(people, later, later + 1)))
+  }
+
+  _ = root.request("/absences", post(away(people / 2, 2_000, 2_001)))
+
+  // The 500 who stay each have room for 8 more, and 5,000 seats are empty.
+  plan = root.post_json<Plan>("/absences", away(people / 2, 0, 100))
+  if plan.chains.size + plan.unfilled.size != 5_000 { panic("a seat is missing from the plan") }
+  if plan.chains.size != 4_000 { panic("only {plan.chains.size} seats were filled") }
+  if root.send("/absences", post(away(1, 3_000, 3_001))).status() != 409 {
+    panic("there's no limit on absences")
+  }
+
+  chain = plan.chains[0]
+  for move in chain.moves {
+    form = Acceptance { code: codes[move.interviewer], password: "{move.interviewer} password" }
+    _ = guest().request("/join", post(json.encode(form)))
+    _ = log_in(move.interviewer).request("/chains/{chain.id}/confirm", post("\{}"))
+  }
+
+  _ = root.request("/chains/{chain.id}/commit", post("\{}"))
+
+  // The commit is really on the disk.
+  _ = exec.stop(server, :kill, 0s)
+  server = start()
+  Move { interviewer, takes } = chain.moves[0]
+  panel = root.get_json<Interview>("/interviews/{takes.interview}").seats
+  if panel[takes.seat].interviewer != interviewer { panic("the commit is lost") }
+  if root.get_json<Plan>("/plan").chains.size != 3_999 { panic("the other chains are lost") }
+
+  if exec.stop(server, :term, 10s) is not :exited(0) { panic("the server didn't stop cleanly") }
+}
