@@ -1,4 +1,4 @@
-// Inviting people, giving them roles, and logging in and out.
+// Inviting and dismissing people, giving them roles, and logging in and out.
 import error
 import json { Json }
 import server/account
@@ -8,12 +8,16 @@ import server/members
 import server/password_reset
 import server/verbs { Verbs }
 import ./access { Admin, Role }
-import ./schedule { Name }
+import ./replanning
+import ./schedule { Interviewer, Name }
+import ./staffing
 import ./state { database }
 
 pub fn add_routes(edit router: http.Router<Text>) {
   router.write("POST /people", invite)
   router.write("PUT /people/:name/role", set_role)
+  router.write("POST /people/:name/reset", reset)
+  router.write("DELETE /people/:name", dismiss)
   router.write("POST /logout", log_out)
 
   // These hash a password, so they get a longer time limit.
@@ -43,6 +47,43 @@ fn set_role(admin: Admin, request: Request, name: Name, new: NewRole) -> Respons
   database.write(request, admin, (_, tx) => {
     member = error.found(tx.members.by_name(name))
     members.set_role(edit tx, member.id, new.role.rank, members.as_staff(admin), database)
+    http.empty(204)
+  })
+}
+
+// For someone who has forgotten their password, or is back after being dismissed. It ends their
+// sessions, and replies with a new code.
+fn reset(admin: Admin, request: Request, name: Name) -> Response {
+  code = auth.new_token()
+  response = database.write(request, admin, (_, tx) => {
+    (member, permission) = (error.found(tx.members.by_name(name)), members.as_staff(admin))
+    members.enable(edit tx, member.id, permission, database)
+    members.set_password(edit tx, member.id, members.no_password(), permission, database)
+    _ = password_reset.invite_by_hand(edit tx, name, code, permission, database)
+    http.json_of(200, Invitation { name })
+  })
+
+  response.with_token("code", code)
+}
+
+// Shuts someone out. An interviewer also loses their skills, and with them their seats and offers.
+fn dismiss(admin: Admin, request: Request, name: Name) -> Response {
+  database.write(request, admin, (state, tx) => {
+    member = error.found(tx.members.by_name(name))
+    members.disable(edit tx, member.id, members.as_staff(admin), database)
+    if state.interviewers.get(name) is some(interviewer) {
+      staffing.save_interviewer(
+        edit state,
+        name,
+        Interviewer { ..interviewer, skills: [] },
+        tx.now,
+      ) catch _ {
+        panic("someone with no skills has no seats to be over a limit with")
+      }
+
+      replanning.replan(edit state, edit tx)
+    }
+
     http.empty(204)
   })
 }

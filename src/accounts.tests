@@ -27,3 +27,36 @@ test "a role applies at once, and only an admin gives one" {
     expect ann.get("/interviewers").int_at("interviewers.size") == 0
   })
 }
+
+test "someone who is dismissed loses their session, their seats and their offers" {
+  with_server(() => {
+    scenes.Offsite { root, ann, bo, chain, .. } = scenes.offsite()
+    _ = scenes.act(bo, "confirm", chain)
+    expect root.delete("/people/bo").status() == 204
+    expect bo.get("/me/offers").status() == 401
+    expect scenes.plan_in(root.get("/plan")) == ["ann>design cy>coding"]
+    expect scenes.set_profile(root, "bo", ["coding"], 5).text_at("error") == "dismissed"
+
+    expect root.delete("/people/ann").status() == 204
+    expect ann.get("/me/seats").status() == 401
+    expect scenes.plan_in(root.get("/plan")) == ["cy>coding", "design: nobody_available"]
+    expect root.delete("/people/root").status() == 403
+  })
+}
+
+test "a reset ends the old password and its sessions, and lets a dismissed person back in" {
+  is_dismissed = each(false, true)
+  with_server(() => {
+    root = scenes.log_in("root")
+    ann = scenes.join(root, "ann")
+    if is_dismissed { _ = root.delete("/people/ann") }
+    code = root.post("/people/ann/reset", "").text_at("code")
+    expect ann.get("/me/seats").status() == 401
+    expect anonymous().post("/login", `{"name":"ann","password":"ann password"}`).status() == 401
+
+    form = json.object().put("code", code).put("password", "another password").finish()
+    expect anonymous().post("/join", form).status() == 204
+    expect anonymous().post("/login", `{"name":"ann","password":"another password"}`).status()
+      == 200
+  })
+}

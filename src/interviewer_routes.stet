@@ -35,6 +35,10 @@ fn list(_: Coordinator, request: Request) -> InterviewerList {
 fn save(by: Coordinator, request: Request, name: Name, profile: Profile) -> Response {
   database.write(request, by.caller, (state, tx) => {
     member = tx.members.by_name(name) else fail error.not_found("no account has that name")
+    if member.disabled {
+      fail error.conflict("that person has been dismissed", code: "dismissed")
+    }
+
     Profile { skills, weekly_limit } = profile
     interviewer = Interviewer { account: member.id, skills, weekly_limit }
     staffing.save_interviewer(edit state, name, interviewer, tx.now) catch conflict {
