@@ -1,0 +1,77 @@
+// Tests of the whole server, which find each route by themselves.
+import json
+import server/access_test { Customer }
+import server/request_search
+import server/scenarios { anonymous }
+import ./scenes { absence, act, book, hire, interview, join, log_in, upload, with_server }
+
+with scenarios
+
+// The tools call this for two "customers", who here are teams on the same schedule. It leaves one
+// chain committed, one ready and one withdrawn.
+fn set_up_team(name: Str) -> Customer {
+  root = log_in("root")
+  (lead, coordinator) =
+    (join(root, "{name}-lead", "lead"), join(root, "{name}-cora", "coordinator"))
+  ann = hire(root, "{name}-ann", [Text(name), "{name}-rare"], weekly_limit: 3)
+  bo = hire(root, "{name}-bo", [Text(name)], weekly_limit: 3)
+  _ = hire(root, "{name}-dee", ["{name}-rare"], weekly_limit: 3)
+  for day in ["02", "03", "04"] {
+    _ = book(coordinator, [
+      interview("{name}-a{day}", "{name}-x{day}", "{day}T10:00", "{name}-rare:{name}-dee"),
+      interview("{name}-b{day}", "{name}-y{day}", "{day}T10:00", "{name}:{name}-ann"),
+    ])
+  }
+
+  _ = upload(coordinator, [absence("{name}-dee", "02T00:00", "05T00:00")])
+  offers = bo.get("/me/offers")
+  (first, second) = (offers.text_at("offers.0.chain"), offers.text_at("offers.1.chain"))
+  for chain in [first, second] {
+    for person in [ann, bo] { expect act(person, "confirm", chain).status() == 204 }
+  }
+
+  expect act(lead, "commit", first).status() == 200
+  third = offers.text_at("offers.2.chain")
+  without_bo = json.object().put("without", "{name}-bo").finish()
+  expect coordinator.post("/chains/{third}/withdraw", without_bo).status() == 200
+  expect coordinator.post("/plan?interview={name}-a04", "").status() == 200
+  Customer {
+    people: [root, lead, coordinator, ann, bo],
+    refused: [
+      (lead, "/people/*"),
+      (coordinator, "/people/*"),
+      (coordinator, "/chains/:id/commit"),
+      (
+        ann,
+        "/* except /me/* /chains/:id/confirm /chains/:id/decline /join /login /logout /healthz",
+      ),
+    ],
+  }
+}
+
+test "each role is refused the routes that aren't for it" {
+  set_time_limit(5m)
+  access_test.run(with_server, set_up_team, [:shared("/*")])
+}
+
+// This fails if a request breaks a rule in state.stet, causes a panic or gets a 500.
+test "no sequence of requests breaks a rule" (seed: request_search.Seed) {
+  set_time_limit(5m)
+  request_search.run(with_server, seed, set_up_team)
+}
+
+test "weeks are counted in the service's time zone" {
+  (time_zone, status) = each(("UTC", 409), ("Australia/Sydney", 201))
+  settings = ["ADMIN_NAME=root", "ADMIN_PASSWORD=root password", "TIME_ZONE={time_zone}"]
+  scenarios.run(main, settings: settings, () => {
+    root = log_in("root")
+    _ = hire(root, "ann", ["coding"], weekly_limit: 1)
+
+    // The second is on Sunday night in UTC, which is Monday morning in Sydney.
+    interviews = [
+      interview("a", "c1", "02T01:00", "coding:ann"),
+      interview("b", "c2", "07T23:00", "coding:ann"),
+    ]
+    expect book(root, interviews).status() == status
+  })
+}
