@@ -14,12 +14,18 @@ pub NewInterview is Json
 
 // A failure names its field, as in "interviews[2].seats[0]", and the caller has to discard `state`.
 pub fn book_all(edit state: State, interviews: [NewInterview], time_zone: zone.Zone) {
+  claim if (old state).has_no_clashes() { state.has_no_clashes() }
+
   for position, interview in interviews {
+    invariant if (old state).has_no_clashes() { state.has_no_clashes() }
+
     book(edit state, interview, time_zone, "interviews[{position}]")
   }
 }
 
 fn book(edit state: State, interview: NewInterview, time_zone: zone.Zone, path: Str) {
+  claim if (old state).has_no_clashes() { state.has_no_clashes() }
+
   NewInterview { id, candidate, start, end, seats } = interview
   if not (start < end and end - start <= longest_interview) {
     fail error.with_field(
@@ -42,6 +48,8 @@ fn book(edit state: State, interview: NewInterview, time_zone: zone.Zone, path: 
   }
 
   for number, seat in seats {
+    invariant if (old state).has_no_clashes() { state.has_no_clashes() }
+
     state.seats.insert((id, number), Seat { slot, skill: seat.skill })
     if seat.interviewer is some(name) {
       staffing.assign(edit state, (id, number), name) catch conflict {

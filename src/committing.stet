@@ -2,12 +2,31 @@
 import error
 import ./answers
 import ./chain { Move }
-import ./schedule { Name }
+import ./schedule { Name, SeatId }
 import ./staffing
 import ./state { State }
 
 // If it fails, the caller has to discard `state`, as a change does.
 pub fn commit(edit state: State, id: Str, now: Moment) {
+  // Everyone in the chain had confirmed it, and now has their seat.
+  claim if succeeds {
+    (old state).chains.row(id) is some(chain)
+      and chain.status is :proposed
+      and every move in chain.moves {
+        chain.confirmed_by.has(move.interviewer)
+          and state.seats.row(move.seat)?.holder == move.interviewer
+      }
+  }
+
+  // No seat that was filled is left empty.
+  claim if succeeds {
+    every seat: SeatId {
+      if (old state).seats.row(seat)?.holder is not none {
+        state.seats.row(seat)?.holder is not none
+      }
+    }
+  }
+
   var chain = answers.open_chain(state, id, now)
   if chain.unconfirmed_moves() > 0 {
     fail error.conflict("not everyone in the chain has confirmed", code: "not_confirmed")
@@ -37,6 +56,30 @@ fn is_as_offered(state: State, moves: [Move]) -> Bool {
 
 // Everyone stands up before anyone sits down, so that the seat they're leaving isn't in their way.
 fn make_moves(edit state: State, moves: [Move]) {
-  for move in moves { staffing.vacate(edit state, move.seat) }
-  for move in moves { staffing.assign(edit state, move.seat, move.interviewer) }
+  claim if succeeds {
+    every move in moves { state.seats.row(move.seat)?.holder == move.interviewer }
+  }
+
+  claim keeps_other_seats(old state, state, moves)
+
+  for move in moves {
+    invariant keeps_other_seats(old state, state, moves)
+
+    staffing.vacate(edit state, move.seat)
+  }
+
+  for done, move in moves {
+    invariant keeps_other_seats(old state, state, moves)
+    invariant every i in 0..done {
+      state.seats.row(moves[i].seat)?.holder == moves[i].interviewer
+    }
+
+    staffing.assign(edit state, move.seat, move.interviewer)
+  }
+}
+
+spec fn keeps_other_seats(before: State, after: State, moves: [Move]) -> Bool {
+  every seat: SeatId {
+    after.seats.row(seat) == before.seats.row(seat) or any move in moves { move.seat == seat }
+  }
 }

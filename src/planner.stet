@@ -72,6 +72,7 @@ fn reroute(edit board: Board, edit unfilled: Map<Size, Reason>, settled: Set<Siz
 
 // Finds `seat` a chain, even if another seat then has to find a new one in the same way. If that
 // doesn't work out for them all, every chain is left as it was.
+// allow(may-not-terminate): each call adds a seat to `tried`, and recurses only on one that isn't.
 fn fill_by_rerouting(
   edit board: Board,
   seat: Size,

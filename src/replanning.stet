@@ -10,6 +10,10 @@ data Kept { id: Text, steps: List<Step> }
 
 // Call this at the end of any change that could spoil a chain or make a new one possible.
 pub fn replan(edit state: State, edit tx: Tx, focus: Str? = none) {
+  // Planning only proposes.
+  claim identical(state.seats, old state.seats)
+    and identical(state.interviewers, old state.interviewers)
+
   var board = Board(state, tx.now), kept = Map<Size, Kept>(), settled = Set<Size>()
 
   // If two chains no longer fit together, the one that's closer to being committed is kept.

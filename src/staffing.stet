@@ -25,6 +25,17 @@ pub fn Conflict.to_error(self) -> error.Error { error.conflict("{describe(self)}
 
 // Gives an empty seat to `name`, or fails with the reason that they can't have it.
 pub fn assign(edit state: State, id: SeatId, name: Name) {
+  claim if (old state).has_no_clashes() { state.has_no_clashes() }
+  claim if succeeds {
+    state.seats.row(id) is some(seat)
+      and seat.holder == name
+      and state.interviewers.row(name) is some(interviewer)
+      and interviewer.skills.has(seat.skill)
+      and is_present(state, name, seat.slot)
+      and state.seats.rows_with(it => it.holder_week, (name, seat.slot.week)).size()
+        <= interviewer.weekly_limit
+  }
+
   var seat = state.seats.get(id) else panic("only a seat that exists is assigned")
   if seat.holder is not none { panic("only an empty seat is assigned") }
   if conflict(state, name, seat.skill, seat.slot) is some(found) { fail found }
@@ -46,12 +57,41 @@ fn conflict(state: State, name: Str, skill: Name, slot: Slot) -> Conflict? {
   none
 }
 
+spec fn is_present(state: State, name: Str, slot: Slot) -> Bool {
+  every id: Text {
+    if state.absences.row(id) is some(absence) and absence.interviewer == name {
+      absence.end <= slot.start or slot.end <= absence.start
+    }
+  }
+}
+
 fn is_absent(state: State, name: Str, slot: Slot) -> Bool {
-  not_over = state.absences.all_by(it => it.interviewer).under(name).after((name, slot.start))
-  not_over.values().any(absence => slot.overlaps(absence.start, absence.end))
+  claim if not result { is_present(state, name, slot) }
+
+  not_over =
+    state.absences.all_by(it => it.interviewer).under(name).after((name, slot.start)).to_list()
+
+  // The walk misses no absence that could overlap. This step makes the proof five times quicker.
+  prove every id: Text {
+    if state.absences.row(id) is some(absence)
+        and absence.interviewer == name
+        and slot.start < absence.end {
+      not_over.any(row => row.0 == id)
+    }
+  }
+
+  not_over.any(((_, absence)) => slot.overlaps(absence.start, absence.end))
 }
 
 fn is_booked(state: State, name: Str, slot: Slot) -> Bool {
+  claim if not result {
+    every id: SeatId {
+      if state.seats.row(id) is some(seat) and seat.holder == name {
+        seat.slot.end <= slot.start or slot.end <= seat.slot.start
+      }
+    }
+  }
+
   seats_near(state, name, slot.start, slot.end)
     .any(((_, seat)) => seat.slot.overlaps(slot.start, slot.end))
 }

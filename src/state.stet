@@ -102,6 +102,22 @@ pub fn State.proposed_chains(self) -> List<(Text, Chain)> {
   @chains.all_by(it => it.deadline.index).to_list()
 }
 
+// Nobody has two seats that overlap, or two with the same candidate.
+pub spec fn State.has_no_clashes(self) -> Bool {
+  every a: SeatId, b: SeatId {
+    if a != b
+        and @seats.row(a) is some(one)
+        and @seats.row(b) is some(other)
+        and one.holder is not none
+        and one.holder == other.holder {
+      one.slot.candidate != other.slot.candidate
+        and (one.slot.end <= other.slot.start or other.slot.end <= one.slot.start)
+    }
+  }
+}
+
+pub proof fn new_state_has_no_clashes() { claim State {}.has_no_clashes() }
+
 pub const database = saved_state.Database<State>.new()
 
 pub State is saved_state.Stored {
@@ -115,7 +131,19 @@ pub State is saved_state.Stored {
       was is none or now is none or was?.slot == now?.slot
     })
 
-    tx.guard_rule("a candidate's interview time never changes", keeps_times)
+    kept_times = tx.keeps_rule("a candidate's interview time never changes", keeps_times)
+    proved require kept_times
+
+    within_limits = seats.all_changes(before.seats, (_, was, now) => {
+      now is not some(seat)
+        or seat.holder is not some(name)
+        or was?.holder == name
+        or (interviewers.get(name) is some(interviewer)
+          and seats.count_by(it => it.holder_week, (name, seat.slot.week))
+            <= interviewer.weekly_limit)
+    })
+
+    tx.guard_rule("nobody is put over their weekly limit", within_limits)
 
     keeps_terms = chains.all_changes(before.chains, (_, was, now) => {
       was is not some(earlier) or (earlier.status is :proposed and now?.moves == earlier.moves)
@@ -130,7 +158,8 @@ pub State is saved_state.Stored {
       })
     })
 
-    tx.guard_rule("nobody confirms for someone else", only_own_answers)
+    kept_only_own_answers = tx.keeps_rule("nobody confirms for someone else", only_own_answers)
+    proved require kept_only_own_answers
 
     commits_whole = chains.all_changes(before.chains, (_, was, now) => {
       now is not some(chain)
@@ -172,6 +201,11 @@ pub State is saved_state.Stored {
       interviewers.size() <= max_interviewers,
       message: "The service holds at most 1,000 interviewers.",
     )
+
+    // This is proved of every change, so it isn't tested as the server runs.
+    if not tx.skips_proof {
+      proved require if before.has_no_clashes() { after.has_no_clashes() }
+    }
   }
 }
 
