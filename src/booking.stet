@@ -17,8 +17,6 @@ pub fn book_all(edit state: State, interviews: [NewInterview], time_zone: zone.Z
   claim if (old state).has_no_clashes() { state.has_no_clashes() }
 
   for position, interview in interviews {
-    invariant if (old state).has_no_clashes() { state.has_no_clashes() }
-
     book(edit state, interview, time_zone, "interviews[{position}]")
   }
 }

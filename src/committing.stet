@@ -62,14 +62,9 @@ fn make_moves(edit state: State, moves: [Move]) {
 
   claim keeps_other_seats(old state, state, moves)
 
-  for move in moves {
-    invariant keeps_other_seats(old state, state, moves)
-
-    staffing.vacate(edit state, move.seat)
-  }
+  for move in moves { staffing.vacate(edit state, move.seat) }
 
   for done, move in moves {
-    invariant keeps_other_seats(old state, state, moves)
     invariant every i in 0..done {
       state.seats.row(moves[i].seat)?.holder == moves[i].interviewer
     }
