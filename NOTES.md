@@ -20,3 +20,31 @@ SPEC.md is silent on these. Each says what the service does until the owner deci
 5. A chain is committed whole or not at all, and never empties a seat that was properly filled.
 6. A chain moves people only after each has confirmed their own move, and a lead has committed it.
 7. Nobody is given a seat that they aren't qualified for, or are absent for.
+
+## Other rules
+- A period includes its start and not its end, so interviews may be back to back.
+- An interview that has begun keeps its panel, whatever absences are uploaded. If it has an empty
+  seat, that's no longer planned for or listed.
+- Past interviews may be booked, so that they count toward limits and candidates already met.
+- Canceling an interview forgets it, even if it's over. Its id can then be booked at any time, as a
+  new interview, and no confirmation or decline carries over.
+- A booking is refused if it breaks a rule, or if its candidate has another interview at that time.
+  It isn't refused for clashing with a proposed chain, which is worked out again.
+- Names of people, skills, candidates and interviews are 1 to 64 lower-case letters, digits or `._-@+`,
+  and don't start with a dot.
+- An interviewer has up to 50 skills, and a weekly limit from 0 to 1,000.
+- Losing a skill, or being dismissed, empties the upcoming seats that needed it.
+- A limit can't be lowered below someone's load in a week where they have an interview to come.
+- An interview's week is fixed when it's booked, so changing `TIME_ZONE` only affects later bookings.
+- Uploading the same absence twice saves it once. Removing an absence doesn't put anyone back, but
+  they're offered their old seat first if it's still empty when a new chain is made for it.
+- Direct replacements are found first, soonest seat first, and go to whoever is least busy that week.
+- A proposed chain stays as it is, unless it stops working, or rerouting it fills another seat and
+  nobody has confirmed it. It's then `outdated`, as it is once any of its interviews begins.
+- If a change leaves room for only one of two chains, the one with fewer unconfirmed moves is kept.
+- One answer covers all of someone's moves in a chain. They may decline after confirming, until the
+  commit. They're then never offered those interviews again, and the same goes for a withdrawal.
+- A chain that's worked out again needs everyone's confirmation afresh.
+- The service sends no notifications. Replacements find their offers at `GET /me/offers`.
+- An admin could sign in as someone by resetting their password, which is why leads can't manage
+  accounts. An admin can't dismiss, demote or reset another admin.
