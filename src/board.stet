@@ -104,6 +104,11 @@ pub fn Board.waiting_seats(self) -> List<Size> {
   waiting
 }
 
+// Whoever dropped out of an empty seat.
+pub fn Board.former_holder(self, seat: Size) -> Size? {
+  @find_person(try @places[seat].seat.dropped_out)
+}
+
 pub fn Board.qualified_for(self, seat: Size) -> [Size] {
   @with_skill.get(@places[seat].seat.skill) else return []
 }

@@ -43,3 +43,14 @@ test "a chain lapses by itself when its interview begins" {
     expect plan_in(root.get("/plan")).is_empty()
   })
 }
+
+test "an absence that was a mistake is undone, unless someone has confirmed its chain" {
+  is_confirmed = each(false, true)
+  with_server(() => {
+    Offsite { root, ann, chain, .. } = offsite()
+    if is_confirmed { _ = scenes.act(ann, "confirm", chain) }
+    _ = root.delete("/absences/{root.get("/absences").text_at("absences.0.id")}")
+    expected = if is_confirmed { "ann>design bo>coding" } else { "dee>design" }
+    expect plan_in(root.get("/plan")) == [expected]
+  })
+}

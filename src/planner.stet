@@ -1,5 +1,5 @@
 // Finds chains for all of the empty seats together.
-import ./board { Board }
+import ./board { Board, Step }
 import ./chain { Reason }
 import ./search { Budget }
 
@@ -16,6 +16,8 @@ pub fn plan(
   focus: Str? = none,
   work: Int = usual_work,
 ) -> Map<Size, Reason> {
+  offer_seats_back(edit board, settled)
+
   // Direct replacements go first, since they disturb the fewest people and need no budget.
   var unfilled = Map<Size, Reason>()
   for seat in board.waiting_seats() { _ = fill(edit board, seat, edit unfilled, 0) }
@@ -25,6 +27,25 @@ pub fn plan(
   search_on(edit board, board.waiting_seats(), edit unfilled, work)
   reroute(edit board, edit unfilled, settled, work)
   unfilled
+}
+
+// If someone who dropped out can take their seat after all, nobody else needs to move for it.
+fn offer_seats_back(edit board: Board, settled: Set<Size>) {
+  for seat in board.chains.keys() {
+    person = board.former_holder(seat) else continue
+    if settled.has(seat)
+        or not board.is_available(person, seat)
+        or not board.qualified_for(seat).has(person) {
+      continue
+    }
+
+    steps = board.release(seat)
+    if board.price(person, seat, []) is :nothing(_) {
+      board.hold([Step { person, seat }])
+    } else {
+      board.hold(steps)
+    }
+  }
 }
 
 // Searches again for the seats whose search was cut short. Each gets an even share of the work

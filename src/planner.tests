@@ -1,5 +1,4 @@
 import random
-import ./board { Step }
 import ./model
 import ./state { State }
 import ./worlds { book, hire, hour, show_chain, slot }

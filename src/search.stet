@@ -87,12 +87,11 @@ fn options_for(board: Board, seat: Size, steps: [Step], edit budget: Budget) -> 
 
 // Of those who can take `seat` for nothing, picks whoever had it before, or else the least busy.
 fn best_free(board: Board, seat: Size, options: [Option]) -> Size? {
+  former_holder = board.former_holder(seat)
   var best: (Int, Size)? = none
   for option in options {
     :nothing(load) = option.price else continue
-    if board.places[seat].seat.dropped_out == board.people[option.person].name {
-      return option.person
-    }
+    if former_holder == option.person { return option.person }
 
     if best is not some((least, _)) or load < least { best = (load, option.person) }
   }
