@@ -2,8 +2,8 @@
 import error
 import server/saved_state { Tx }
 import server/store
-import ./access { Role }
 import ./chain { Chain, Reason }
+import ./rules
 import ./schedule { Absence, Interviewer, Seat, SeatId }
 
 // Planning reads all of these in one change, which has about a second. test/largest.stet tries
@@ -123,78 +123,47 @@ pub const database = saved_state.Database<State>.new()
 pub State is saved_state.Stored {
   keeps_members = true
 
+  // `keeps_rule` tests a rule on every write and is also proved. `guard_rule` only tests it.
   fn rules(before: State, after: State, edit tx: Tx) {
-    // A new table won't compile until it's listed here. Give it a rule, or write `name: _`.
-    State { interviewers, seats, absences: _, chains, unfilled: _, ruled_out: _ } = after
+    // A new table won't compile until it's listed here. Give it a rule in rules.stet.
+    State { interviewers, seats: _, absences: _, chains: _, unfilled: _, ruled_out: _ } = after
 
-    keeps_times = seats.all_changes(before.seats, (_, was, now) => {
-      was is none or now is none or was?.slot == now?.slot
-    })
-
-    kept_times = tx.keeps_rule("a candidate's interview time never changes", keeps_times)
+    kept_times =
+      tx.keeps_rule("a candidate's interview time never changes", rules.keeps_times(before, after))
     proved require kept_times
 
-    within_limits = seats.all_changes(before.seats, (_, was, now) => {
-      now is not some(seat)
-        or seat.holder is not some(name)
-        or was?.holder == name
-        or (interviewers.get(name) is some(interviewer)
-          and seats.count_by(it => it.holder_week, (name, seat.slot.week))
-            <= interviewer.weekly_limit)
-    })
+    tx.guard_rule("nobody is put over their weekly limit", rules.seats_within_limits(before, after))
 
-    tx.guard_rule("nobody is put over their weekly limit", within_limits)
+    tx.guard_rule(
+      "a chain's moves never change, and nor does a chain that has ended",
+      rules.keeps_terms(before, after),
+    )
 
-    keeps_terms = chains.all_changes(before.chains, (_, was, now) => {
-      was is not some(earlier) or (earlier.status is :proposed and now?.moves == earlier.moves)
-    })
+    kept_own_confirmations = tx.keeps_rule(
+      "nobody confirms for someone else",
+      rules.confirms_only_for(tx.user_id, before, after),
+    )
+    proved require kept_own_confirmations
 
-    tx.guard_rule("a chain's moves never change, and nor does a chain that has ended", keeps_terms)
+    tx.guard_rule(
+      "a chain is committed whole, by a lead, once it's confirmed",
+      rules.commits_whole(before, after, tx.role),
+    )
 
-    only_own_answers = chains.all_changes(before.chains, (_, was, now) => {
-      now is not some(chain) or chain.confirmed_by.all(name => {
-        (was is some(earlier) and earlier.confirmed_by.has(name))
-          or before.interviewers.get(name)?.account == tx.user_id
-      })
-    })
+    tx.guard_rule(
+      "a booked seat goes to someone else only by a chain",
+      rules.moves_by_chain(before, after),
+    )
 
-    kept_only_own_answers = tx.keeps_rule("nobody confirms for someone else", only_own_answers)
-    proved require kept_only_own_answers
+    tx.guard_rule(
+      "a seat that's properly filled is never emptied",
+      rules.keeps_seats_filled(before, after),
+    )
 
-    commits_whole = chains.all_changes(before.chains, (_, was, now) => {
-      now is not some(chain)
-        or chain.status is not :committed
-        or (tx.role >= Role.lead.rank
-          and was?.confirmed_by == chain.confirmed_by
-          and chain.moves.all(move => chain.confirmed_by.has(move.interviewer))
-          and chain.moves.all(move => seats.get(move.seat)?.holder == move.interviewer))
-    })
-
-    tx.guard_rule("a chain is committed whole, by a lead, once it's confirmed", commits_whole)
-
-    moves_by_chain = seats.all_changes(before.seats, (id, was, now) => {
-      was is none
-        or now?.holder is not some(name)
-        or was?.holder == name
-        or commits_move(before, after, id, name)
-    })
-
-    tx.guard_rule("a booked seat goes to someone else only by a chain", moves_by_chain)
-
-    keeps_seats_filled = seats.all_changes(before.seats, (_, was, now) => {
-      now is not some(seat)
-        or seat.holder is not none
-        or was?.holder is not some(name)
-        or after.has_dropped_out(name, seat)
-    })
-
-    tx.guard_rule("a seat that's properly filled is never emptied", keeps_seats_filled)
-
-    keeps_accounts = interviewers.all_changes(before.interviewers, (_, was, now) => {
-      was is none or was?.account == now?.account
-    })
-
-    tx.guard_rule("an interviewer stays with their own account", keeps_accounts)
+    tx.guard_rule(
+      "an interviewer stays with their own account",
+      rules.keeps_accounts(before, after),
+    )
 
     tx.guard_rule(
       "there's room for every interviewer",
@@ -207,22 +176,4 @@ pub State is saved_state.Stored {
       proved require if before.has_no_clashes() { after.has_no_clashes() }
     }
   }
-}
-
-// Whether this change commits a chain in which `name` takes that seat.
-fn commits_move(before: State, after: State, seat: SeatId, name: Str) -> Bool {
-  before.chains.all_with_key(it => it.interviewer, name).to_list().any(((id, chain)) => {
-    after.chains.get(id)?.status == :committed
-      and chain.moves.any(move => move.seat == seat and move.interviewer == name)
-  })
-}
-
-// Whether `name` lacks the seat's skill, or is absent for some of its time.
-fn State.has_dropped_out(self, name: Str, seat: Seat) -> Bool {
-  if @interviewers.get(name) is some(it) and not it.skills.has(seat.skill) { return true }
-  for row in @absences.all_by(it => it.interviewer).under(name).after((name, seat.slot.start)) {
-    if row.value().start < seat.slot.end { return true }
-  }
-
-  false
 }

@@ -1,0 +1,101 @@
+// What each rule in `State.rules` asks of a change. They read only the rows that it edited and
+// those next to them, and share no code with the routes, so that one slip can't be in both.
+//
+// They're `inline` so that a route's proof can follow each row into them.
+import ./access { Role }
+import ./schedule { Seat, SeatId }
+import ./state { State }
+
+// Interviews
+
+pub inline fn keeps_times(before: State, after: State) -> Bool {
+  after.seats.all_changes(before.seats, (_, was, now) => {
+    was is none or now is none or was?.slot == now?.slot
+  })
+}
+
+pub inline fn keeps_seats_filled(before: State, after: State) -> Bool {
+  after.seats.all_changes(before.seats, (_, was, now) => {
+    now is not some(seat)
+      or seat.holder is not none
+      or was?.holder is not some(name)
+      or has_dropped_out(after, name, seat)
+  })
+}
+
+// Whether `name` lacks the seat's skill, or is absent for some of its time.
+fn has_dropped_out(state: State, name: Str, seat: Seat) -> Bool {
+  if state.interviewers.get(name) is some(it) and not it.skills.has(seat.skill) { return true }
+  for row in state.absences
+      .all_by(it => it.interviewer)
+      .under(name)
+      .after((name, seat.slot.start)) {
+    if row.value().start < seat.slot.end { return true }
+  }
+
+  false
+}
+
+// Interviewers
+
+pub inline fn seats_within_limits(before: State, after: State) -> Bool {
+  after.seats.all_changes(before.seats, (_, was, now) => {
+    now is not some(seat)
+      or seat.holder is not some(name)
+      or was?.holder == name
+      or (after.interviewers.get(name) is some(interviewer)
+        and after.seats.count_by(it => it.holder_week, (name, seat.slot.week))
+          <= interviewer.weekly_limit)
+  })
+}
+
+pub inline fn keeps_accounts(before: State, after: State) -> Bool {
+  after.interviewers.all_changes(before.interviewers, (_, was, now) => {
+    was is none or was?.account == now?.account
+  })
+}
+
+// Chains
+
+pub inline fn keeps_terms(before: State, after: State) -> Bool {
+  after.chains.all_changes(before.chains, (_, was, now) => {
+    was is not some(earlier) or (earlier.status is :proposed and now?.moves == earlier.moves)
+  })
+}
+
+pub inline fn confirms_only_for(account: Str, before: State, after: State) -> Bool {
+  after.chains.all_changes(before.chains, (_, was, now) => {
+    now is not some(chain) or chain.confirmed_by.all(name => {
+      (was is some(earlier) and earlier.confirmed_by.has(name))
+        or before.interviewers.get(name)?.account == account
+    })
+  })
+}
+
+pub inline fn commits_whole(before: State, after: State, role: Int) -> Bool {
+  after.chains.all_changes(before.chains, (_, was, now) => {
+    now is not some(chain)
+      or chain.status is not :committed
+      or (role >= Role.lead.rank
+        and was?.confirmed_by == chain.confirmed_by
+        and chain.moves.all(move => chain.confirmed_by.has(move.interviewer))
+        and chain.moves.all(move => after.seats.get(move.seat)?.holder == move.interviewer))
+  })
+}
+
+pub inline fn moves_by_chain(before: State, after: State) -> Bool {
+  after.seats.all_changes(before.seats, (id, was, now) => {
+    was is none
+      or now?.holder is not some(name)
+      or was?.holder == name
+      or commits_move(before, after, id, name)
+  })
+}
+
+// Whether this change commits a chain in which `name` takes that seat.
+fn commits_move(before: State, after: State, seat: SeatId, name: Str) -> Bool {
+  before.chains.all_with_key(it => it.interviewer, name).to_list().any(((id, chain)) => {
+    after.chains.get(id)?.status == :committed
+      and chain.moves.any(move => move.seat == seat and move.interviewer == name)
+  })
+}
