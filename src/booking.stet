@@ -2,7 +2,7 @@
 import error
 import json { Json }
 import zone
-import ./schedule { Name, Seat, Slot, longest_interview, week_of }
+import ./schedule { Name, Seat, SeatId, Slot, longest_interview, week_of }
 import ./staffing
 import ./state { State }
 
@@ -15,14 +15,29 @@ pub NewInterview is Json
 // A failure names its field, as in "interviews[2].seats[0]", and the caller has to discard `state`.
 pub fn book_all(edit state: State, interviews: [NewInterview], time_zone: zone.Zone) {
   claim if (old state).has_no_clashes() { state.has_no_clashes() }
+  claim if succeeds { only_adds_interviews(old state, state) }
 
   for position, interview in interviews {
+    invariant only_adds_interviews(old state, state)
+
     book(edit state, interview, time_zone, "interviews[{position}]")
+  }
+}
+
+// Every seat stays as it was, and a new one is in a new interview, at the time of its first seat.
+pub spec fn only_adds_interviews(before: State, after: State) -> Bool {
+  every id: SeatId {
+    if before.seats.row(id) is some(seat) {
+      after.seats.row(id) == seat
+    } else if after.seats.row(id) is some(seat) {
+      before.seats.count_in(:under(id.0)) == 0 and after.seats.row((id.0, 0))?.slot == seat.slot
+    }
   }
 }
 
 fn book(edit state: State, interview: NewInterview, time_zone: zone.Zone, path: Str) {
   claim if (old state).has_no_clashes() { state.has_no_clashes() }
+  claim if succeeds { only_adds_interviews(old state, state) }
 
   NewInterview { id, candidate, start, end, seats } = interview
   if not (start < end and end - start <= longest_interview) {
@@ -47,6 +62,8 @@ fn book(edit state: State, interview: NewInterview, time_zone: zone.Zone, path: 
 
   for number, seat in seats {
     invariant if (old state).has_no_clashes() { state.has_no_clashes() }
+    invariant only_adds_interviews(old state, state)
+    invariant if number > 0 { state.seats.row((id, 0))?.slot == slot }
 
     state.seats.insert((id, number), Seat { slot, skill: seat.skill })
     if seat.interviewer is some(name) {
@@ -67,8 +84,7 @@ fn is_candidate_booked(state: State, slot: Slot) -> Bool {
 
 // Forgets an interview, as if it had never been booked.
 pub fn cancel(edit state: State, id: Str) {
-  seats = state.seats.keys_in(:under(id))
-  if seats.is_empty() { fail error.not_found() }
-  for seat in seats { state.seats.remove(seat) }
+  if state.seats.count_under(id) == 0 { fail error.not_found() }
+  _ = state.seats.remove_range(:under(id))
   _ = state.ruled_out.remove_range(:under(id))
 }

@@ -14,6 +14,17 @@ pub inline fn keeps_times(before: State, after: State) -> Bool {
   })
 }
 
+// A seat is only added with a new interview, at the time of its first seat, and only removed with
+// all of the others. In between it keeps its skill.
+pub inline fn keeps_panels_whole(before: State, after: State) -> Bool {
+  after.seats.all_changes(before.seats, (id, was, now) => match (was, now) {
+    (none, some(seat)) =>
+      before.seats.count_under(id.0) == 0 and after.seats.get((id.0, 0))?.slot == seat.slot
+    (some(earlier), some(seat)) => seat.skill == earlier.skill
+    (_, none) => after.seats.count_under(id.0) == 0
+  })
+}
+
 pub inline fn keeps_seats_filled(before: State, after: State) -> Bool {
   after.seats.all_changes(before.seats, (_, was, now) => {
     now is not some(seat)

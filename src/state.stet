@@ -132,6 +132,12 @@ pub State is saved_state.Stored {
       tx.keeps_rule("a candidate's interview time never changes", rules.keeps_times(before, after))
     proved require kept_times
 
+    kept_panels = tx.keeps_rule(
+      "an interview keeps the seats that it was booked with",
+      rules.keeps_panels_whole(before, after),
+    )
+    proved require kept_panels
+
     tx.guard_rule("nobody is put over their weekly limit", rules.seats_within_limits(before, after))
 
     tx.guard_rule(

@@ -1,6 +1,7 @@
 // These tests break each rule in `State.rules` on purpose. The routes never do, so nothing else
 // would notice if a rule were weakened or removed.
 import ./access { Role }
+import ./booking
 import ./chain { Move }
 import ./schedule { Name }
 import ./worlds { book, hire, hour, send_away, slot }
@@ -20,11 +21,22 @@ fn with_a_chain(confirmed_by: List<Name>) -> State {
   state
 }
 
-fn is_allowed(before: State, user: Str, role: Role, make_edit: fn(edit State)) -> Bool {
-  var after = copy before, tx = saved_state.fake_tx(user, hour(0), role.rank)
+// The name of the first rule that an edit breaks.
+fn broken_rule(
+  before: State,
+  make_edit: fn(edit State),
+  user: Str = "lee",
+  role: Role = :lead,
+  now: Moment = hour(0),
+) -> Text? {
+  var after = copy before, tx = saved_state.fake_tx(user, now, role.rank)
   make_edit(edit after)
   saved_state.run_rules(before, after, edit tx)
-  tx.broken_rule is none
+  tx.broken_rule.map(rule => "{rule.text()}")
+}
+
+fn is_allowed(before: State, user: Str, role: Role, make_edit: fn(edit State)) -> Bool {
+  broken_rule(before, make_edit, user, role) is none
 }
 
 fn lead_may(make_edit: fn(edit State)) -> Bool {
@@ -49,6 +61,34 @@ test "an interview's time can't change" {
   expect not lead_may(state => {
     _ = state.seats.update(("anns", 0), seat => seat.slot = slot("c2", 11))
   })
+}
+
+fn with_a_panel() -> State {
+  var state = State {}
+  for name in ["ann", "bo"] { hire(edit state, name, "coding design") }
+  book(edit state, "panel", slot("c1", 10), "coding:ann design:bo design")
+  state
+}
+
+test "a panel is booked and canceled whole, and keeps its seats and their skills in between" {
+  expect broken_rule(with_a_panel(), state => booking.cancel(edit state, "panel")) is none
+  expect broken_rule(with_a_panel(), state => book(edit state, "new", slot("c2", 11), "a b"))
+    is none
+
+  (number, start) = (each(0..3), each(10, 11))
+  extra = Seat { slot: slot("c1", start), skill: "coding" }
+  broken = broken_rule(with_a_panel(), state => match each(0..5) {
+    0 => state.seats.remove(("panel", number))
+    1 => _ = state.seats.update(("panel", number), seat => seat.skill = "systems")
+    2 => state.seats.insert(("panel", 3), extra)
+    3 => state.seats.insert(("no-first-seat", 1), extra)
+    else => {
+      book(edit state, "two-times", slot("c1", 12), "coding")
+      state.seats.insert(("two-times", 1), extra)
+    }
+  })
+
+  expect broken == "an interview keeps the seats that it was booked with"
 }
 
 test "a commit needs a lead, every confirmation and every move" {
