@@ -27,6 +27,8 @@ pub fn commit(edit state: State, id: Str, now: Moment) {
     }
   }
 
+  claim state.has_same_past(old state, now)
+
   var chain = answers.open_chain(state, id, now)
   if chain.unconfirmed_moves() > 0 {
     fail error.conflict("not everyone in the chain has confirmed", code: "not_confirmed")
@@ -44,6 +46,10 @@ pub fn commit(edit state: State, id: Str, now: Moment) {
 // Whether each seat is the one that was agreed to, and is held by the person who agreed to leave
 // it.
 fn is_as_offered(state: State, moves: [Move]) -> Bool {
+  claim if result {
+    every move in moves { state.seats.row(move.seat)?.slot == move.slot }
+  }
+
   var leaver: Name? = none
   for move in moves {
     seat = state.seats.get(move.seat) else return false

@@ -25,6 +25,13 @@ pub inline fn keeps_panels_whole(before: State, after: State) -> Bool {
   })
 }
 
+// Such an interview may still be booked or canceled, which `keeps_panels_whole` covers.
+pub inline fn keeps_begun_panels(before: State, after: State, time: Moment) -> Bool {
+  after.seats.all_changes(before.seats, (_, was, now) => {
+    was is not some(earlier) or now is none or time < earlier.slot.start
+  })
+}
+
 pub inline fn keeps_seats_filled(before: State, after: State) -> Bool {
   after.seats.all_changes(before.seats, (_, was, now) => {
     now is not some(seat)

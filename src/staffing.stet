@@ -131,6 +131,8 @@ pub fn save_interviewer(edit state: State, name: Name, interviewer: Interviewer,
 // Saves an absence, unless the same one is there already. Its interviewer drops out of each
 // interview that it touches and that hasn't begun.
 pub fn add_absence(edit state: State, id: Str, absence: Absence, now: Moment) {
+  claim state.has_same_past(old state, now)
+
   Absence { interviewer: name, start, end } = absence
   if not state.interviewers.has(name) { fail Conflict.not_an_interviewer }
   if state.absences.all_with_key(it => it.interviewer, (name, end)).values().has(absence) { return }

@@ -118,6 +118,13 @@ pub spec fn State.has_no_clashes(self) -> Bool {
 
 pub proof fn new_state_has_no_clashes() { claim State {}.has_no_clashes() }
 
+// No seat has changed in an interview that had begun by `now`.
+pub spec fn State.has_same_past(self, before: State, now: Moment) -> Bool {
+  every id: SeatId {
+    if before.seats.row(id) is some(seat) and seat.slot.start <= now { @seats.row(id) == seat }
+  }
+}
+
 pub const database = saved_state.Database<State>.new()
 
 pub State is saved_state.Stored {
@@ -137,6 +144,12 @@ pub State is saved_state.Stored {
       rules.keeps_panels_whole(before, after),
     )
     proved require kept_panels
+
+    kept_begun_panels = tx.keeps_rule(
+      "an interview that has begun keeps its panel",
+      rules.keeps_begun_panels(before, after, tx.now),
+    )
+    proved require kept_begun_panels
 
     tx.guard_rule("nobody is put over their weekly limit", rules.seats_within_limits(before, after))
 

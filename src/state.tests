@@ -91,6 +91,20 @@ test "a panel is booked and canceled whole, and keeps its seats and their skills
   expect broken == "an interview keeps the seats that it was booked with"
 }
 
+test "a panel can change until its interview begins, and then it can only be canceled" {
+  now = each(hour(10) - 1ms, hour(10))
+  expected: Text? = if now < hour(10) {
+    none
+  } else {
+    "an interview that has begun keeps its panel"
+  }
+
+  before = with_a_chain(["ann", "bo"])
+  expect broken_rule(before, commit_swap, now: now) == expected
+  expect broken_rule(before, state => send_away(edit state, "ann", 0, 11), now: now) == expected
+  expect broken_rule(before, state => booking.cancel(edit state, "anns"), now: now) is none
+}
+
 test "a commit needs a lead, every confirmation and every move" {
   expect lead_may(commit_swap)
   expect not is_allowed(with_a_chain(["ann", "bo"]), "cora", :coordinator, commit_swap)
