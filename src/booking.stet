@@ -4,7 +4,7 @@ import json { Json }
 import zone
 import ./schedule { Name, Seat, SeatId, Slot, longest_interview, week_of }
 import ./staffing
-import ./state { State }
+import ./state { State, loads_follow_seat }
 
 // A seat with no interviewer is booked empty.
 pub data NewSeat { skill: Name, interviewer: Name? = none }
@@ -16,9 +16,12 @@ pub NewInterview is Json
 pub fn book_all(edit state: State, interviews: [NewInterview], time_zone: zone.Zone) {
   claim if (old state).has_no_clashes() { state.has_no_clashes() }
   claim if succeeds { only_adds_interviews(old state, state) }
+  claim state.breaks_no_limit(old state)
+  claim identical(state, State { ..old state, seats: state.seats })
 
   for position, interview in interviews {
     invariant only_adds_interviews(old state, state)
+    invariant state.breaks_no_limit(old state)
 
     book(edit state, interview, time_zone, "interviews[{position}]")
   }
@@ -38,6 +41,7 @@ pub spec fn only_adds_interviews(before: State, after: State) -> Bool {
 fn book(edit state: State, interview: NewInterview, time_zone: zone.Zone, path: Str) {
   claim if (old state).has_no_clashes() { state.has_no_clashes() }
   claim if succeeds { only_adds_interviews(old state, state) }
+  claim state.breaks_no_limit(old state)
 
   NewInterview { id, candidate, start, end, seats } = interview
   if not (start < end and end - start <= longest_interview) {
@@ -63,9 +67,13 @@ fn book(edit state: State, interview: NewInterview, time_zone: zone.Zone, path: 
   for number, seat in seats {
     invariant if (old state).has_no_clashes() { state.has_no_clashes() }
     invariant only_adds_interviews(old state, state)
+    invariant state.breaks_no_limit(old state)
     invariant if number > 0 { state.seats.row((id, 0))?.slot == slot }
 
+    spec earlier = state
     state.seats.insert((id, number), Seat { slot, skill: seat.skill })
+    proof loads_follow_seat(earlier, state, (id, number))
+    prove state.breaks_no_limit(old state)
     if seat.interviewer is some(name) {
       staffing.assign(edit state, (id, number), name) catch conflict {
         fail error.with_field(conflict.to_error(), "{path}.seats[{number}]")
@@ -84,7 +92,26 @@ fn is_candidate_booked(state: State, slot: Slot) -> Bool {
 
 // Forgets an interview, as if it had never been booked.
 pub fn cancel(edit state: State, id: Str) {
-  if state.seats.count_under(id) == 0 { fail error.not_found() }
-  _ = state.seats.remove_range(:under(id))
+  claim state.adds_no_load(old state)
+  claim every seat: SeatId {
+    state.seats.row(seat) == (old state).seats.row(seat)
+      or (seat.0 == id and state.seats.row(seat) is none)
+  }
+
+  claim if succeeds { state.seats.count_in(:under(id)) == 0 }
+
+  seats = state.seats.keys_in(:under(id))
+  if seats.is_empty() { fail error.not_found() }
+  for done, seat in seats {
+    invariant state.adds_no_load(old state)
+    invariant every i in 0..done { state.seats.row(seats[i]) is none }
+    invariant every i in done..seats.size { state.seats.row(seats[i]) is not none }
+    invariant state.seats.count_in(:under(id)) == seats.size - done
+
+    spec earlier = state
+    state.seats.remove(seat)
+    proof loads_follow_seat(earlier, state, seat)
+  }
+
   _ = state.ruled_out.remove_range(:under(id))
 }

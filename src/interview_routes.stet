@@ -92,9 +92,7 @@ fn list_own_seats(caller: SignedIn<Text>, request: Request) -> OwnSeats {
   now = Clock.now()
   database.read(request, state => {
     name = state.interviewer_of(caller.id) else return OwnSeats { seats: [] }
-    OwnSeats {
-      seats: staffing.upcoming_seats(state, name, now)
-        .map(((id, seat)) => SeatView(id, seat.slot, seat.skill)),
-    }
+    seats = state.seats.get_all(staffing.upcoming_seats(state, name, now))
+    OwnSeats { seats: seats.map(((id, seat)) => SeatView(id, seat.slot, seat.skill)) }
   })
 }

@@ -13,6 +13,7 @@ pub fn replan(edit state: State, edit tx: Tx, focus: Str? = none) {
   // Planning only proposes.
   claim identical(state.seats, old state.seats)
     and identical(state.interviewers, old state.interviewers)
+    and identical(state.absences, old state.absences)
 
   var board = Board(state, tx.now), kept = Map<Size, Kept>(), settled = Set<Size>()
 

@@ -1,9 +1,10 @@
 // What each rule in `State.rules` asks of a change. They read only the rows that it edited and
-// those next to them, and share no code with the routes, so that one slip can't be in both.
+// those next to them, and share with the routes only lookups that are proved to be exact.
 //
 // They're `inline` so that a route's proof can follow each row into them.
 import ./access { Role }
 import ./schedule { Seat, SeatId }
+import ./staffing { is_within_limit, upcoming_seats }
 import ./state { State }
 
 // Interviews
@@ -56,14 +57,15 @@ fn has_dropped_out(state: State, name: Str, seat: Seat) -> Bool {
 
 // Interviewers
 
-pub inline fn seats_within_limits(before: State, after: State) -> Bool {
-  after.seats.all_changes(before.seats, (_, was, now) => {
-    now is not some(seat)
-      or seat.holder is not some(name)
-      or was?.holder == name
-      or (after.interviewers.get(name) is some(interviewer)
-        and after.seats.count_by(it => it.holder_week, (name, seat.slot.week))
-          <= interviewer.weekly_limit)
+// A limit can be broken by giving someone a seat, or by lowering it. A week in which they have no
+// interview to come doesn't hold it up.
+pub inline fn keeps_limits(before: State, after: State, time: Moment) -> Bool {
+  given_seats_fit = after.seats.all_changes(before.seats, (id, was, now) => {
+    was?.holder == now?.holder or is_within_limit(after, id)
+  })
+
+  given_seats_fit and after.interviewers.all_changes(before.interviewers, (name, _, _) => {
+    upcoming_seats(after, name, time).all(id => is_within_limit(after, id))
   })
 }
 

@@ -1,7 +1,7 @@
 // Who may take a seat. Every seat gets its holder through `assign`.
 import error
 import ./schedule { Absence, Interviewer, Name, Seat, SeatId, Slot, longest_interview }
-import ./state { State }
+import ./state { State, loads_follow_seat }
 
 // Why someone can't take a seat.
 pub type Conflict =
@@ -26,14 +26,14 @@ pub fn Conflict.to_error(self) -> error.Error { error.conflict("{describe(self)}
 // Gives an empty seat to `name`, or fails with the reason that they can't have it.
 pub fn assign(edit state: State, id: SeatId, name: Name) {
   claim if (old state).has_no_clashes() { state.has_no_clashes() }
+  claim state.breaks_no_limit(old state)
   claim if succeeds {
     state.seats.row(id) is some(seat)
       and seat.holder == name
       and state.interviewers.row(name) is some(interviewer)
       and interviewer.skills.has(seat.skill)
       and is_present(state, name, seat.slot)
-      and state.seats.rows_with(it => it.holder_week, (name, seat.slot.week)).size()
-        <= interviewer.weekly_limit
+      and state.fits_limit(seat)
   }
 
   var seat = state.seats.get(id) else panic("only a seat that exists is assigned")
@@ -42,9 +42,10 @@ pub fn assign(edit state: State, id: SeatId, name: Name) {
   seat.holder = name
   seat.dropped_out = none
   state.seats.put(id, seat)
+  proof loads_follow_seat(old state, state, id)
 }
 
-fn conflict(state: State, name: Str, skill: Name, slot: Slot) -> Conflict? {
+fn conflict(state: State, name: Text, skill: Name, slot: Slot) -> Conflict? {
   interviewer = state.interviewers.get(name) else return :not_an_interviewer
   if not interviewer.skills.has(skill) { return :not_qualified }
   if is_absent(state, name, slot) { return :absent }
@@ -106,32 +107,73 @@ fn seats_near(state: State, name: Str, start: Moment, end: Moment) -> List<(Seat
 }
 
 // How many interviews someone has in a week.
-fn load(state: State, name: Str, week: Int) -> Int {
-  state.seats.count_by(it => it.holder_week, (name, week))
+fn load(state: State, name: Text, week: Int) -> Int {
+  claim result == min(state.load(name, week), 1 << 50)
+
+  count = state.seats.count_by(it => it.holder_week, (name, week))
+  spec indexed = state.seats.rows_with(it => it.holder_week, (name, week))
+  prove every id: SeatId {
+    identical(indexed.get(id), state.seats_in_week(name, week).get(id))
+  }
+
+  prove indexed == state.seats_in_week(name, week)
+  prove indexed.size() == state.load(name, week)
+  count
+}
+
+pub fn is_within_limit(state: State, id: SeatId) -> Bool {
+  claim result == if state.seats.row(id) is some(seat) { state.fits_limit(seat) } else { true }
+
+  seat = state.seats.get(id) else return true
+  name = seat.holder else return true
+  interviewer = state.interviewers.get(name) else return false
+  load(state, name, seat.slot.week) <= interviewer.weekly_limit
 }
 
 // Someone's seats in the interviews that haven't begun, soonest first.
-pub fn upcoming_seats(state: State, name: Str, now: Moment) -> List<(SeatId, Seat)> {
-  state.seats.all_by(it => it.holder).under(name).after((name, now)).to_list()
+pub fn upcoming_seats(state: State, name: Str, now: Moment) -> List<SeatId> {
+  claim every id in result { state.holds_upcoming(name, id, now) }
+  claim every id: SeatId {
+    if state.seats.row(id) is some(seat) and seat.holder == name and now < seat.slot.start {
+      result.has(id)
+    }
+  }
+
+  state.seats.all_by(it => it.holder).under(name).after((name, now)).keys()
 }
 
 // Adds or changes an interviewer, who drops out of the seats that they no longer have the skill
 // for. It fails if their limit is below their load in a week where they keep a seat that's to come.
 pub fn save_interviewer(edit state: State, name: Name, interviewer: Interviewer, now: Moment) {
-  state.interviewers.put(name, interviewer)
-  for (id, seat) in upcoming_seats(state, name, now) {
-    if not interviewer.skills.has(seat.skill) { vacate(edit state, id) }
+  claim state.only_empties_seats(old state, now) and state.adds_no_load(old state)
+  claim state.interviewers.differs_only_at((old state).interviewers, name)
+  claim state.interviewers.row(name) == interviewer
+  claim if succeeds {
+    every id: SeatId {
+      if state.seats.row(id) is some(seat) and seat.holder == name and now < seat.slot.start {
+        state.fits_limit(seat)
+      }
+    }
   }
 
-  for (_, seat) in upcoming_seats(state, name, now) {
-    if load(state, name, seat.slot.week) > interviewer.weekly_limit { fail Conflict.over_limit }
+  state.interviewers.put(name, interviewer)
+  for id in upcoming_seats(state, name, now) {
+    invariant state.only_empties_seats(old state, now) and state.adds_no_load(old state)
+
+    if state.seats.get(id) is some(seat) and not interviewer.skills.has(seat.skill) {
+      vacate(edit state, id)
+    }
+  }
+
+  if not upcoming_seats(state, name, now).all(id => is_within_limit(state, id)) {
+    fail Conflict.over_limit
   }
 }
 
 // Saves an absence, unless the same one is there already. Its interviewer drops out of each
 // interview that it touches and that hasn't begun.
 pub fn add_absence(edit state: State, id: Str, absence: Absence, now: Moment) {
-  claim state.has_same_past(old state, now)
+  claim state.only_empties_seats(old state, now) and state.adds_no_load(old state)
 
   Absence { interviewer: name, start, end } = absence
   if not state.interviewers.has(name) { fail Conflict.not_an_interviewer }
@@ -139,10 +181,15 @@ pub fn add_absence(edit state: State, id: Str, absence: Absence, now: Moment) {
 
   state.absences.insert(id, absence)
   for (seat_id, seat) in seats_near(state, name, start, end) {
+    invariant state.only_empties_seats(old state, now) and state.adds_no_load(old state)
+
     if now < seat.slot.start and seat.slot.overlaps(start, end) { vacate(edit state, seat_id) }
   }
 }
 
 pub fn vacate(edit state: State, id: SeatId) {
+  claim state.breaks_no_limit(old state) and state.adds_no_load(old state)
+
   _ = state.seats.update(id, seat => seat.dropped_out = seat.holder.take())
+  proof loads_follow_seat(old state, state, id)
 }

@@ -118,6 +118,88 @@ pub spec fn State.has_no_clashes(self) -> Bool {
 
 pub proof fn new_state_has_no_clashes() { claim State {}.has_no_clashes() }
 
+pub spec fn State.holds_upcoming(self, name: Str, id: SeatId, now: Moment) -> Bool {
+  @seats.row(id) is some(seat) and seat.holder == name and now < seat.slot.start
+}
+
+// This doesn't use an index, so the proofs also show that the index counts the right seats.
+pub spec fn State.seats_in_week(self, name: Text, week: Int) -> SpecMap<SeatId, Seat> {
+  @seats.contents().filter((_, seat) => seat.holder == name and seat.slot.week == week)
+}
+
+pub spec fn State.load(self, name: Text, week: Int) -> Int {
+  opaque
+  @seats_in_week(name, week).size()
+}
+
+spec fn share_of_load(row: Seat?, name: Text, week: Int) -> Int {
+  if row is some(seat) and seat.holder == name and seat.slot.week == week { 1 } else { 0 }
+}
+
+// Editing one seat moves each load by just that seat's share of it.
+pub proof fn loads_follow_seat(before: State, after: State, id: SeatId) {
+  require after.seats.differs_only_at(before.seats, id)
+  claim every name: Text, week: Int {
+    after.load(name, week) - share_of_load(after.seats.row(id), name, week)
+      == before.load(name, week) - share_of_load(before.seats.row(id), name, week)
+  } by {
+    spec (was, now) = (before.seats_in_week(name, week), after.seats_in_week(name, week))
+    prove every other: SeatId {
+      identical(was.without(id).get(other), now.without(id).get(other))
+    }
+
+    prove was.without(id) == now.without(id)
+    prove was.without(id).size() == now.without(id).size()
+  }
+}
+
+pub spec fn State.adds_no_load(self, before: State) -> Bool {
+  every name: Text, week: Int { @load(name, week) <= before.load(name, week) }
+}
+
+// Whether a seat's holder, if it has one, is within their limit for its week.
+pub spec fn State.fits_limit(self, seat: Seat) -> Bool {
+  if seat.holder is some(name) {
+    @interviewers.row(name) is some(interviewer)
+      and @load(name, seat.slot.week) <= interviewer.weekly_limit
+  }
+}
+
+// Nobody is over their limit in a week where they have an interview to come.
+pub spec fn State.is_within_limits(self, now: Moment) -> Bool {
+  every id: SeatId {
+    if @seats.row(id) is some(seat) and now < seat.slot.start { @fits_limit(seat) }
+  }
+}
+
+// A new server is within its limits, and time passing can't change that.
+pub proof fn limits_hold_between_changes(state: State, now: Moment, later: Moment) {
+  claim State {}.is_within_limits(now)
+  claim if state.is_within_limits(now) and now <= later { state.is_within_limits(later) }
+}
+
+// A seat that's over its holder's limit was already there, and already over it.
+pub spec fn State.breaks_no_limit(self, before: State) -> Bool {
+  every id: SeatId {
+    if @seats.row(id) is some(seat) and not @fits_limit(seat) {
+      before.seats.row(id) == seat and not before.fits_limit(seat)
+    }
+  }
+}
+
+// Each seat is as it was, unless it's still to come and has been emptied.
+pub spec fn State.only_empties_seats(self, before: State, now: Moment) -> Bool {
+  every id: SeatId {
+    @seats.row(id) == before.seats.row(id)
+      or (before.seats.row(id) is some(was)
+        and @seats.row(id) is some(seat)
+        and now < was.slot.start
+        and seat.slot == was.slot
+        and seat.skill == was.skill
+        and seat.holder is none)
+  }
+}
+
 // No seat has changed in an interview that had begun by `now`.
 pub spec fn State.has_same_past(self, before: State, now: Moment) -> Bool {
   every id: SeatId {
@@ -151,7 +233,11 @@ pub State is saved_state.Stored {
     )
     proved require kept_begun_panels
 
-    tx.guard_rule("nobody is put over their weekly limit", rules.seats_within_limits(before, after))
+    kept_limits = tx.keeps_rule(
+      "nobody is put over their weekly limit",
+      rules.keeps_limits(before, after, tx.now),
+    )
+    proved require kept_limits
 
     tx.guard_rule(
       "a chain's moves never change, and nor does a chain that has ended",
@@ -190,9 +276,10 @@ pub State is saved_state.Stored {
       message: "The service holds at most 1,000 interviewers.",
     )
 
-    // This is proved of every change, so it isn't tested as the server runs.
+    // These are proved of every change, so they aren't tested as the server runs.
     if not tx.skips_proof {
       proved require if before.has_no_clashes() { after.has_no_clashes() }
+      proved require if before.is_within_limits(tx.now) { after.is_within_limits(tx.now) }
     }
   }
 }

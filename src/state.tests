@@ -3,7 +3,7 @@
 import ./access { Role }
 import ./booking
 import ./chain { Move }
-import ./schedule { Name }
+import ./schedule { Name, Slot }
 import ./worlds { book, hire, hour, send_away, slot }
 
 // The chain "swap" has Ann take "empty", and Bo take her seat.
@@ -103,6 +103,38 @@ test "a panel can change until its interview begins, and then it can only be can
   expect broken_rule(before, commit_swap, now: now) == expected
   expect broken_rule(before, state => send_away(edit state, "ann", 0, 11), now: now) == expected
   expect broken_rule(before, state => booking.cancel(edit state, "anns"), now: now) is none
+}
+
+const over_limit = "nobody is put over their weekly limit"
+
+// Ann has two interviews this week, at hours 10 and 20, which is her limit.
+fn with_a_full_week() -> State {
+  var state = State {}
+  hire(edit state, "ann", "coding", weekly_limit: 2)
+  book(edit state, "first", slot("c1", 10), "coding:ann")
+  book(edit state, "second", slot("c2", 20), "coding:ann")
+  state
+}
+
+// Unlike `book`, this checks nothing.
+fn force_booking(edit state: State, name: Name, at: Slot, skill: Name = "coding") {
+  state.seats.insert(("forced", 0), Seat { slot: at, skill, holder: name })
+}
+
+test "nobody gets a seat beyond their limit, even in the past" {
+  (before, now) = (with_a_full_week(), hour(each(0, 500)))
+  expect broken_rule(before, state => force_booking(edit state, "ann", slot("c3", 167)), now: now)
+    == over_limit
+  expect broken_rule(before, state => force_booking(edit state, "ann", slot("c3", 168)), now: now)
+    is none
+}
+
+test "a limit isn't lowered below a week's load until its last interview has begun" {
+  before = with_a_full_week()
+  expect broken_rule(before, state => hire(edit state, "ann", "coding design", 2)) is none
+  expect broken_rule(before, state => hire(edit state, "ann", "coding", 1), now: hour(each(0, 19)))
+    == over_limit
+  expect broken_rule(before, state => hire(edit state, "ann", "coding", 1), now: hour(20)) is none
 }
 
 test "a commit needs a lead, every confirmation and every move" {
