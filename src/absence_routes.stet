@@ -2,12 +2,13 @@
 import error
 import json { Json }
 import server/http { Request, Response }
+import server/saved_state { Tx }
 import server/verbs { Verbs }
 import ./access { Coordinator }
 import ./replanning
 import ./schedule { Absence, Name }
 import ./staffing
-import ./state { database }
+import ./state { State, database }
 import ./views
 
 pub fn add_routes(edit router: http.Router<Text>) {
@@ -25,17 +26,26 @@ data Upload is Json { absences: Batch }
 // Replies with the plan.
 fn upload(by: Coordinator, request: Request, sent: Upload) -> Response {
   database.write(request, by.caller, (state, tx) => {
-    for position, new in sent.absences {
-      absence = Absence { interviewer: new.interviewer, start: new.start, end: new.end }
-      staffing.add_absence(edit state, tx.new_id(), absence, tx.now) catch conflict {
-        fail error.with_field(conflict.to_error(), "absences[{position}].interviewer")
-      }
-    }
-
+    add_all(edit state, edit tx, sent.absences)
     state.check_room(tx.now)
     replanning.replan(edit state, edit tx)
     http.json_of(200, views.PlanView(state, tx.now))
   })
+}
+
+fn add_all(edit state: State, edit tx: Tx, absences: [NewAbsence]) {
+  claim state.only_empties_seats(old state, tx.now) and state.adds_no_load(old state)
+  claim state.only_adds_absences_around_seats(old state, tx.now)
+
+  for position, new in absences {
+    invariant state.only_empties_seats(old state, tx.now) and state.adds_no_load(old state)
+    invariant state.only_adds_absences_around_seats(old state, tx.now)
+
+    absence = Absence { interviewer: new.interviewer, start: new.start, end: new.end }
+    staffing.add_absence(edit state, tx.new_id(), absence, tx.now) catch conflict {
+      fail error.with_field(conflict.to_error(), "absences[{position}].interviewer")
+    }
+  }
 }
 
 data Wanted is http.Query { cursor: Text = "" }

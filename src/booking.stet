@@ -16,12 +16,12 @@ pub NewInterview is Json
 pub fn book_all(edit state: State, interviews: [NewInterview], time_zone: zone.Zone) {
   claim if (old state).has_no_clashes() { state.has_no_clashes() }
   claim if succeeds { only_adds_interviews(old state, state) }
-  claim state.breaks_no_limit(old state)
+  claim state.breaks_no_limit(old state) and state.seats_only_the_fit(old state)
   claim identical(state, State { ..old state, seats: state.seats })
 
   for position, interview in interviews {
     invariant only_adds_interviews(old state, state)
-    invariant state.breaks_no_limit(old state)
+    invariant state.breaks_no_limit(old state) and state.seats_only_the_fit(old state)
 
     book(edit state, interview, time_zone, "interviews[{position}]")
   }
@@ -41,7 +41,7 @@ pub spec fn only_adds_interviews(before: State, after: State) -> Bool {
 fn book(edit state: State, interview: NewInterview, time_zone: zone.Zone, path: Str) {
   claim if (old state).has_no_clashes() { state.has_no_clashes() }
   claim if succeeds { only_adds_interviews(old state, state) }
-  claim state.breaks_no_limit(old state)
+  claim state.breaks_no_limit(old state) and state.seats_only_the_fit(old state)
 
   NewInterview { id, candidate, start, end, seats } = interview
   if not (start < end and end - start <= longest_interview) {
@@ -67,7 +67,7 @@ fn book(edit state: State, interview: NewInterview, time_zone: zone.Zone, path: 
   for number, seat in seats {
     invariant if (old state).has_no_clashes() { state.has_no_clashes() }
     invariant only_adds_interviews(old state, state)
-    invariant state.breaks_no_limit(old state)
+    invariant state.breaks_no_limit(old state) and state.seats_only_the_fit(old state)
     invariant if number > 0 { state.seats.row((id, 0))?.slot == slot }
 
     spec earlier = state

@@ -28,7 +28,7 @@ pub fn commit(edit state: State, id: Str, now: Moment) {
   }
 
   claim state.has_same_past(old state, now)
-  claim state.breaks_no_limit(old state)
+  claim state.breaks_no_limit(old state) and state.seats_only_the_fit(old state)
 
   var chain = answers.open_chain(state, id, now)
   if chain.unconfirmed_moves() > 0 {
@@ -68,16 +68,16 @@ fn make_moves(edit state: State, moves: [Move]) {
   }
 
   claim keeps_other_seats(old state, state, moves)
-  claim state.breaks_no_limit(old state)
+  claim state.breaks_no_limit(old state) and state.seats_only_the_fit(old state)
 
   for move in moves {
-    invariant state.breaks_no_limit(old state)
+    invariant state.breaks_no_limit(old state) and state.seats_only_the_fit(old state)
 
     staffing.vacate(edit state, move.seat)
   }
 
   for done, move in moves {
-    invariant state.breaks_no_limit(old state)
+    invariant state.breaks_no_limit(old state) and state.seats_only_the_fit(old state)
     invariant every i in 0..done {
       state.seats.row(moves[i].seat)?.holder == moves[i].interviewer
     }

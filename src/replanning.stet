@@ -14,11 +14,14 @@ pub fn replan(edit state: State, edit tx: Tx, focus: Str? = none) {
   claim identical(state.seats, old state.seats)
     and identical(state.interviewers, old state.interviewers)
     and identical(state.absences, old state.absences)
+    and only_proposes(old state, state)
 
   var board = Board(state, tx.now), kept = Map<Size, Kept>(), settled = Set<Size>()
 
   // If two chains no longer fit together, the one that's closer to being committed is kept.
   for (id, chain) in state.proposed_chains().sorted_by(row => row.1.unconfirmed_moves()) {
+    invariant only_proposes(old state, state)
+
     if board.steps_for(chain.moves) is some(steps) {
       board.hold(steps)
       kept[steps[0].seat] = Kept { id, steps }
@@ -30,6 +33,8 @@ pub fn replan(edit state: State, edit tx: Tx, focus: Str? = none) {
 
   unfilled = planner.plan(edit board, settled, focus)
   for seat, steps in board.chains {
+    invariant only_proposes(old state, state)
+
     if kept.get(seat) is some(earlier) {
       if earlier.steps == steps { continue }
       mark_outdated(edit state, earlier.id)
@@ -39,6 +44,17 @@ pub fn replan(edit state: State, edit tx: Tx, focus: Str? = none) {
   }
 
   save_unfilled(edit state, board, unfilled)
+}
+
+// Each chain is as it was, or has been outdated, or is new and has no answers.
+pub spec fn only_proposes(before: State, after: State) -> Bool {
+  every id: Text {
+    match (before.chains.row(id), after.chains.row(id)) {
+      (some(was), some(chain)) => chain == was or chain == Chain { ..was, status: :outdated }
+      (none, some(chain)) => chain.confirmed_by.is_empty() and chain.status is :proposed | :outdated
+      (was, none) => was is none
+    }
+  }
 }
 
 fn mark_outdated(edit state: State, id: Str) {

@@ -4,7 +4,7 @@
 // They're `inline` so that a route's proof can follow each row into them.
 import ./access { Role }
 import ./schedule { Seat, SeatId }
-import ./staffing { is_within_limit, upcoming_seats }
+import ./staffing { has_fit_holder, is_within_limit, seats_during, upcoming_seats }
 import ./state { State }
 
 // Interviews
@@ -67,6 +67,30 @@ pub inline fn keeps_limits(before: State, after: State, time: Moment) -> Bool {
   given_seats_fit and after.interviewers.all_changes(before.interviewers, (name, _, _) => {
     upcoming_seats(after, name, time).all(id => is_within_limit(after, id))
   })
+}
+
+// This can be broken by giving someone a seat, by taking a skill away, or by saving an absence.
+// The last two don't reach an interview that has begun.
+pub inline fn keeps_holders_fit(before: State, after: State, time: Moment) -> Bool {
+  given_seats_fit = after.seats.all_changes(before.seats, (id, was, now) => {
+    was?.holder == now?.holder or has_fit_holder(after, id)
+  })
+
+  skills_fit = after.interviewers.all_changes(before.interviewers, (name, _, now) => {
+    upcoming_seats(after, name, time).all(id => {
+      now is some(interviewer)
+        and after.seats.get(id) is some(seat)
+        and interviewer.skills.has(seat.skill)
+    })
+  })
+
+  absences_fit = after.absences.all_changes(before.absences, (_, _, now) => {
+    now is not some(absence)
+      or seats_during(after, absence.interviewer, absence.start, absence.end)
+        .all(id => after.seats.get(id) is some(seat) and seat.slot.start <= time)
+  })
+
+  given_seats_fit and skills_fit and absences_fit
 }
 
 pub inline fn keeps_accounts(before: State, after: State) -> Bool {

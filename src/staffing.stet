@@ -27,12 +27,11 @@ pub fn Conflict.to_error(self) -> error.Error { error.conflict("{describe(self)}
 pub fn assign(edit state: State, id: SeatId, name: Name) {
   claim if (old state).has_no_clashes() { state.has_no_clashes() }
   claim state.breaks_no_limit(old state)
+  claim state.seats_only_the_fit(old state)
   claim if succeeds {
     state.seats.row(id) is some(seat)
       and seat.holder == name
-      and state.interviewers.row(name) is some(interviewer)
-      and interviewer.skills.has(seat.skill)
-      and is_present(state, name, seat.slot)
+      and state.fits_holder(seat)
       and state.fits_limit(seat)
   }
 
@@ -53,21 +52,22 @@ fn conflict(state: State, name: Text, skill: Name, slot: Slot) -> Conflict? {
     return :same_candidate
   }
 
-  if is_booked(state, name, slot) { return :double_booked }
+  if not seats_during(state, name, slot.start, slot.end).is_empty() { return :double_booked }
   if load(state, name, slot.week) >= interviewer.weekly_limit { return :over_limit }
   none
 }
 
-spec fn is_present(state: State, name: Str, slot: Slot) -> Bool {
-  every id: Text {
-    if state.absences.row(id) is some(absence) and absence.interviewer == name {
-      absence.end <= slot.start or slot.end <= absence.start
-    }
-  }
+pub fn has_fit_holder(state: State, id: SeatId) -> Bool {
+  claim result == if state.seats.row(id) is some(seat) { state.fits_holder(seat) } else { true }
+
+  seat = state.seats.get(id) else return true
+  name = seat.holder else return true
+  interviewer = state.interviewers.get(name) else return false
+  interviewer.skills.has(seat.skill) and not is_absent(state, name, seat.slot)
 }
 
 fn is_absent(state: State, name: Str, slot: Slot) -> Bool {
-  claim if not result { is_present(state, name, slot) }
+  claim result == not state.is_present(name, slot)
 
   not_over =
     state.absences.all_by(it => it.interviewer).under(name).after((name, slot.start)).to_list()
@@ -84,26 +84,40 @@ fn is_absent(state: State, name: Str, slot: Slot) -> Bool {
   not_over.any(((_, absence)) => slot.overlaps(absence.start, absence.end))
 }
 
-fn is_booked(state: State, name: Str, slot: Slot) -> Bool {
-  claim if not result {
-    every id: SeatId {
-      if state.seats.row(id) is some(seat) and seat.holder == name {
-        seat.slot.end <= slot.start or slot.end <= seat.slot.start
-      }
+// Someone's seats that overlap a period.
+pub fn seats_during(state: State, name: Str, start: Moment, end: Moment) -> List<SeatId> {
+  claim every id in result {
+    state.seats.row(id) is some(seat)
+      and seat.holder == name
+      and start < seat.slot.end
+      and seat.slot.start < end
+  }
+
+  claim every id: SeatId {
+    if state.seats.row(id) is some(seat)
+        and seat.holder == name
+        and start < seat.slot.end
+        and seat.slot.start < end {
+      result.has(id)
     }
   }
 
-  seats_near(state, name, slot.start, slot.end)
-    .any(((_, seat)) => seat.slot.overlaps(slot.start, slot.end))
-}
-
-// Someone's seats that start at a time from which they could overlap this period.
-fn seats_near(state: State, name: Str, start: Moment, end: Moment) -> List<(SeatId, Seat)> {
-  state.seats
+  nearby = state.seats
     .all_by(it => it.holder)
     .from((name, start - longest_interview))
     .before((name, end))
-    .to_list()
+    .keys()
+  prove every id in nearby { state.seats.row(id)?.holder == name }
+  prove every id: SeatId {
+    if state.seats.row(id) is some(seat)
+        and seat.holder == name
+        and start < seat.slot.end
+        and seat.slot.start < end {
+      nearby.has(id)
+    }
+  }
+
+  nearby.filter(id => state.seats.get(id) is some(seat) and seat.slot.overlaps(start, end))
 }
 
 // How many interviews someone has in a week.
@@ -151,14 +165,19 @@ pub fn save_interviewer(edit state: State, name: Name, interviewer: Interviewer,
   claim if succeeds {
     every id: SeatId {
       if state.seats.row(id) is some(seat) and seat.holder == name and now < seat.slot.start {
-        state.fits_limit(seat)
+        state.fits_limit(seat) and interviewer.skills.has(seat.skill)
       }
     }
   }
 
   state.interviewers.put(name, interviewer)
-  for id in upcoming_seats(state, name, now) {
+  upcoming = upcoming_seats(state, name, now)
+  for done, id in upcoming {
     invariant state.only_empties_seats(old state, now) and state.adds_no_load(old state)
+    invariant every i in 0..done {
+      state.seats.row(upcoming[i]) is some(seat)
+        and (seat.holder is none or interviewer.skills.has(seat.skill))
+    }
 
     if state.seats.get(id) is some(seat) and not interviewer.skills.has(seat.skill) {
       vacate(edit state, id)
@@ -174,16 +193,21 @@ pub fn save_interviewer(edit state: State, name: Name, interviewer: Interviewer,
 // interview that it touches and that hasn't begun.
 pub fn add_absence(edit state: State, id: Str, absence: Absence, now: Moment) {
   claim state.only_empties_seats(old state, now) and state.adds_no_load(old state)
+  claim state.only_adds_absences_around_seats(old state, now)
 
   Absence { interviewer: name, start, end } = absence
   if not state.interviewers.has(name) { fail Conflict.not_an_interviewer }
   if state.absences.all_with_key(it => it.interviewer, (name, end)).values().has(absence) { return }
 
   state.absences.insert(id, absence)
-  for (seat_id, seat) in seats_near(state, name, start, end) {
+  touched = seats_during(state, name, start, end)
+  for done, seat_id in touched {
     invariant state.only_empties_seats(old state, now) and state.adds_no_load(old state)
+    invariant every i in 0..done { not state.holds_upcoming(name, touched[i], now) }
 
-    if now < seat.slot.start and seat.slot.overlaps(start, end) { vacate(edit state, seat_id) }
+    if state.seats.get(seat_id) is some(seat) and now < seat.slot.start {
+      vacate(edit state, seat_id)
+    }
   }
 }
 

@@ -4,7 +4,7 @@ import server/saved_state { Tx }
 import server/store
 import ./chain { Chain, Reason }
 import ./rules
-import ./schedule { Absence, Interviewer, Seat, SeatId }
+import ./schedule { Absence, Interviewer, Seat, SeatId, Slot }
 
 // Planning reads all of these in one change, which has about a second. test/largest.stet tries
 // them.
@@ -172,18 +172,44 @@ pub spec fn State.is_within_limits(self, now: Moment) -> Bool {
   }
 }
 
-// A new server is within its limits, and time passing can't change that.
-pub proof fn limits_hold_between_changes(state: State, now: Moment, later: Moment) {
-  claim State {}.is_within_limits(now)
-  claim if state.is_within_limits(now) and now <= later { state.is_within_limits(later) }
-}
-
 // A seat that's over its holder's limit was already there, and already over it.
 pub spec fn State.breaks_no_limit(self, before: State) -> Bool {
   every id: SeatId {
     if @seats.row(id) is some(seat) and not @fits_limit(seat) {
       before.seats.row(id) == seat and not before.fits_limit(seat)
     }
+  }
+}
+
+// Whether `name` has no absence that touches the slot.
+pub spec fn State.is_present(self, name: Str, slot: Slot) -> Bool {
+  every id: Text {
+    if @absences.row(id) is some(absence) and absence.interviewer == name {
+      absence.end <= slot.start or slot.end <= absence.start
+    }
+  }
+}
+
+// Whether a seat's holder, if it has one, has its skill and isn't absent for it.
+pub spec fn State.fits_holder(self, seat: Seat) -> Bool {
+  if seat.holder is some(name) {
+    @interviewers.row(name) is some(interviewer)
+      and interviewer.skills.has(seat.skill)
+      and @is_present(name, seat.slot)
+  }
+}
+
+// Nobody has an upcoming seat that they aren't qualified for, or are absent for.
+pub spec fn State.has_fit_holders(self, now: Moment) -> Bool {
+  every id: SeatId {
+    if @seats.row(id) is some(seat) and now < seat.slot.start { @fits_holder(seat) }
+  }
+}
+
+// A seat that's new or has changed fits its holder.
+pub spec fn State.seats_only_the_fit(self, before: State) -> Bool {
+  every id: SeatId {
+    if @seats.row(id) is some(seat) and before.seats.row(id) != seat { @fits_holder(seat) }
   }
 }
 
@@ -200,11 +226,35 @@ pub spec fn State.only_empties_seats(self, before: State, now: Moment) -> Bool {
   }
 }
 
+// No absence is lost, and a new one touches no upcoming seat of its interviewer's.
+pub spec fn State.only_adds_absences_around_seats(self, before: State, now: Moment) -> Bool {
+  every id: Text {
+    @absences.row(id) == before.absences.row(id)
+      or (before.absences.row(id) is none
+        and @absences.row(id) is some(absence)
+        and every seat_id: SeatId {
+          if @seats.row(seat_id) is some(seat)
+              and seat.holder == absence.interviewer
+              and now < seat.slot.start {
+            absence.end <= seat.slot.start or seat.slot.end <= absence.start
+          }
+        })
+  }
+}
+
 // No seat has changed in an interview that had begun by `now`.
 pub spec fn State.has_same_past(self, before: State, now: Moment) -> Bool {
   every id: SeatId {
     if before.seats.row(id) is some(seat) and seat.slot.start <= now { @seats.row(id) == seat }
   }
+}
+
+// Every change keeps these true. So does a new server, and so does time passing.
+pub proof fn upcoming_seats_start_and_stay_proper(state: State, now: Moment, later: Moment) {
+  require now <= later
+  claim State {}.is_within_limits(now) and State {}.has_fit_holders(now)
+  claim if state.is_within_limits(now) { state.is_within_limits(later) }
+  claim if state.has_fit_holders(now) { state.has_fit_holders(later) }
 }
 
 pub const database = saved_state.Database<State>.new()
@@ -238,6 +288,12 @@ pub State is saved_state.Stored {
       rules.keeps_limits(before, after, tx.now),
     )
     proved require kept_limits
+
+    kept_holders_fit = tx.keeps_rule(
+      "nobody has a seat that they aren't qualified for, or are absent for",
+      rules.keeps_holders_fit(before, after, tx.now),
+    )
+    proved require kept_holders_fit
 
     tx.guard_rule(
       "a chain's moves never change, and nor does a chain that has ended",
@@ -280,6 +336,7 @@ pub State is saved_state.Stored {
     if not tx.skips_proof {
       proved require if before.has_no_clashes() { after.has_no_clashes() }
       proved require if before.is_within_limits(tx.now) { after.is_within_limits(tx.now) }
+      proved require if before.has_fit_holders(tx.now) { after.has_fit_holders(tx.now) }
     }
   }
 }

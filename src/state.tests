@@ -3,7 +3,7 @@
 import ./access { Role }
 import ./booking
 import ./chain { Move }
-import ./schedule { Name, Slot }
+import ./schedule { Absence, Name }
 import ./worlds { book, hire, hour, send_away, slot }
 
 // The chain "swap" has Ann take "empty", and Bo take her seat.
@@ -135,6 +135,48 @@ test "a limit isn't lowered below a week's load until its last interview has beg
   expect broken_rule(before, state => hire(edit state, "ann", "coding", 1), now: hour(each(0, 19)))
     == over_limit
   expect broken_rule(before, state => hire(edit state, "ann", "coding", 1), now: hour(20)) is none
+}
+
+const unfit = "nobody has a seat that they aren't qualified for, or are absent for"
+
+// Unlike `send_away`, this empties no seat.
+fn force_absence(edit state: State, start: Moment, end: Moment) {
+  state.absences.put("forced", Absence { interviewer: "ann", start, end })
+}
+
+test "nobody is given a seat that they can't take, even in the past" {
+  var before = with_a_panel()
+  send_away(edit before, "ann", 20, 21)
+  now = hour(each(0, 500))
+  expect broken_rule(before, state => force_booking(edit state, "ann", slot("c2", 21)), now: now)
+    is none
+  expect broken_rule(before, state => force_booking(edit state, "ann", slot("c2", 20)), now: now)
+    == unfit
+  expect broken_rule(
+    before,
+    state => force_booking(edit state, "ann", slot("c2", 21), "systems"),
+    now: now,
+  ) == unfit
+}
+
+test "a lost skill or a new absence can't leave someone in a seat that's to come" {
+  before = with_a_panel()
+  now = each(hour(10) - 1ms, hour(10))
+  expected: Text? = if now < hour(10) { unfit } else { none }
+  expect broken_rule(before, state => hire(edit state, "ann", "design"), now: now) == expected
+  expect broken_rule(before, state => hire(edit state, "ann", "coding"), now: now) is none
+
+  (start, end) = each((hour(0), hour(10) + 1ms), (hour(11) - 1ms, hour(99)), (hour(-99), hour(99)))
+  expect broken_rule(before, state => force_absence(edit state, start, end), now: now) == expected
+}
+
+test "an absence may end as a seat begins, but can't then be made longer" {
+  var before = with_a_panel()
+  expect broken_rule(before, state => force_absence(edit state, hour(9), hour(10))) is none
+  expect broken_rule(before, state => force_absence(edit state, hour(11), hour(12))) is none
+
+  force_absence(edit before, hour(9), hour(10))
+  expect broken_rule(before, state => force_absence(edit state, hour(9), hour(11))) == unfit
 }
 
 test "a commit needs a lead, every confirmation and every move" {
