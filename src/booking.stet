@@ -15,32 +15,35 @@ pub NewInterview is Json
 // A failure names its field, as in "interviews[2].seats[0]", and the caller has to discard `state`.
 pub fn book_all(edit state: State, interviews: [NewInterview], time_zone: zone.Zone) {
   claim if (old state).has_no_clashes() { state.has_no_clashes() }
-  claim if succeeds { only_adds_interviews(old state, state) }
+  claim if succeeds { only_adds_interviews(old state, state, time_zone) }
   claim state.breaks_no_limit(old state) and state.seats_only_the_fit(old state)
   claim identical(state, State { ..old state, seats: state.seats })
 
   for position, interview in interviews {
-    invariant only_adds_interviews(old state, state)
+    invariant only_adds_interviews(old state, state, time_zone)
     invariant state.breaks_no_limit(old state) and state.seats_only_the_fit(old state)
 
     book(edit state, interview, time_zone, "interviews[{position}]")
   }
 }
 
-// Every seat stays as it was, and a new one is in a new interview, at the time of its first seat.
-pub spec fn only_adds_interviews(before: State, after: State) -> Bool {
+// Every seat stays as it was, and a new one is in a new interview, at the time of its first seat
+// and in the week of that time.
+pub spec fn only_adds_interviews(before: State, after: State, time_zone: zone.Zone) -> Bool {
   every id: SeatId {
     if before.seats.row(id) is some(seat) {
       after.seats.row(id) == seat
     } else if after.seats.row(id) is some(seat) {
-      before.seats.count_in(:under(id.0)) == 0 and after.seats.row((id.0, 0))?.slot == seat.slot
+      before.seats.count_in(:under(id.0)) == 0
+        and after.seats.row((id.0, 0))?.slot == seat.slot
+        and seat.slot.week == week_of(seat.slot.start, time_zone)
     }
   }
 }
 
 fn book(edit state: State, interview: NewInterview, time_zone: zone.Zone, path: Str) {
   claim if (old state).has_no_clashes() { state.has_no_clashes() }
-  claim if succeeds { only_adds_interviews(old state, state) }
+  claim if succeeds { only_adds_interviews(old state, state, time_zone) }
   claim state.breaks_no_limit(old state) and state.seats_only_the_fit(old state)
 
   NewInterview { id, candidate, start, end, seats } = interview
@@ -66,7 +69,7 @@ fn book(edit state: State, interview: NewInterview, time_zone: zone.Zone, path: 
 
   for number, seat in seats {
     invariant if (old state).has_no_clashes() { state.has_no_clashes() }
-    invariant only_adds_interviews(old state, state)
+    invariant only_adds_interviews(old state, state, time_zone)
     invariant state.breaks_no_limit(old state) and state.seats_only_the_fit(old state)
     invariant if number > 0 { state.seats.row((id, 0))?.slot == slot }
 

@@ -2,8 +2,9 @@
 // those next to them, and share with the routes only lookups that are proved to be exact.
 //
 // They're `inline` so that a route's proof can follow each row into them.
+import zone
 import ./access { Role }
-import ./schedule { Seat, SeatId }
+import ./schedule { Seat, SeatId, week_of }
 import ./staffing { has_fit_holder, is_within_limit, seats_during, upcoming_seats }
 import ./state { State }
 
@@ -26,7 +27,16 @@ pub inline fn keeps_panels_whole(before: State, after: State) -> Bool {
   })
 }
 
-// Such an interview may still be booked or canceled, which `keeps_panels_whole` covers.
+// A seat keeps the week that it's booked with, even if the server is later given another zone.
+pub inline fn books_right_weeks(before: State, after: State, time_zone: zone.Zone) -> Bool {
+  after.seats.all_changes(before.seats, (_, was, now) => {
+    was is not none
+      or now is not some(seat)
+      or seat.slot.week == week_of(seat.slot.start, time_zone)
+  })
+}
+
+// An interview that has begun may still be booked or canceled, which `keeps_panels_whole` covers.
 pub inline fn keeps_begun_panels(before: State, after: State, time: Moment) -> Bool {
   after.seats.all_changes(before.seats, (_, was, now) => {
     was is not some(earlier) or now is none or time < earlier.slot.start

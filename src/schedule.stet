@@ -41,6 +41,15 @@ pub data Absence { interviewer: Name, start: Moment, end: Moment } where start <
 
 // Numbers the weeks, which run from Monday to Sunday in `time_zone`.
 pub fn week_of(moment: Moment, time_zone: zone.Zone) -> Int {
+  // By the zone's clocks, week 1 is the seven days from Monday, January 5, 1970.
+  claim 0
+    <= ms_since_first_monday(moment, time_zone) - (result - 1) * 7 * 86_400_000
+    < 7 * 86_400_000
+
   day = (moment.ms() + time_zone.offset_at(moment).seconds * 1_000).floor_div(86_400_000)
   (day + 3).floor_div(7)  // Day 0 was a Thursday.
+}
+
+spec fn ms_since_first_monday(moment: Moment, time_zone: zone.Zone) -> Int {
+  moment.ms() + time_zone.offset_at(moment).seconds * 1_000 - 4 * 86_400_000
 }

@@ -2,6 +2,8 @@
 part state_specs
 
 import error
+import settings
+import zone
 import server/saved_state { Tx }
 import server/store
 import ./chain { Chain, Reason }
@@ -123,6 +125,12 @@ pub State is saved_state.Stored {
       rules.keeps_panels_whole(before, after),
     )
     proved require kept_panels
+
+    kept_weeks = tx.keeps_rule(
+      "an interview counts in the week that it starts",
+      rules.books_right_weeks(before, after, settings.Given<zone.Zone>.get()),
+    )
+    proved require kept_weeks
 
     kept_begun_panels = tx.keeps_rule(
       "an interview that has begun keeps its panel",

@@ -1,10 +1,14 @@
 // These tests break each rule in `State.rules` on purpose. The routes never do, so nothing else
 // would notice if a rule were weakened or removed.
+import settings
+import zone
 import ./access { Role }
 import ./booking
 import ./chain { Move }
 import ./schedule { Absence, Name }
 import ./worlds { book, hire, hour, send_away, slot }
+
+with settings.Given = settings.give(zone.Zone.new_utc())
 
 // The chain "swap" has Ann take "empty", and Bo take her seat.
 fn with_a_chain(confirmed_by: List<Name>) -> State {
@@ -127,6 +131,13 @@ test "nobody gets a seat beyond their limit, even in the past" {
     == over_limit
   expect broken_rule(before, state => force_booking(edit state, "ann", slot("c3", 168)), now: now)
     is none
+}
+
+test "a seat can't get past a limit by being stored under another week" {
+  at = slot("c3", 30)
+  misfiled = Slot { ..at, week: at.week + each(-1, 1) }
+  expect broken_rule(with_a_full_week(), state => force_booking(edit state, "ann", misfiled))
+    == "an interview counts in the week that it starts"
 }
 
 test "a limit isn't lowered below a week's load until its last interview has begun" {
