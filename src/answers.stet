@@ -41,7 +41,11 @@ pub fn rule_out(edit state: State, id: Str, name: Name, ending: Ending, now: Mom
     fail error.conflict("the chain doesn't ask that person", code: "not_asked")
   }
 
-  for move in chain.moves {
+  for done, move in chain.moves {
+    invariant every earlier in chain.moves[..done] {
+      earlier.interviewer != name or state.ruled_out.row((earlier.seat.0, name)) is not none
+    }
+
     if move.interviewer == name { state.ruled_out.put((move.seat.0, name), now) }
   }
 

@@ -27,6 +27,15 @@ pub fn commit(edit state: State, id: Str, now: Moment) {
     }
   }
 
+  // Nobody gets a seat in an interview that they declined.
+  claim if succeeds {
+    every seat: SeatId {
+      state.seats.row(seat) == (old state).seats.row(seat)
+        or (state.seats.row(seat)?.holder is some(name)
+          and state.ruled_out.row((seat.0, name)) is none)
+    }
+  }
+
   claim state.has_same_past(old state, now)
   claim state.breaks_no_limit(old state) and state.seats_only_the_fit(old state)
 
@@ -37,6 +46,13 @@ pub fn commit(edit state: State, id: Str, now: Moment) {
 
   if not is_as_offered(state, chain.moves) {
     fail error.conflict("the chain's seats have changed", code: "outdated")
+  }
+
+  if chain.moves.any(move => state.ruled_out.has((move.seat.0, move.interviewer))) {
+    fail error.conflict(
+      "someone in the chain has been ruled out of their interview",
+      code: "outdated",
+    )
   }
 
   make_moves(edit state, chain.moves) catch conflict { fail conflict.to_error() }

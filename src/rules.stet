@@ -4,6 +4,7 @@
 // They're `inline` so that a route's proof can follow each row into them.
 import zone
 import ./access { Role }
+import ./chain { Chain }
 import ./schedule { Seat, SeatId, week_of }
 import ./staffing { has_fit_holder, is_within_limit, seats_during, upcoming_seats }
 import ./state { State }
@@ -151,5 +152,59 @@ fn commits_move(before: State, after: State, seat: SeatId, name: Str) -> Bool {
   before.chains.all_with_key(it => it.interviewer, name).to_list().any(((id, chain)) => {
     after.chains.get(id)?.status == :committed
       and chain.moves.any(move => move.seat == seat and move.interviewer == name)
+  })
+}
+
+// Declines
+
+pub inline fn declines_only_for(account: Str, before: State, after: State) -> Bool {
+  after.chains.all_changes(before.chains, (_, _, now) => {
+    now is not some(chain)
+      or chain.status is not :declined
+      or (chain.ruled_out is some(name) and before.interviewers.get(name)?.account == account)
+  })
+}
+
+// Whoever a chain is declined by, or withdrawn from, is ruled out of each interview that it offered
+// them, until that's canceled.
+pub inline fn remembers_declines(before: State, after: State) -> Bool {
+  records_them = after.chains.all_changes(before.chains, (_, _, now) => {
+    now is not some(chain)
+      or chain.status is not :declined | :withdrawn
+      or (chain.ruled_out is some(name) and chain.moves.all(move => {
+        move.interviewer != name or after.ruled_out.has((move.seat.0, name))
+      }))
+  })
+
+  records_them and after.ruled_out.all_changes(before.ruled_out, (key, _, now) => {
+    now is not none or after.seats.count_under(key.0) == 0
+  })
+}
+
+// This can be broken by proposing a chain, or by ruling someone out while another still asks them.
+pub inline fn offers_nothing_declined(before: State, after: State) -> Bool {
+  new_offers_fit = after.chains.all_changes(before.chains, (_, _, now) => {
+    now is not some(chain) or chain.status is not :proposed or asks_nobody_ruled_out(after, chain)
+  })
+
+  new_offers_fit and after.ruled_out.all_changes(before.ruled_out, (key, _, now) => {
+    now is none
+      or after.chains
+        .all_with_key(it => it.interviewer, key.1)
+        .values()
+        .all(chain => asks_nobody_ruled_out(after, chain))
+  })
+}
+
+fn asks_nobody_ruled_out(state: State, chain: Chain) -> Bool {
+  not chain.moves.any(move => state.ruled_out.has((move.seat.0, move.interviewer)))
+}
+
+pub inline fn seats_nobody_ruled_out(before: State, after: State) -> Bool {
+  after.seats.all_changes(before.seats, (id, was, now) => {
+    was is none
+      or now?.holder is not some(name)
+      or was?.holder == name
+      or not after.ruled_out.has((id.0, name))
   })
 }

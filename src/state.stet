@@ -161,6 +161,29 @@ pub State is saved_state.Stored {
     )
     proved require kept_own_confirmations
 
+    kept_own_declines = tx.keeps_rule(
+      "nobody declines for someone else",
+      rules.declines_only_for(tx.user_id, before, after),
+    )
+    proved require kept_own_declines
+
+    kept_declines = tx.keeps_rule(
+      "a decline is remembered until its interview is canceled",
+      rules.remembers_declines(before, after),
+    )
+    proved require kept_declines
+
+    kept_out = tx.keeps_rule(
+      "nobody is moved into an interview that they declined",
+      rules.seats_nobody_ruled_out(before, after),
+    )
+    proved require kept_out
+
+    tx.guard_rule(
+      "nobody is offered an interview that they declined",
+      rules.offers_nothing_declined(before, after),
+    )
+
     tx.guard_rule(
       "a chain is committed whole, by a lead, once it's confirmed",
       rules.commits_whole(before, after, tx.role),

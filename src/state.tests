@@ -3,8 +3,10 @@
 import settings
 import zone
 import ./access { Role }
+import ./answers
 import ./booking
 import ./chain { Move }
+import ./committing
 import ./schedule { Absence, Name }
 import ./worlds { book, hire, hour, send_away, slot }
 
@@ -235,4 +237,56 @@ test "what people confirmed can't be changed, and a chain that has ended stays e
   var declined = with_a_chain(["ann", "bo"])
   _ = declined.chains.update("swap", chain => chain.status = :declined)
   expect not is_allowed(declined, "lee", :lead, commit_swap)
+}
+
+fn decline_for_bo(edit state: State) {
+  answers.rule_out(edit state, "swap", "bo", :declined, hour(0)) catch _ { panic("Bo can decline") }
+}
+
+fn rule_out_bo(edit state: State) { state.ruled_out.put(("anns", "bo"), hour(0)) }
+
+fn propose_again(edit state: State) {
+  chain = state.chains.get("swap") else panic("no such chain")
+  state.chains.insert("again", Chain { moves: chain.moves })
+}
+
+test "only Bo declines for Bo" {
+  expect broken_rule(with_a_chain([]), decline_for_bo, "bo", :interviewer) is none
+  expect broken_rule(with_a_chain([]), decline_for_bo, each("ann", "lee", ""), :admin)
+    == "nobody declines for someone else"
+}
+
+const forgotten = "a decline is remembered until its interview is canceled"
+
+test "a chain can't be declined or withdrawn without ruling that person out" {
+  ending = each(answers.Ending.all)
+  broken = broken_rule(with_a_chain([]), state => {
+    answers.rule_out(edit state, "swap", "bo", ending, hour(0))
+    state.ruled_out.remove(("anns", "bo"))
+  }, "bo")
+
+  expect broken == forgotten
+}
+
+test "someone who declined stays out of that interview until it's canceled" {
+  var declined = with_a_chain([])
+  decline_for_bo(edit declined)
+  expect broken_rule(declined, state => state.ruled_out.remove(("anns", "bo"))) == forgotten
+  expect broken_rule(declined, state => booking.cancel(edit state, "anns")) is none
+}
+
+test "nobody has an offer, new or old, for an interview that they declined" {
+  var declined = with_a_chain([])
+  expect broken_rule(declined, propose_again) is none
+  decline_for_bo(edit declined)
+  expect broken_rule(declined, propose_again) == "nobody is offered an interview that they declined"
+  expect broken_rule(with_a_chain([]), rule_out_bo)
+    == "nobody is offered an interview that they declined"
+}
+
+test "a confirmed chain doesn't move someone into an interview that they declined" {
+  var before = with_a_chain(["ann", "bo"])
+  rule_out_bo(edit before)
+  expect broken_rule(before, commit_swap) == "nobody is moved into an interview that they declined"
+  expect committing.commit(edit before, "swap", hour(0)) fails error.Error { status: 409, .. }
 }
