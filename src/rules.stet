@@ -6,7 +6,7 @@ import zone
 import ./access { Role }
 import ./chain { Chain }
 import ./schedule { Seat, SeatId, week_of }
-import ./staffing { has_fit_holder, is_within_limit, seats_during, upcoming_seats }
+import ./staffing { has_fit_holder, is_absent, is_within_limit, seats_during, upcoming_seats }
 import ./state { State }
 
 // Interviews
@@ -54,16 +54,9 @@ pub inline fn keeps_seats_filled(before: State, after: State) -> Bool {
 }
 
 // Whether `name` lacks the seat's skill, or is absent for some of its time.
-fn has_dropped_out(state: State, name: Str, seat: Seat) -> Bool {
-  if state.interviewers.get(name) is some(it) and not it.skills.has(seat.skill) { return true }
-  for row in state.absences
-      .all_by(it => it.interviewer)
-      .under(name)
-      .after((name, seat.slot.start)) {
-    if row.value().start < seat.slot.end { return true }
-  }
-
-  false
+inline fn has_dropped_out(state: State, name: Str, seat: Seat) -> Bool {
+  (state.interviewers.get(name) is some(it) and not it.skills.has(seat.skill))
+    or is_absent(state, name, seat.slot)
 }
 
 // Interviewers

@@ -66,7 +66,7 @@ pub fn has_fit_holder(state: State, id: SeatId) -> Bool {
   interviewer.skills.has(seat.skill) and not is_absent(state, name, seat.slot)
 }
 
-fn is_absent(state: State, name: Str, slot: Slot) -> Bool {
+pub fn is_absent(state: State, name: Str, slot: Slot) -> Bool {
   claim result == not state.is_present(name, slot)
 
   not_over =

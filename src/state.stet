@@ -194,10 +194,11 @@ pub State is saved_state.Stored {
       rules.moves_by_chain(before, after),
     )
 
-    tx.guard_rule(
+    kept_seats_filled = tx.keeps_rule(
       "a seat that's properly filled is never emptied",
       rules.keeps_seats_filled(before, after),
     )
+    proved require kept_seats_filled
 
     tx.guard_rule(
       "an interviewer stays with their own account",

@@ -217,6 +217,17 @@ test "a seat is emptied only when its holder drops out" {
   })
 }
 
+test "a seat is emptied for the loss of its own skill, and not of another" {
+  kept = each("coding", "design")
+  broken = broken_rule(with_a_panel(), state => {
+    hire(edit state, "ann", kept)
+    set_holder(edit state, "panel", none)
+  })
+
+  expect broken
+    == if kept == "coding" { "a seat that's properly filled is never emptied" } else { none }
+}
+
 fn confirm_for_bo(edit state: State) {
   _ = state.chains.update("swap", chain => chain.confirmed_by.push("bo"))
 }

@@ -68,6 +68,11 @@ pub spec fn State.fits_holder(self, seat: Seat) -> Bool {
   }
 }
 
+pub spec fn State.has_dropped_out(self, name: Str, seat: Seat) -> Bool {
+  (@interviewers.row(name) is some(interviewer) and not interviewer.skills.has(seat.skill))
+    or not @is_present(name, seat.slot)
+}
+
 // Nobody has an upcoming seat that they aren't qualified for, or are absent for.
 pub spec fn State.has_fit_holders(self, now: Moment) -> Bool {
   every id: SeatId {
@@ -108,7 +113,7 @@ pub spec fn State.seats_only_the_fit(self, before: State) -> Bool {
   }
 }
 
-// Each seat is as it was, unless it's still to come and has been emptied.
+// Each seat is as it was, unless it's still to come and its holder has dropped out of it.
 pub spec fn State.only_empties_seats(self, before: State, now: Moment) -> Bool {
   every id: SeatId {
     @seats.row(id) == before.seats.row(id)
@@ -117,7 +122,9 @@ pub spec fn State.only_empties_seats(self, before: State, now: Moment) -> Bool {
         and now < was.slot.start
         and seat.slot == was.slot
         and seat.skill == was.skill
-        and seat.holder is none)
+        and seat.holder is none
+        and was.holder is some(name)
+        and @has_dropped_out(name, was))
   }
 }
 
