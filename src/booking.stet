@@ -17,7 +17,7 @@ pub fn book_all(edit state: State, interviews: [NewInterview], time_zone: zone.Z
   claim if (old state).has_no_clashes() { state.has_no_clashes() }
   claim if succeeds { only_adds_interviews(old state, state, time_zone) }
   claim state.breaks_no_limit(old state) and state.seats_only_the_fit(old state)
-  claim identical(state, State { ..old state, seats: state.seats })
+  claim identical(state.chains, old state.chains)
 
   for position, interview in interviews {
     invariant only_adds_interviews(old state, state, time_zone)
@@ -30,6 +30,7 @@ pub fn book_all(edit state: State, interviews: [NewInterview], time_zone: zone.Z
 // Every seat stays as it was, and a new one is in a new interview, at the time of its first seat
 // and in the week of that time.
 pub spec fn only_adds_interviews(before: State, after: State, time_zone: zone.Zone) -> Bool {
+  opaque
   every id: SeatId {
     if before.seats.row(id) is some(seat) {
       after.seats.row(id) == seat

@@ -1,7 +1,7 @@
 // Makes a chain's moves. Nothing here trusts the planner: every move is checked again.
 import error
 import ./answers
-import ./chain { Move }
+import ./chain { Chain, Move }
 import ./schedule { Name, SeatId }
 import ./staffing
 import ./state { State }
@@ -16,6 +16,15 @@ pub fn commit(edit state: State, id: Str, now: Moment) {
         chain.confirmed_by.has(move.interviewer)
           and state.seats.row(move.seat)?.holder == move.interviewer
       }
+  }
+
+  // The seats were as the chain said, and nothing changes but they and the chain's status.
+  claim if succeeds {
+    (old state).chains.row(id) is some(chain)
+      and has_seats_as_offered(old state, chain.moves)
+      and keeps_other_seats(old state, state, chain.moves)
+      and state.chains.row(id) == Chain { ..chain, status: :committed }
+      and state.chains.differs_only_at((old state).chains, id)
   }
 
   // No seat that was filled is left empty.
@@ -63,18 +72,28 @@ pub fn commit(edit state: State, id: Str, now: Moment) {
 // Whether each seat is the one that was agreed to, and is held by the person who agreed to leave
 // it.
 fn is_as_offered(state: State, moves: [Move]) -> Bool {
-  claim if result {
-    every move in moves { state.seats.row(move.seat)?.slot == move.slot }
-  }
+  claim result == has_seats_as_offered(state, moves)
 
   var leaver: Name? = none
-  for move in moves {
+  for done, move in moves {
+    invariant leaver == if done == 0 { none } else { moves[done - 1].interviewer }
+    invariant has_seats_as_offered(state, moves[..done])
+
     seat = state.seats.get(move.seat) else return false
     if seat.slot != move.slot or seat.skill != move.skill or seat.holder != leaver { return false }
     leaver = move.interviewer
   }
 
   true
+}
+
+spec fn has_seats_as_offered(state: State, moves: [Move]) -> Bool {
+  every i, move in moves {
+    state.seats.row(move.seat) is some(seat)
+      and seat.slot == move.slot
+      and seat.skill == move.skill
+      and seat.holder == if i == 0 { none } else { moves[i - 1].interviewer }
+  }
 }
 
 // Everyone stands up before anyone sits down, so that the seat they're leaving isn't in their way.

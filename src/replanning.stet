@@ -47,11 +47,12 @@ pub fn replan(edit state: State, edit tx: Tx, focus: Str? = none) {
   save_unfilled(edit state, board, unfilled)
 }
 
-// Each chain is as it was, or has been outdated, or is new and has no answers.
+// Each chain is as it was, or was proposed and is outdated, or is new and has no answers.
 pub spec fn only_proposes(before: State, after: State) -> Bool {
   every id: Text {
     match (before.chains.row(id), after.chains.row(id)) {
-      (some(was), some(chain)) => chain == was or chain == Chain { ..was, status: :outdated }
+      (some(was), some(chain)) =>
+        chain == was or (was.status is :proposed and chain == Chain { ..was, status: :outdated })
       (none, some(chain)) => chain.confirmed_by.is_empty() and chain.status is :proposed | :outdated
       (was, none) => was is none
     }
@@ -59,7 +60,10 @@ pub spec fn only_proposes(before: State, after: State) -> Bool {
 }
 
 fn mark_outdated(edit state: State, id: Str) {
-  _ = state.chains.update(id, chain => chain.status = :outdated)
+  _ = state.chains.update(id, chain => {
+    if chain.status is not :proposed { panic("only a proposed chain is outdated") }
+    chain.status = :outdated
+  })
 }
 
 // Only the rows that differ are written, since most changes leave most of them as they were.

@@ -3,7 +3,6 @@
 //
 // They're `inline` so that a route's proof can follow each row into them.
 import zone
-import ./access { Role }
 import ./chain { Chain }
 import ./schedule { Seat, SeatId, week_of }
 import ./staffing { has_fit_holder, is_absent, is_within_limit, seats_during, upcoming_seats }
@@ -120,14 +119,30 @@ pub inline fn confirms_only_for(account: Str, before: State, after: State) -> Bo
   })
 }
 
-pub inline fn commits_whole(before: State, after: State, role: Int) -> Bool {
+pub inline fn commits_nothing(before: State, after: State) -> Bool {
+  after.chains.all_changes(before.chains, (_, _, now) => now?.status != :committed)
+}
+
+pub inline fn commits_whole(before: State, after: State) -> Bool {
   after.chains.all_changes(before.chains, (_, was, now) => {
     now is not some(chain)
       or chain.status is not :committed
-      or (role >= Role.lead.rank
-        and was?.confirmed_by == chain.confirmed_by
+      or (was?.confirmed_by == chain.confirmed_by
         and chain.moves.all(move => chain.confirmed_by.has(move.interviewer))
         and chain.moves.all(move => after.seats.get(move.seat)?.holder == move.interviewer))
+  })
+}
+
+// Each seat has the time and the skill that its taker agreed to. The first was empty, and each
+// other was held by the interviewer of the move before, so nobody is moved without being asked.
+pub inline fn commits_as_offered(before: State, after: State) -> Bool {
+  after.chains.all_changes(before.chains, (_, _, now) => {
+    now is not some(chain) or chain.status is not :committed or every i, move in chain.moves {
+      before.seats.get(move.seat) is some(seat)
+        and seat.slot == move.slot
+        and seat.skill == move.skill
+        and seat.holder == if i == 0 { none } else { chain.moves[i - 1].interviewer }
+    }
   })
 }
 
@@ -141,9 +156,19 @@ pub inline fn moves_by_chain(before: State, after: State) -> Bool {
 }
 
 // Whether this change commits a chain in which `name` takes that seat.
-fn commits_move(before: State, after: State, seat: SeatId, name: Str) -> Bool {
-  before.chains.all_with_key(it => it.interviewer, name).to_list().any(((id, chain)) => {
+fn commits_move(before: State, after: State, seat: SeatId, name: Text) -> Bool {
+  claim every id: Text {
+    if before.chains.row(id) is some(chain)
+        and chain.status is :proposed
+        and after.chains.row(id)?.status == :committed
+        and chain.moves.any(move => move.seat == seat and move.interviewer == name) {
+      result
+    }
+  }
+
+  before.chains.all_with_key(it => it.interviewer, name).keys().any(id => {
     after.chains.get(id)?.status == :committed
+      and before.chains.get(id) is some(chain)
       and chain.moves.any(move => move.seat == seat and move.interviewer == name)
   })
 }

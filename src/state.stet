@@ -6,6 +6,7 @@ import settings
 import zone
 import server/saved_state { Tx }
 import server/store
+import ./access { Role }
 import ./chain { Chain, Reason }
 import ./rules
 import ./schedule { Absence, Interviewer, Seat, SeatId }
@@ -58,6 +59,12 @@ pub data ChainIndexes { deadline: store.Due, interviewer: store.Index<Text> }
 
 pub ChainIndexes is store.Indexes<Text, Chain> {
   fn add_keys(edit self, _id: Text, chain: Chain) {
+    claim every name: Text {
+      @interviewer.has(name)
+        == ((old @interviewer).has(name)
+          or (chain.status is :proposed and chain.moves.any(move => move.interviewer == name)))
+    }
+
     if chain.status is not :proposed { return }
     @deadline.add(chain.deadline())
     for move in chain.moves { @interviewer.add(move.interviewer) }
@@ -150,10 +157,11 @@ pub State is saved_state.Stored {
     )
     proved require kept_holders_fit
 
-    tx.guard_rule(
+    kept_terms = tx.keeps_rule(
       "a chain's moves never change, and nor does a chain that has ended",
       rules.keeps_terms(before, after),
     )
+    proved require kept_terms
 
     kept_own_confirmations = tx.keeps_rule(
       "nobody confirms for someone else",
@@ -185,14 +193,27 @@ pub State is saved_state.Stored {
     )
 
     tx.guard_rule(
-      "a chain is committed whole, by a lead, once it's confirmed",
-      rules.commits_whole(before, after, tx.role),
+      "only a lead commits a chain",
+      tx.role >= Role.lead.rank or rules.commits_nothing(before, after),
     )
 
-    tx.guard_rule(
+    kept_chains_whole = tx.keeps_rule(
+      "a chain is committed whole, once it's confirmed",
+      rules.commits_whole(before, after),
+    )
+    proved require kept_chains_whole
+
+    kept_to_offers = tx.keeps_rule(
+      "a chain is committed as it was offered",
+      rules.commits_as_offered(before, after),
+    )
+    proved require kept_to_offers
+
+    kept_moves_to_chains = tx.keeps_rule(
       "a booked seat goes to someone else only by a chain",
       rules.moves_by_chain(before, after),
     )
+    proved require kept_moves_to_chains
 
     kept_seats_filled = tx.keeps_rule(
       "a seat that's properly filled is never emptied",

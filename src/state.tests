@@ -202,6 +202,20 @@ test "a commit needs a lead, every confirmation and every move" {
   })
 }
 
+test "a commit can't take a seat from someone who wasn't asked, or differ from what was agreed" {
+  var before = with_a_chain(["ann", "bo"])
+  hire(edit before, "cy", "coding design")
+  match each(0..5) {
+    0 => set_holder(edit before, "empty", "cy")
+    1 => set_holder(edit before, "anns", "cy")
+    2 => set_holder(edit before, "anns", none)
+    3 => _ = before.chains.update("swap", chain => chain.moves[1].slot = slot("c2", 11))
+    else => _ = before.chains.update("swap", chain => chain.moves[1].skill = "design")
+  }
+
+  expect broken_rule(before, commit_swap) == "a chain is committed as it was offered"
+}
+
 test "a seat doesn't change hands without a commit" {
   expect not lead_may(state => set_holder(edit state, "anns", "bo"))
   expect not lead_may(state => set_holder(edit state, "empty", "bo"))
