@@ -35,6 +35,11 @@ pub fn assign(edit state: State, id: SeatId, name: Name) {
       and state.fits_limit(seat)
   }
 
+  // Nobody is turned down without cause.
+  claim if fails {
+    (old state).seats.row(id) is some(seat) and not (old state).may_take(name, seat)
+  }
+
   var seat = state.seats.get(id) else panic("only a seat that exists is assigned")
   if seat.holder is not none { panic("only an empty seat is assigned") }
   if conflict(state, name, seat.skill, seat.slot) is some(found) { fail found }
@@ -169,6 +174,8 @@ pub fn save_interviewer(edit state: State, name: Name, interviewer: Interviewer,
       }
     }
   }
+
+  claim if fails { not state.is_within_limits(now) }
 
   state.interviewers.put(name, interviewer)
   upcoming = upcoming_seats(state, name, now)

@@ -80,6 +80,20 @@ pub spec fn State.has_fit_holders(self, now: Moment) -> Bool {
   }
 }
 
+// Whether `name` could have an empty seat, beside those that they have.
+pub spec fn State.may_take(self, name: Text, seat: Seat) -> Bool {
+  @interviewers.row(name) is some(interviewer)
+    and interviewer.skills.has(seat.skill)
+    and @is_present(name, seat.slot)
+    and @load(name, seat.slot.week) < interviewer.weekly_limit
+    and every id: SeatId {
+      if @seats.row(id) is some(other) and other.holder == name {
+        other.slot.candidate != seat.slot.candidate
+          and (other.slot.end <= seat.slot.start or seat.slot.end <= other.slot.start)
+      }
+    }
+}
+
 // Every change keeps these true. So does a new server, and so does time passing.
 pub proof fn upcoming_seats_start_and_stay_proper(state: State, now: Moment, later: Moment) {
   require now <= later
