@@ -15,6 +15,7 @@ pub NewInterview is Json
 // A failure names its field, as in "interviews[2].seats[0]", and the caller has to discard `state`.
 pub fn book_all(edit state: State, interviews: [NewInterview], time_zone: zone.Zone) {
   claim if (old state).has_no_clashes() { state.has_no_clashes() }
+  claim if (old state).has_no_candidate_clashes() { state.has_no_candidate_clashes() }
   claim if succeeds { only_adds_interviews(old state, state, time_zone) }
   claim state.breaks_no_limit(old state) and state.seats_only_the_fit(old state)
   claim identical(state.chains, old state.chains)
@@ -44,6 +45,7 @@ pub spec fn only_adds_interviews(before: State, after: State, time_zone: zone.Zo
 
 fn book(edit state: State, interview: NewInterview, time_zone: zone.Zone, path: Str) {
   claim if (old state).has_no_clashes() { state.has_no_clashes() }
+  claim if (old state).has_no_candidate_clashes() { state.has_no_candidate_clashes() }
   claim if succeeds { only_adds_interviews(old state, state, time_zone) }
   claim state.breaks_no_limit(old state) and state.seats_only_the_fit(old state)
 
@@ -70,8 +72,13 @@ fn book(edit state: State, interview: NewInterview, time_zone: zone.Zone, path: 
 
   for number, seat in seats {
     invariant if (old state).has_no_clashes() { state.has_no_clashes() }
+    invariant if (old state).has_no_candidate_clashes() { state.has_no_candidate_clashes() }
     invariant only_adds_interviews(old state, state, time_zone)
     invariant state.breaks_no_limit(old state) and state.seats_only_the_fit(old state)
+    invariant every other: SeatId {
+      if other.0 != id and state.seats.row(other) is some(booked) { is_apart(booked.slot, slot) }
+    }
+
     invariant if number > 0 { state.seats.row((id, 0))?.slot == slot }
 
     spec earlier = state
@@ -87,11 +94,41 @@ fn book(edit state: State, interview: NewInterview, time_zone: zone.Zone, path: 
 }
 
 fn is_candidate_booked(state: State, slot: Slot) -> Bool {
-  nearby = state.seats
-    .all_by(it => it.candidate)
-    .from((slot.candidate, slot.start - longest_interview))
-    .before((slot.candidate, slot.end))
-  nearby.values().any(seat => seat.slot.overlaps(slot.start, slot.end))
+  claim if not result {
+    every id: SeatId {
+      if state.seats.row(id) is some(seat) { is_apart(seat.slot, slot) }
+    }
+  }
+
+  candidate_seats(state, slot.candidate, slot.start - longest_interview, slot.end)
+    .any(id => state.seats.get(id) is some(seat) and seat.slot.overlaps(slot.start, slot.end))
+}
+
+spec fn is_apart(a: Slot, b: Slot) -> Bool {
+  a.candidate != b.candidate or a.end <= b.start or b.end <= a.start
+}
+
+// The seats of a candidate's interviews that start in a period.
+fn candidate_seats(state: State, candidate: Str, from: Moment, until: Moment) -> List<SeatId> {
+  claim every id: SeatId {
+    if state.seats.row(id) is some(seat)
+        and seat.slot.candidate == candidate
+        and from <= seat.slot.start < until {
+      result.has(id)
+    }
+  }
+
+  found =
+    state.seats.all_by(it => it.candidate).from((candidate, from)).before((candidate, until)).keys()
+
+  // Each seat is in the index. Without this step, the proof needs the longer search.
+  prove every id: SeatId {
+    if state.seats.row(id) is some(seat) and seat.slot.candidate == candidate {
+      state.seats.rows_with(it => it.candidate, (seat.slot.candidate, seat.slot.start)).has(id)
+    }
+  }
+
+  found
 }
 
 // Forgets an interview, as if it had never been booked.

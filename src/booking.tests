@@ -30,6 +30,17 @@ test "a booking can't break a rule" {
   })
 }
 
+test "a candidate's interviews may be back to back, but one that lasts a day blocks all of it" {
+  with_server(() => {
+    root = log_in("root")
+    all_day = interview("i1", "c1", "02T10:00", "coding").replace("02T11:00", "03T10:00")
+    expect scenes.book(root, [all_day]).status() == 201
+    expect try_booking(root, "i2", "c1", "03T09:59", "coding") == "double_booked"
+    expect try_booking(root, "i2", "c1", "03T10:00", "coding") == "booked"
+    expect try_booking(root, "i3", "c1", "02T09:00", "coding") == "booked"
+  })
+}
+
 test "an upload with one bad interview books nothing, and says which it is" {
   with_server(() => {
     root = log_in("root")

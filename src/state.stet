@@ -235,6 +235,7 @@ pub State is saved_state.Stored {
     // These are proved of every change, so they aren't tested as the server runs.
     if not tx.skips_proof {
       proved require if before.has_no_clashes() { after.has_no_clashes() }
+      proved require if before.has_no_candidate_clashes() { after.has_no_candidate_clashes() }
       proved require if before.is_within_limits(tx.now) { after.is_within_limits(tx.now) }
       proved require if before.has_fit_holders(tx.now) { after.has_fit_holders(tx.now) }
     }

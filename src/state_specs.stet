@@ -19,7 +19,21 @@ pub spec fn State.has_no_clashes(self) -> Bool {
   }
 }
 
-pub proof fn new_state_has_no_clashes() { claim State {}.has_no_clashes() }
+// No candidate has two interviews that overlap.
+pub spec fn State.has_no_candidate_clashes(self) -> Bool {
+  every a: SeatId, b: SeatId {
+    if a.0 != b.0
+        and @seats.row(a) is some(one)
+        and @seats.row(b) is some(other)
+        and one.slot.candidate == other.slot.candidate {
+      one.slot.end <= other.slot.start or other.slot.end <= one.slot.start
+    }
+  }
+}
+
+pub proof fn new_state_has_no_clashes() {
+  claim State {}.has_no_clashes() and State {}.has_no_candidate_clashes()
+}
 
 pub spec fn State.holds_upcoming(self, name: Str, id: SeatId, now: Moment) -> Bool {
   @seats.row(id) is some(seat) and seat.holder == name and now < seat.slot.start
