@@ -3,6 +3,7 @@ import json
 import server/access_test { Customer }
 import server/request_search
 import server/scenarios { anonymous }
+import server/two_worlds
 import ./scenes { absence, act, book, hire, interview, join, log_in, upload, with_server }
 
 with scenarios
@@ -58,6 +59,29 @@ test "each role is refused the routes that aren't for it" {
 test "no sequence of requests breaks a rule" (seed: request_search.Seed) {
   set_time_limit(5m)
   request_search.run(with_server, seed, set_up_team)
+}
+
+// Ann is asked to stand in for Dee. Cy is on the same panel, but the chain doesn't move him.
+test "an interviewer can't tell that a colleague is away, or what the others are offered" {
+  two_worlds.run(with_server, worlds => {
+    root = log_in("root")
+    cy = hire(root, "cy", ["coding"])
+    for name in ["ann", "dee"] { _ = hire(root, name, ["design"]) }
+    _ = book(root, [interview("a", "c1", "02T10:00", "design:dee coding")])
+    earlier = cy.get("/me/offers").text_at("offers.0.chain")
+    expect act(cy, "confirm", earlier).status() == 204
+    expect act(root, "commit", earlier).status() == 200
+
+    plan = worlds.secretly(owner: root, outsiders: [cy, anonymous()], () => upload(root, [
+      absence("dee", "02T00:00", "03T00:00"),
+    ]))
+
+    chain = plan.text_at("chains.0.id")
+    for outsider in [cy, anonymous()] {
+      for action in ["confirm", "decline", "commit"] { _ = act(outsider, action, chain) }
+      _ = outsider.post("/chains/{chain}/withdraw", `{"without":"ann"}`)
+    }
+  })
 }
 
 test "weeks are counted in the service's time zone" {
