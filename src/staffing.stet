@@ -74,19 +74,31 @@ pub fn has_fit_holder(state: State, id: SeatId) -> Bool {
 pub fn is_absent(state: State, name: Str, slot: Slot) -> Bool {
   claim result == not state.is_present(name, slot)
 
-  not_over =
-    state.absences.all_by(it => it.interviewer).under(name).after((name, slot.start)).to_list()
+  not_over = state.absences.all_by(it => it.interviewer).under(name).after((name, slot.start))
 
-  // The walk misses no absence that could overlap. This step makes the proof five times quicker.
+  // The walk misses no absence that could overlap.
   prove every id: Text {
     if state.absences.row(id) is some(absence)
         and absence.interviewer == name
         and slot.start < absence.end {
-      not_over.any(row => row.0 == id)
+      not_over.rows_left().has(id)
     }
   }
 
-  not_over.any(((_, absence)) => slot.overlaps(absence.start, absence.end))
+  for row in take not_over {
+    invariant every id: Text {
+      if state.absences.row(id) is some(absence)
+          and absence.interviewer == name
+          and slot.start < absence.end
+          and absence.start < slot.end {
+        _rest.rows_left().has(id)
+      }
+    }
+
+    if row.read(absence => slot.overlaps(absence.start, absence.end)) { return true }
+  }
+
+  false
 }
 
 // Someone's seats that overlap a period.

@@ -1,5 +1,6 @@
 // Runs the built server at its largest sizes: 1,000 interviewers, 10,000 seats and 10,000 absences.
 // Half of the interviewers then drop out at once, and a chain is taken through to its commit.
+// A second server has all of those seats and absences for one person.
 import exec
 import json { Json }
 import settings
@@ -29,7 +30,7 @@ data Plan is Json { chains: List<Chain>, unfilled: List<Unfilled> }
 // A Monday in 2100.
 fn hour(number: Int) -> Moment { Moment.from_seconds(4_102_704_000) + 1h * number }
 
-fn start() -> exec.Child {
+fn start(data: Setting = "data") -> exec.Child {
   program = settings.program("PROGRAM") else panic("PROGRAM isn't set")
   options = exec.Start {
     output: :pipe,
@@ -37,6 +38,7 @@ fn start() -> exec.Child {
     settings: [
       exec.EnvVar { name: "ADMIN_NAME", value: "root" },
       exec.EnvVar { name: "ADMIN_PASSWORD", value: "root password" },
+      exec.EnvVar { name: "DATA", value: data },
     ],
   }
 
@@ -114,7 +116,45 @@ fn away(count: Int, start: Int, end: Int) -> Text {
   json.encode(Upload { absences })
 }
 
+// Each seat that's emptied is checked against its holder's absences, and mustn't read them all.
+fn empty_one_persons_seats() {
+  server = start("one-person")
+  root = log_in("root")
+  profile = json.encode(Profile { skills: ["s0"], weekly_limit: 1_000 })
+  _ = root.request("/interviewers/root", web.Request { method: "PUT", body: :json(profile) })
+
+  seats: List<Seat> = [Seat { skill: "s0", interviewer: "root" }]
+  interviews = List.filled_by(10_000, i => Interview {
+    id: "i{i}",
+    candidate: "c{i}",
+    start: hour(i),
+    end: hour(i + 1),
+    seats,
+  })
+
+  for batch in interviews.chunks(1_000) {
+    _ = root.request("/interviews", post(json.encode(Bookings { interviews: copy batch })))
+  }
+
+  later = List.filled_by(9_999, i => Absence {
+    interviewer: "root",
+    start: hour(20_000 + i),
+    end: hour(20_001 + i),
+  })
+
+  for batch in later.chunks(1_000) {
+    _ = root.request("/absences", post(json.encode(Upload { absences: copy batch })))
+  }
+
+  leave = Absence { interviewer: "root", start: hour(0), end: hour(10_000) }
+  plan = root.post_json<Plan>("/absences", json.encode(Upload { absences: [leave] }))
+  if plan.unfilled.size != 10_000 { panic("only {plan.unfilled.size} seats were emptied") }
+  if exec.stop(server, :term, 10s) is not :exited(0) { panic("the server didn't stop cleanly") }
+}
+
 fn main() {
+  empty_one_persons_seats()
+
   var server = start()
   root = log_in("root")
   codes = hire_everyone(root)
