@@ -118,17 +118,7 @@ fn candidate_seats(state: State, candidate: Str, from: Moment, until: Moment) ->
     }
   }
 
-  found =
-    state.seats.all_by(it => it.candidate).from((candidate, from)).before((candidate, until)).keys()
-
-  // Each seat is in the index. Without this step, the proof needs the longer search.
-  prove every id: SeatId {
-    if state.seats.row(id) is some(seat) and seat.slot.candidate == candidate {
-      state.seats.rows_with(it => it.candidate, (seat.slot.candidate, seat.slot.start)).has(id)
-    }
-  }
-
-  found
+  state.seats.all_by(it => it.candidate).from((candidate, from)).before((candidate, until)).keys()
 }
 
 // Forgets an interview, as if it had never been booked.
