@@ -13,18 +13,20 @@ SPEC.md is silent on these. Each says what the service does until the owner deci
   most one, so a seat that could only be filled that way is listed as unfilled.
 
 ## Rules that must always hold
-1. A candidate's interview time never changes.
-2. Nobody is booked in two places at once.
-3. Nobody is put over their weekly limit.
+1. A candidate's interview time never changes, and nor do its seats or their skills.
+2. Nobody is booked in two places at once, whether they're an interviewer or a candidate.
+3. Nobody is put over their weekly limit, by a new seat or by a lower limit.
 4. Nobody is assigned to the same candidate twice.
 5. A chain is committed whole or not at all, and never empties a seat that was properly filled.
 6. A chain moves people only after each has confirmed their own move, and a lead has committed it.
-7. Nobody is given a seat that they aren't qualified for, or are absent for.
+7. Nobody is given a seat that they aren't qualified for, or are absent for, or is left in one
+   that's still to come.
+8. An interview that has begun keeps its panel, unless it's canceled.
+9. Nobody is offered, or moved into, an interview that they declined or were withdrawn from.
 
 ## Other rules
 - A period includes its start and not its end, so interviews may be back to back.
-- An interview that has begun keeps its panel, whatever absences are uploaded. If it has an empty
-  seat, that's no longer planned for or listed.
+- Once an interview has begun, an empty seat in it is no longer planned for or listed.
 - Past interviews may be booked, so that they count toward limits and candidates already met.
 - Canceling an interview forgets it, even if it's over. Its id can then be booked at any time, as a
   new interview, and no confirmation or decline carries over.

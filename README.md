@@ -81,26 +81,55 @@ It holds 1,000 interviewers, 10,000 upcoming seats and 10,000 absences that aren
 has up to 1,000 items, a panel up to 20 seats, and an interview lasts up to 24 hours.
 
 ## How it's checked
-**Proved,** taking the store's word for how its tables work:
-- No route changes the time of a booked interview.
-- No route gives someone two seats that overlap, or two with the same candidate.
-- No route records a confirmation for anyone but the interviewer who is signed in.
-- A commit only succeeds if everyone in the chain has confirmed. Each of them then has their seat,
-  and no seat that was filled is empty.
-- The function that gives someone a seat only does so if they have its skill, aren't absent, and
-  stay within their limit for that week. Which week an interview is in is only tested.
+**Proved for every route and job:**
+- An interview keeps its time, its candidate, its seats and their skills, until it's canceled whole.
+  Once it has begun, it also keeps the people on its panel.
+- Nobody has two seats that overlap, or two with the same candidate, and no candidate has two
+  interviews that overlap.
+- Nobody is given a seat that puts them over their weekly limit. Nobody is left over it, as by a
+  lower limit, in a week where they have an interview to come. An interview counts in the week,
+  from Monday to Sunday, in which it starts.
+- Nobody is given a seat that they aren't qualified for, or are absent for. Nor does a lost skill
+  or a new absence leave them in one that's still to come.
+- A seat is emptied only if its holder is absent for it or has lost its skill.
+- A booked seat goes to someone else only by a commit. That makes all of its chain's moves, for the
+  times and skills that were offered, and everyone who takes or leaves a seat has confirmed it.
+- A chain's moves never change, and one that has ended stays as it is.
+- Nobody confirms or declines for anyone but the interviewer whose account is signed in.
+- A decline or a withdrawal is remembered until its interview is canceled, and no commit moves that
+  person into it.
 
-**Checked on every write,** which saves nothing if it breaks one:
-- Nobody who gets a seat is over their weekly limit.
-- A booked seat goes to someone else only by a chain, which a lead commits whole.
-- A seat is emptied only if its holder is absent or has lost its skill.
-- A chain's moves never change.
+**Proved of the functions that decide,** so that refusing everyone wouldn't pass:
+- Someone is turned down for an empty seat only if they aren't an interviewer with its skill, are
+  absent, have a clashing seat, or have reached their limit.
+- An interviewer's new skills and limit are turned down only if they'd leave someone over a limit.
+
+**Where the proofs stop:**
+- They take the libraries' word for how the store's tables work, who is signed in, and a time zone's
+  offsets.
+- They show that a new server keeps the rules, and that each change does. Nothing rechecks rows that
+  were saved before a rule was added.
+- "Begun" and "to come" go by the machine's clock. If that's set back, an interview can be to come
+  again, with someone on it who has since become absent. A week is by the `TIME_ZONE` of the booking.
+- They're about what's stored. That a route saves what it was sent, and replies with what's stored,
+  is only tested.
+
+**Checked on every write,** which saves nothing if it breaks one. These aren't proved:
+- Only a lead or an admin commits a chain.
+- No proposed chain offers someone an interview that they declined or were withdrawn from.
+- An interviewer stays with their own account.
+
+The proved rules are checked on every write too, apart from the one about overlaps and meeting a
+candidate twice. src/state.tests breaks each checked rule on purpose, to see that it's refused.
 
 **Only tested:**
 - Finding chains. On small random schedules, the planner finds a shortest chain for a seat whenever
   a brute-force model does, and any subset of its chains keeps the rules. It isn't guaranteed to fill
   the most seats possible.
-- That an absence empties the seats that it touches, that every empty seat has a chain or is listed,
-  that a limit can't be lowered below what's booked, and that a candidate's interviews don't overlap.
-- Who may use each route, commits that race with other writes, crashes and disk faults during a
-  commit, and the largest sizes on the built program.
+- That every empty seat has a chain or is listed, and that a proposed chain can be committed once
+  it's confirmed.
+- Who may use each route, and that an interviewer can't learn of a colleague's absence, or of its
+  chain, if that doesn't ask them.
+- A commit that races with a decline, a withdrawal, another commit, a booking, a cancellation, an
+  absence, a new profile or a dismissal. Each race is tried in a sample of task orders.
+- Crashes and disk faults during a commit, and the largest sizes on the built program.
