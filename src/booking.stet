@@ -71,7 +71,6 @@ fn book(edit state: State, interview: NewInterview, time_zone: zone.Zone, path: 
   }
 
   for number, seat in seats {
-    invariant if (old state).has_no_clashes() { state.has_no_clashes() }
     invariant if (old state).has_no_candidate_clashes() { state.has_no_candidate_clashes() }
     invariant only_adds_interviews(old state, state, time_zone)
     invariant state.breaks_no_limit(old state) and state.seats_only_the_fit(old state)

@@ -77,7 +77,6 @@ fn is_as_offered(state: State, moves: [Move]) -> Bool {
   var leaver: Name? = none
   for done, move in moves {
     invariant leaver == if done == 0 { none } else { moves[done - 1].interviewer }
-    invariant has_seats_as_offered(state, moves[..done])
 
     seat = state.seats.get(move.seat) else return false
     if seat.slot != move.slot or seat.skill != move.skill or seat.holder != leaver { return false }

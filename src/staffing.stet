@@ -148,7 +148,6 @@ fn load(state: State, name: Text, week: Int) -> Int {
   }
 
   prove indexed == state.seats_in_week(name, week)
-  prove indexed.size() == state.load(name, week)
   count
 }
 

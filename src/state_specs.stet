@@ -188,9 +188,6 @@ pub proof fn loads_follow_seat(before: State, after: State, id: SeatId) {
       == before.load(name, week) - share_of_load(before.seats.row(id), name, week)
   } by {
     spec (was, now) = (before.seats_in_week(name, week), after.seats_in_week(name, week))
-    prove every other: SeatId {
-      identical(was.without(id).get(other), now.without(id).get(other))
-    }
 
     prove was.without(id) == now.without(id)
     prove was.without(id).size() == now.without(id).size()
