@@ -1,5 +1,8 @@
 import server/scenarios { becomes_true, move_clock }
-import ./scenes { Offsite, book, interview, offsite, panel, plan_in, set_profile, with_server }
+import ./scenes {
+  Offsite, absence, book, hire, interview, log_in, offsite, panel, plan_in, set_profile, upload,
+  with_server,
+}
 
 with scenarios
 
@@ -52,5 +55,45 @@ test "an absence that was a mistake is undone, unless someone has confirmed its 
     _ = root.delete("/absences/{root.get("/absences").text_at("absences.0.id")}")
     expected = if is_confirmed { "ann>design bo>coding" } else { "dee>design" }
     expect plan_in(root.get("/plan")) == [expected]
+  })
+}
+
+test "someone who is back is offered their own seat, and not another that nobody could fill" {
+  with_server(() => {
+    root = log_in("root")
+    for name in ["dee", "eve"] { _ = hire(root, name, ["design"], weekly_limit: 1) }
+    _ = book(root, [
+      interview("eves", "c1", "02T10:00", "design:eve"),
+      interview("dees", "c2", "03T10:00", "design:dee"),
+    ])
+
+    _ = upload(root, [
+      absence("dee", "02T00:00", "04T00:00"),
+      absence("eve", "02T00:00", "05T00:00"),
+    ])
+    _ = root.delete("/absences/{root.get("/absences").text_at("absences.0.id")}")
+    expect plan_in(root.get("/plan")) == ["dee>dees", "eves: no_chain"]
+  })
+}
+
+test "someone who is back gets their seat as soon as they aren't needed for a colleague's" {
+  with_server(() => {
+    root = log_in("root")
+    _ = hire(root, "bo", ["coding"])
+    _ = hire(root, "dee", ["coding", "design"], weekly_limit: 1)
+    _ = hire(root, "eve", ["design"])
+    _ = book(root, [
+      interview("dees", "c1", "02T10:00", "coding:dee"),
+      interview("eves", "c2", "03T10:00", "design:eve"),
+    ])
+
+    _ = upload(root, [
+      absence("dee", "02T00:00", "03T00:00"),
+      absence("eve", "03T00:00", "04T00:00"),
+    ])
+    for expected in ["bo>dees, dee>eves", "dee>dees, eve>eves"] {
+      _ = root.delete("/absences/{root.get("/absences").text_at("absences.0.id")}")
+      expect plan_in(root.get("/plan")).join(", ") == expected
+    }
   })
 }
