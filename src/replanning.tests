@@ -1,5 +1,6 @@
 import server/saved_state
 import ./model
+import ./schedule { SeatId }
 import ./worlds { book, hire, hour, send_away, slot }
 
 fn replan_at(edit state: State, now: Int = 0) {
@@ -62,4 +63,40 @@ test "a chain lapses when one of its interviews begins" {
 
   replan_at(edit state, now: 20)
   expect state.unfilled.size() == 0
+}
+
+// Whether `name` could have `seat` on top of their own, and all those that other chains offer them.
+fn has_room_for(state: State, name: Str, seat: SeatId) -> Bool {
+  var seats = model.seats_of(state)
+  for (_, chain) in state.proposed_chains() {
+    if chain.moves[0].seat == seat { continue }
+    for move in chain.moves {
+      if move.interviewer == name { model.set_holder(edit seats, move.seat, name) }
+    }
+  }
+
+  model.set_holder(edit seats, seat, name)
+  model.is_proper(state, seats)
+}
+
+test "as people come back, each is offered every old seat that they have room for" {
+  for seed in u64(0)..300 {
+    var state = model.random_world(seed, people: 6, filled: 9, empty: 2)
+    away = ["p0", "p1", "p2", "p3"]
+    for name in away { send_away(edit state, name, 0, 500) }
+    replan_at(edit state)
+
+    for back in away {
+      state.absences.remove("{back} 0 500")
+      replan_at(edit state)
+      for id, seat in model.seats_of(state) {
+        name = seat.dropped_out else continue
+        offer = state.proposed_chains().map(row => row.1.moves[0]).first_where(it => it.seat == id)
+        if has_room_for(state, name, id) { expect offer?.interviewer == name }
+
+        // They had no offers until now, so they're only used elsewhere if their seat is covered.
+        if name == back { expect offer is not none }
+      }
+    }
+  }
 }
