@@ -39,10 +39,12 @@ SPEC.md is silent on these. Each says what the service does until the owner deci
 - A limit can't be lowered below someone's load in a week where they have an interview to come.
 - An interview's week is fixed when it's booked, so changing `TIME_ZONE` only affects later bookings.
 - Uploading the same absence twice saves it once. Removing an absence doesn't put anyone back, but
-  they're offered their old seat, unless someone has already confirmed another chain for it.
+  they're offered their old seat before any other, as soon as they have room for it, unless someone
+  has already confirmed another chain for it.
 - Direct replacements are found first, soonest seat first, and go to whoever is least busy that week.
 - A proposed chain stays as it is, unless it stops working or one of its interviews begins. While
-  nobody has confirmed it, it may also be rerouted to fill another seat. It's then `outdated`.
+  nobody has confirmed it, it may also be rerouted to fill another seat, or give way to someone who
+  is back. It's then `outdated`.
 - If a change leaves room for only one of two chains, the one with fewer unconfirmed moves is kept.
 - One answer covers all of someone's moves in a chain. They may decline after confirming, until the
   commit. They're then never offered those interviews again, and the same goes for a withdrawal.

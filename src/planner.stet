@@ -16,7 +16,8 @@ pub fn plan(
   focus: Str? = none,
   work: Int = usual_work,
 ) -> Map<Size, Reason> {
-  offer_seats_back(edit board, settled)
+  returns = possible_returns(board, settled)
+  offer_seats_back(edit board, returns)
 
   // Direct replacements go first, since they disturb the fewest people and need no budget.
   var unfilled = Map<Size, Reason>()
@@ -25,27 +26,48 @@ pub fn plan(
   in_focus = board.waiting_seats().filter(seat => focus == board.places[seat].id.0)
   search_on(edit board, in_focus, edit unfilled, work)
   search_on(edit board, board.waiting_seats(), edit unfilled, work)
-  reroute(edit board, edit unfilled, settled, work)
+  reroute(edit board, edit unfilled, settled, returns, work)
   unfilled
 }
 
-// If someone who dropped out can take their seat after all, nobody else needs to move for it.
-fn offer_seats_back(edit board: Board, settled: Set<Size>) {
-  for seat in board.chains.keys() {
+// A step for each empty seat whose former holder is qualified and available for it again.
+fn possible_returns(board: Board, settled: Set<Size>) -> List<Step> {
+  var returns = List<Step>()
+  for seat in board.waiting_seats() + board.chains.keys().filter(seat => not settled.has(seat)) {
     person = board.former_holder(seat) else continue
-    if settled.has(seat)
-        or not board.is_available(person, seat)
-        or not board.qualified_for(seat).has(person) {
-      continue
-    }
-
-    steps = board.release(seat)
-    if board.price(person, seat, []) is :nothing(_) {
-      board.hold([Step { person, seat }])
-    } else {
-      board.hold(steps)
+    if board.is_available(person, seat) and board.qualified_for(seat).has(person) {
+      returns.push(Step { person, seat })
     }
   }
+
+  returns
+}
+
+// If someone who dropped out has room for their seat after all, nobody else needs to move for it.
+// That frees those who were asked instead, who may then have room for their own.
+fn offer_seats_back(edit board: Board, returns: [Step]) {
+  loop {
+    var has_changed = false
+    for step in returns {
+      if offer_back(edit board, step) { has_changed = true }
+    }
+
+    if not has_changed { return }
+  }
+}
+
+// Returns whether it changed the board.
+fn offer_back(edit board: Board, step: Step) -> Bool {
+  if board.chains.get(step.seat) is some([only]) and only == step { return false }
+
+  earlier = if board.chains.has(step.seat) { some(board.release(step.seat)) } else { none }
+  if board.price(step.person, step.seat, []) is :nothing(_) {
+    board.hold([step])
+    return true
+  }
+
+  if earlier is some(steps) { board.hold(steps) }
+  false
 }
 
 // Searches again for the seats whose search was cut short. Each gets an even share of the work
@@ -75,7 +97,13 @@ fn fill(edit board: Board, seat: Size, edit unfilled: Map<Size, Reason>, work: I
 
 // An early chain may have taken the only person who can fill a later seat, though it had another
 // choice. This undoes such choices, as the augmenting paths of a bipartite matching do.
-fn reroute(edit board: Board, edit unfilled: Map<Size, Reason>, settled: Set<Size>, work: Int) {
+fn reroute(
+  edit board: Board,
+  edit unfilled: Map<Size, Reason>,
+  settled: Set<Size>,
+  returns: [Step],
+  work: Int,
+) {
   var budget = Budget { left: work }
   loop {
     // A chain that couldn't move for one seat isn't tried for the next, until the next pass.
@@ -88,6 +116,10 @@ fn reroute(edit board: Board, edit unfilled: Map<Size, Reason>, settled: Set<Siz
     }
 
     if unfilled.size == count { return }
+
+    // A chain that has moved may have been in the way of someone's old seat.
+    offer_seats_back(edit board, returns)
+    unfilled.retain((seat, _) => not board.chains.has(seat))
   }
 }
 
