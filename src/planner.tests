@@ -117,3 +117,48 @@ test "seats at the same time are filled as fully as they can be" (seed: u64) {
   for seat in 0..6 { book(edit state, "i{seat}", slot("c{seat}", 10), "s{seat}") }
   expect planned(state).chains.size == best_matching(able)
 }
+
+// Adds a team whose weeks are full, so that a search through their seats is long and finds nothing.
+fn add_full_team(edit state: State, size: Int, skills: Str) {
+  for person in 0..size {
+    name = "t{person}"
+    hire(edit state, name, "team {skills}", weekly_limit: 5)
+    for day in 0..5 {
+      id = "{name}-{day}"
+      book(edit state, id, slot(id, 24 * day + 11 + person % 8), "team:{name}")
+    }
+  }
+}
+
+fn send_a_dozen_away(edit state: State) {
+  for person in 0..12 { worlds.send_away(edit state, "t{person}", 0, worlds.week) }
+}
+
+test "when a dozen leave a full team, a seat that Bo could fill doesn't keep its only stand-in" {
+  var state = State {}
+  hire(edit state, "ann", "coding team", weekly_limit: 1)
+  hire(edit state, "bo", "coding")
+  book(edit state, "a", slot("c1", 10), "coding")
+  add_full_team(edit state, 50, "")
+  send_a_dozen_away(edit state)
+  expect chains_on(planned(state)) == ["ann>t0-0", "bo>a"]
+}
+
+test "seats that can't be filled don't use up the rerouting for an interview in focus" {
+  var state = State {}
+  add_full_team(edit state, each(24..30), "")
+  send_a_dozen_away(edit state)
+  hire(edit state, "spare", "team", weekly_limit: 10)
+
+  // Only Ann can fill "b". Bo can free her from "a", if Cy takes over from him.
+  hire(edit state, "ann", "coding design", weekly_limit: 1)
+  hire(edit state, "bo", "coding systems", weekly_limit: 1)
+  hire(edit state, "cy", "systems")
+  book(edit state, "a", slot("c1", 130), "coding")
+  book(edit state, "b", slot("c2", 131), "design")
+  book(edit state, "c", slot("c3", 132), "systems:bo")
+
+  var board = Board(state, hour(0))
+  _ = plan(edit board, Set(), focus: "b")
+  expect chains_on(board).first_items(2) == ["ann>b", "bo>a cy>c"]
+}
