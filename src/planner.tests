@@ -106,16 +106,26 @@ fn best_matching(able: [List<Int>], seat: Int = 0, busy: List<Int> = []) -> Int 
   best
 }
 
-test "seats at the same time are filled as fully as they can be" (seed: u64) {
-  var rng = random.new(seed), state = State {}
+// Adds six empty seats at one time, and six people who can each take some. Returns how many of the
+// seats can be filled.
+fn add_rush_hour(edit state: State, edit rng: random.Rng, start: Int) -> Int {
   able = List.filled_by(6, _ => [0, 1, 2, 3, 4, 5].filter(_ => rng.below(3) == 0))
   for person in 0..6 {
     skills = [0, 1, 2, 3, 4, 5].filter(seat => able[seat].has(person)).map(seat => "s{seat}")
     hire(edit state, "p{person}", skills.join(" "))
   }
 
-  for seat in 0..6 { book(edit state, "i{seat}", slot("c{seat}", 10), "s{seat}") }
-  expect planned(state).chains.size == best_matching(able)
+  for seat in 0..6 {
+    book(edit state, "i{seat}", slot("c{seat}", start), "s{seat}")
+  }
+
+  best_matching(able)
+}
+
+test "seats at the same time are filled as fully as they can be" (seed: u64) {
+  var rng = random.new(seed), state = State {}
+  most = add_rush_hour(edit state, edit rng, 10)
+  expect planned(state).chains.size == most
 }
 
 // Adds a team whose weeks are full, so that a search through their seats is long and finds nothing.
@@ -161,4 +171,13 @@ test "seats that can't be filled don't use up the rerouting for an interview in 
   var board = Board(state, hour(0))
   _ = plan(edit board, Set(), focus: "b")
   expect chains_on(board).first_items(2) == ["ann>b", "bo>a cy>c"]
+}
+
+test "no number of colleagues who have no room costs a seat" (seed: u64) {
+  var rng = random.new(seed), state = State {}
+  start = 1 + rng.below(160)
+  most = add_rush_hour(edit state, edit rng, start)
+  add_full_team(edit state, 12 + rng.below(100), "s0 s1 s2 s3 s4 s5")
+  send_a_dozen_away(edit state)
+  expect planned(state).chains.size == most
 }
