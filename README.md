@@ -74,8 +74,8 @@ repeats an `idempotency-key` header isn't done twice. An unfilled seat has one o
 - `nobody_qualified`: nobody has its skill.
 - `nobody_available`: all who do are absent, or have declined that interview or been withdrawn from it.
 - `no_chain`: no chain was found that fits beside the others.
-- `search_cut_short`: planning ran out of work on a very large schedule. `POST /plan?interview=`
-  searches further.
+- `search_cut_short`: planning ran out of work. That's usual when many seats can't be filled, even
+  with 30 interviewers. `POST /plan?interview=` searches further.
 
 It holds 1,000 interviewers, 10,000 upcoming seats and 10,000 absences that aren't over. An upload
 has up to 1,000 items, a panel up to 20 seats, and an interview lasts up to 24 hours.
@@ -124,8 +124,10 @@ candidate twice. src/state.tests breaks each checked rule on purpose, to see tha
 
 **Only tested:**
 - Finding chains. On small random schedules, the planner finds a shortest chain for a seat whenever
-  a brute-force model does, and any subset of its chains keeps the rules. It isn't guaranteed to fill
+  a brute-force model does, and any subset of its chains keeps the rules. Seats at one time are
+  filled as fully as direct replacements allow, even in a crowded week. It isn't guaranteed to fill
   the most seats possible.
+- That someone who is back is offered their old seats.
 - That every empty seat has a chain or is listed, and that a proposed chain can be committed once
   it's confirmed.
 - Who may use each route, and that an interviewer can't learn of a colleague's absence, or of its

@@ -1,15 +1,15 @@
 // Finds chains for all of the empty seats together.
 import ./board { Board, Step }
 import ./chain { Reason }
-import ./search { Budget }
+import ./search { Budget, Outcome }
 
 // Planning runs inside a change, which other writers wait for, so its work is bounded. The search
-// for chains gets this much, and rerouting gets as much again.
+// for chains gets this much, and each `Reach` of rerouting gets as much again.
 pub const usual_work = 10_000_000
 
 // Holds a chain on the board for each seat that it can fill, and returns the others' reasons. It
 // may reroute the chains that are already held, apart from those that are `settled`. The seats of
-// the interview `focus` get a whole budget to themselves.
+// the interview `focus` get a whole search budget to themselves, and are rerouted first.
 pub fn plan(
   edit board: Board,
   settled: Set<Size>,
@@ -26,7 +26,7 @@ pub fn plan(
   in_focus = board.waiting_seats().filter(seat => focus == board.places[seat].id.0)
   search_on(edit board, in_focus, edit unfilled, work)
   search_on(edit board, board.waiting_seats(), edit unfilled, work)
-  reroute(edit board, edit unfilled, settled, returns, work)
+  reroute(edit board, edit unfilled, settled, returns, in_focus, work)
   unfilled
 }
 
@@ -95,6 +95,17 @@ fn fill(edit board: Board, seat: Size, edit unfilled: Map<Size, Reason>, work: I
   work - budget.left
 }
 
+// How far rerouting goes, cheapest first. The first two use only direct replacements, and the very
+// first disturbs only one other chain.
+type Reach = one_replacement | replacements | chains
+
+// A search that was cut short by itself would only use up the budget for chains.
+table is_worth_trying(reach: Reach, reason: Reason) -> Bool {
+  _       | :nobody_qualified or :nobody_available => false
+  :chains | :search_cut_short                      => false
+  _       | _                                      => true
+}
+
 // An early chain may have taken the only person who can fill a later seat, though it had another
 // choice. This undoes such choices, as the augmenting paths of a bipartite matching do.
 fn reroute(
@@ -102,17 +113,23 @@ fn reroute(
   edit unfilled: Map<Size, Reason>,
   settled: Set<Size>,
   returns: [Step],
+  in_focus: [Size],
   work: Int,
 ) {
-  var budget = Budget { left: work }
+  var budgets = Reach.all.map(_ => Budget { left: work })
   loop {
-    // A chain that couldn't move for one seat isn't tried for the next, until the next pass.
-    var tried = copy settled
     count = unfilled.size
-    for seat in board.waiting_seats().filter(seat => unfilled.get(seat) == :no_chain) {
-      if fill_by_rerouting(edit board, seat, edit tried, edit budget) {
-        _ = unfilled.swap_remove(seat)
+    seats = board.waiting_seats().sorted_by(seat => not in_focus.has(seat))
+    for reach in Reach.all {
+      // A chain that couldn't move for one seat isn't tried for the next, until the next pass.
+      var tried = copy settled
+      for seat in seats.filter(seat => is_worth_trying(reach, unfilled[seat])) {
+        if fill_by_rerouting(edit board, seat, reach, edit tried, edit budgets[Int(reach)]) {
+          _ = unfilled.swap_remove(seat)
+        }
       }
+
+      if unfilled.size < count { break }
     }
 
     if unfilled.size == count { return }
@@ -129,32 +146,51 @@ fn reroute(
 fn fill_by_rerouting(
   edit board: Board,
   seat: Size,
+  reach: Reach,
   edit tried: Set<Size>,
   edit budget: Budget,
+  is_rival: Bool = false,
 ) -> Bool {
   if budget.left <= 0 { return false }
   tried.add(seat)
-  rivals = match search.find_chain(board, seat, edit budget) {
+  asked = match find(board, seat, reach, board.qualified_for(seat), edit budget) {
     :found(steps) => {
       board.hold(steps)
       return true
     }
-    :failed(_, asked) =>
-      Set.of(asked.flat_map(person => board.people[person].offers.map(offer => offer.chain)))
+    :failed(_, people) => people
   }
 
-  for rival in rivals {
-    if budget.left <= 0 { break }
-    if tried.has(rival) { continue }
-    rival_steps = board.release(rival)
-    if search.find_chain(board, seat, edit budget) is :found(steps) {
-      board.hold(steps)
-      if fill_by_rerouting(edit board, rival, edit tried, edit budget) { return true }
-      _ = board.release(seat)
-    }
+  if is_rival and reach is :one_replacement { return false }
+  var searched = Set<Size>()
+  for person in asked {
+    for rival in board.people[person].offers.map(offer => offer.chain) {
+      if budget.left <= 0 { return false }
+      if tried.has(rival) or searched.has(rival) { continue }
 
-    board.hold(rival_steps)
+      // A search for a chain covers everyone whom the rival frees, and not just this person.
+      if reach is :chains { searched.add(rival) }
+      rival_steps = board.release(rival)
+      if find(board, seat, reach, [person], edit budget) is :found(steps) {
+        board.hold(steps)
+        if fill_by_rerouting(edit board, rival, reach, edit tried, edit budget, is_rival: true) {
+          return true
+        }
+
+        _ = board.release(seat)
+      }
+
+      board.hold(rival_steps)
+    }
   }
 
   false
+}
+
+// A direct replacement has to be one of `people`.
+fn find(board: Board, seat: Size, reach: Reach, people: [Size], edit budget: Budget) -> Outcome {
+  match reach {
+    :one_replacement | :replacements => search.find_replacement(board, seat, people, edit budget)
+    :chains => search.find_chain(board, seat, edit budget)
+  }
 }

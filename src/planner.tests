@@ -181,3 +181,13 @@ test "no number of colleagues who have no room costs a seat" (seed: u64) {
   send_a_dozen_away(edit state)
   expect planned(state).chains.size == most
 }
+
+test "if moving one offer fills a seat, the others stay as they are" {
+  var state = State {}
+  for name in ["p1", "p2", "p3"] { hire(edit state, name, "design", weekly_limit: 1) }
+  hire(edit state, "p4", "coding design", weekly_limit: 1)
+  hire(edit state, "p5", "coding")
+  book(edit state, "a", slot("c0", 10), "coding")
+  for i in 1..=4 { book(edit state, "i{i}", slot("c{i}", 10 + i), "design") }
+  expect chains_on(planned(state)) == ["p1>i1", "p2>i2", "p3>i3", "p4>i4", "p5>a"]
+}

@@ -29,7 +29,7 @@ pub fn find_chain(board: Board, empty_seat: Size, edit budget: Budget) -> Outcom
   while next < routes.size {
     seat = routes[next].seat
     var steps = steps_of(routes, next)
-    options = options_for(board, seat, steps, edit budget)
+    options = options_for(board, seat, board.qualified_for(seat), steps, edit budget)
     if best_free(board, seat, options) is some(person) {
       steps.push(Step { person, seat })
       return :found(steps)
@@ -59,6 +59,20 @@ pub fn find_chain(board: Board, empty_seat: Size, edit budget: Budget) -> Outcom
   :failed(:no_chain, asked)
 }
 
+// Looks only for a chain of one move, by one of `qualified`.
+pub fn find_replacement(
+  board: Board,
+  seat: Size,
+  qualified: [Size],
+  edit budget: Budget,
+) -> Outcome {
+  options = options_for(board, seat, qualified, [], edit budget)
+  match best_free(board, seat, options) {
+    some(person) => :found([Step { person, seat }])
+    none => :failed(:no_chain, options.map(option => option.person))
+  }
+}
+
 fn steps_of(routes: [Route], last: Size) -> List<Step> {
   var steps = List<Step>(), at = last
   while routes[at].link is some(link) {
@@ -71,10 +85,16 @@ fn steps_of(routes: [Route], last: Size) -> List<Step> {
 
 data Option { person: Size, price: Price }
 
-// Everyone who is qualified and available for `seat`, with what it would cost them.
-fn options_for(board: Board, seat: Size, steps: [Step], edit budget: Budget) -> List<Option> {
+// Each of `qualified` who is available for `seat`, with what it would cost them.
+fn options_for(
+  board: Board,
+  seat: Size,
+  qualified: [Size],
+  steps: [Step],
+  edit budget: Budget,
+) -> List<Option> {
   var options = List<Option>()
-  for person in board.qualified_for(seat) {
+  for person in qualified {
     Person { absences, held, offers, .. } = board.people[person]
     budget.left -= (1 + absences.size + held.size + offers.size) * (1 + steps.size)
     if board.is_available(person, seat) {
