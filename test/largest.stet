@@ -152,7 +152,38 @@ fn empty_one_persons_seats() {
   if exec.stop(server, :term, 10s) is not :exited(0) { panic("the server didn't stop cleanly") }
 }
 
+// Booking a seat mustn't read all of its holder's later absences either.
+fn book_before_many_absences() {
+  server = start("absences-first")
+  root = log_in("root")
+  profile = json.encode(Profile { skills: ["s0"], weekly_limit: 1_000 })
+  _ = root.request("/interviewers/root", web.Request { method: "PUT", body: :json(profile) })
+
+  later = List.filled_by(9_000, i => Absence {
+    interviewer: "root",
+    start: hour(20_000 + i),
+    end: hour(20_001 + i),
+  })
+
+  for batch in later.chunks(1_000) {
+    _ = root.request("/absences", post(json.encode(Upload { absences: copy batch })))
+  }
+
+  seats: List<Seat> = [Seat { skill: "s0", interviewer: "root" }]
+  interviews = List.filled_by(1_000, i => Interview {
+    id: "i{i}",
+    candidate: "c{i}",
+    start: hour(i),
+    end: hour(i + 1),
+    seats,
+  })
+
+  _ = root.request("/interviews", post(json.encode(Bookings { interviews })))
+  if exec.stop(server, :term, 10s) is not :exited(0) { panic("the server didn't stop cleanly") }
+}
+
 fn main() {
+  book_before_many_absences()
   empty_one_persons_seats()
 
   var server = start()
