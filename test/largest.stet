@@ -1,7 +1,8 @@
 // Runs the built server at its largest sizes: 1,000 interviewers, 10,000 seats and 10,000 absences.
 // Half of the interviewers then drop out at once, and a chain is taken through to its commit.
-// A second server has all of those seats and absences for one person.
+// Other servers have all of those seats and absences for one person.
 import exec
+import io
 import json { Json }
 import settings
 import web
@@ -89,9 +90,7 @@ fn interview(number: Int) -> Interview {
 }
 
 fn book_everyone(root: web.Client) {
-  for batch in List.filled_by(rounds * people / skills, interview).chunks(1_000) {
-    _ = root.request("/interviews", post(json.encode(Bookings { interviews: copy batch })))
-  }
+  book_all(root, List.filled_by(rounds * people / skills, interview))
 
   one_more = Interview {
     ..interview(0),
@@ -116,8 +115,22 @@ fn away(count: Int, start: Int, end: Int) -> Text {
   json.encode(Upload { absences })
 }
 
-// Each seat that's emptied is checked against its holder's absences, and mustn't read them all.
-fn empty_one_persons_seats() {
+fn book_all(root: web.Client, interviews: [Interview]) {
+  for batch in interviews.chunks(1_000) {
+    _ = root.request("/interviews", post(json.encode(Bookings { interviews: copy batch })))
+  }
+}
+
+// Where someone's short absences are, beside their seats at the even hours from 0 to 20,000.
+table Placing | first_hour: Int {
+  earlier     | -20_001
+  between     | 1
+  later       | 20_001
+}
+
+// One person has every seat and absence, and then goes on leave. Giving or emptying a seat mustn't
+// read all of their absences, wherever those are and whichever were uploaded first.
+fn load_one_person(placing: Placing, books_first: Bool, leave_ends: Int) {
   server = start("one-person")
   root = log_in("root")
   profile = json.encode(Profile { skills: ["s0"], weekly_limit: 1_000 })
@@ -127,64 +140,37 @@ fn empty_one_persons_seats() {
   interviews = List.filled_by(10_000, i => Interview {
     id: "i{i}",
     candidate: "c{i}",
-    start: hour(i),
-    end: hour(i + 1),
+    start: hour(2 * i),
+    end: hour(2 * i + 1),
     seats,
   })
 
-  for batch in interviews.chunks(1_000) {
-    _ = root.request("/interviews", post(json.encode(Bookings { interviews: copy batch })))
-  }
-
-  later = List.filled_by(9_999, i => Absence {
+  absences = List.filled_by(9_999, i => Absence {
     interviewer: "root",
-    start: hour(20_000 + i),
-    end: hour(20_001 + i),
+    start: hour(placing.first_hour + 2 * i),
+    end: hour(placing.first_hour + 2 * i + 1),
   })
 
-  for batch in later.chunks(1_000) {
+  if books_first { book_all(root, interviews) }
+  for batch in absences.chunks(1_000) {
     _ = root.request("/absences", post(json.encode(Upload { absences: copy batch })))
   }
 
-  leave = Absence { interviewer: "root", start: hour(0), end: hour(10_000) }
+  if not books_first { book_all(root, interviews) }
+
+  leave = Absence { interviewer: "root", start: hour(0), end: hour(leave_ends) }
   plan = root.post_json<Plan>("/absences", json.encode(Upload { absences: [leave] }))
   if plan.unfilled.size != 10_000 { panic("only {plan.unfilled.size} seats were emptied") }
   if exec.stop(server, :term, 10s) is not :exited(0) { panic("the server didn't stop cleanly") }
-}
-
-// Booking a seat mustn't read all of its holder's later absences either.
-fn book_before_many_absences() {
-  server = start("absences-first")
-  root = log_in("root")
-  profile = json.encode(Profile { skills: ["s0"], weekly_limit: 1_000 })
-  _ = root.request("/interviewers/root", web.Request { method: "PUT", body: :json(profile) })
-
-  later = List.filled_by(9_000, i => Absence {
-    interviewer: "root",
-    start: hour(20_000 + i),
-    end: hour(20_001 + i),
-  })
-
-  for batch in later.chunks(1_000) {
-    _ = root.request("/absences", post(json.encode(Upload { absences: copy batch })))
-  }
-
-  seats: List<Seat> = [Seat { skill: "s0", interviewer: "root" }]
-  interviews = List.filled_by(1_000, i => Interview {
-    id: "i{i}",
-    candidate: "c{i}",
-    start: hour(i),
-    end: hour(i + 1),
-    seats,
-  })
-
-  _ = root.request("/interviews", post(json.encode(Bookings { interviews })))
-  if exec.stop(server, :term, 10s) is not :exited(0) { panic("the server didn't stop cleanly") }
+  io.remove_tree("one-person")
 }
 
 fn main() {
-  book_before_many_absences()
-  empty_one_persons_seats()
+  for placing in Placing.all {
+    for books_first in [true, false] {
+      for leave_ends in [20_000, 50_000] { load_one_person(placing, books_first, leave_ends) }
+    }
+  }
 
   var server = start()
   root = log_in("root")
