@@ -78,7 +78,9 @@ repeats an `idempotency-key` header isn't done twice. An unfilled seat has one o
   with 30 interviewers. `POST /plan?interview=` searches further.
 
 It holds 1,000 interviewers, 10,000 upcoming seats and 10,000 absences that aren't over. An upload
-has up to 1,000 items, a panel up to 20 seats, and an interview lasts up to 24 hours.
+has up to 1,000 items, a panel up to 20 seats, and an interview lasts up to 24 hours. A write that
+needs over a second of work gets 422, saves nothing, and has to be split. That can happen if people
+have many hundreds of absences that are each longer than three days.
 
 ## How it's checked
 **Proved for every route and job:**

@@ -39,6 +39,11 @@ pub data Seat { slot: Slot, skill: Name, holder: Name? = none, dropped_out: Name
 // Like a slot, it includes `start` and not `end`.
 pub data Absence { interviewer: Name, start: Moment, end: Moment } where start < end
 
+// One person can have very many absences this short, such as every lunch hour and weekend.
+pub const longest_short_absence = 72h
+
+pub fn Absence.is_long(self) -> Bool { @end - @start > longest_short_absence }
+
 // Numbers the weeks, which run from Monday to Sunday in `time_zone`.
 pub fn week_of(moment: Moment, time_zone: zone.Zone) -> Int {
   // By the zone's clocks, week 1 is the seven days from Monday, January 5, 1970.

@@ -1,6 +1,8 @@
 // Who may take a seat. Every seat gets its holder through `assign`.
 import error
-import ./schedule { Absence, Interviewer, Name, Seat, SeatId, Slot, longest_interview }
+import ./schedule {
+  Absence, Interviewer, Name, Seat, SeatId, Slot, longest_interview, longest_short_absence,
+}
 import ./state { State, loads_follow_seat }
 
 // Why someone can't take a seat.
@@ -74,12 +76,47 @@ pub fn has_fit_holder(state: State, id: SeatId) -> Bool {
 pub fn is_absent(state: State, name: Str, slot: Slot) -> Bool {
   claim result == not state.is_present(name, slot)
 
-  not_over = state.absences.all_by(it => it.interviewer).under(name).after((name, slot.start))
+  // An absence that overlaps the slot either ends soon after it, or is long.
+  soon = slot.end + longest_short_absence
+  has_long_absence(state, name, slot)
+    or absences_ending(state, name, slot.start, soon).any(
+      id => state.absences.get(id) is some(absence) and slot.overlaps(absence.start, absence.end)
+    )
+}
+
+fn absences_ending(state: State, name: Str, after: Moment, through: Moment) -> List<Text> {
+  claim every id in result { state.absences.row(id)?.interviewer == name }
+  claim every id: Text {
+    if state.absences.row(id) is some(absence)
+        and absence.interviewer == name
+        and after < absence.end <= through {
+      result.has(id)
+    }
+  }
+
+  state.absences.all_by(it => it.interviewer).after((name, after)).through((name, through)).keys()
+}
+
+// Whether a long absence of theirs overlaps the slot. It stops at the first that does.
+fn has_long_absence(state: State, name: Str, slot: Slot) -> Bool {
+  claim if result { not state.is_present(name, slot) }
+  claim every id: Text {
+    if state.absences.row(id) is some(absence)
+        and absence.interviewer == name
+        and absence.is_long()
+        and slot.overlaps(absence.start, absence.end) {
+      result
+    }
+  }
+
+  not_over =
+    state.absences.all_by(it => it.interviewer_if_long).under(name).after((name, slot.start))
 
   // The walk misses no absence that could overlap.
   prove every id: Text {
     if state.absences.row(id) is some(absence)
         and absence.interviewer == name
+        and absence.is_long()
         and slot.start < absence.end {
       not_over.rows_left().has(id)
     }
@@ -89,6 +126,7 @@ pub fn is_absent(state: State, name: Str, slot: Slot) -> Bool {
     invariant every id: Text {
       if state.absences.row(id) is some(absence)
           and absence.interviewer == name
+          and absence.is_long()
           and slot.start < absence.end
           and absence.start < slot.end {
         _rest.rows_left().has(id)

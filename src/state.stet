@@ -45,12 +45,17 @@ pub SeatIndexes is store.Indexes<SeatId, Seat> {
   }
 }
 
-pub data AbsenceIndexes { end: store.Index<Moment>, interviewer: store.Index<(Text, Moment)> }
+pub data AbsenceIndexes {
+  end: store.Index<Moment>,
+  interviewer: store.Index<(Text, Moment)>,
+  interviewer_if_long: store.Index<(Text, Moment)>,
+}
 
 pub AbsenceIndexes is store.Indexes<Text, Absence> {
   fn add_keys(edit self, _id: Text, absence: Absence) {
     @end.add(absence.end)
     @interviewer.add((absence.interviewer, absence.end))
+    if absence.is_long() { @interviewer_if_long.add((absence.interviewer, absence.end)) }
   }
 }
 
