@@ -105,6 +105,8 @@ have many hundreds of absences that are each longer than three days.
 - Someone is turned down for an empty seat only if they aren't an interviewer with its skill, are
   absent, have a clashing seat, or have reached their limit.
 - An interviewer's new skills and limit are turned down only if they'd leave someone over a limit.
+- A candidate is found to be busy only if they have an interview that overlaps.
+- An absence is saved, unless its person isn't an interviewer.
 
 **Where the proofs stop:**
 - They take the libraries' word for how the store's tables work, who is signed in, and a time zone's

@@ -93,10 +93,8 @@ fn book(edit state: State, interview: NewInterview, time_zone: zone.Zone, path: 
 }
 
 fn is_candidate_booked(state: State, slot: Slot) -> Bool {
-  claim if not result {
-    every id: SeatId {
-      if state.seats.row(id) is some(seat) { is_apart(seat.slot, slot) }
-    }
+  claim result == any id: SeatId {
+    state.seats.row(id) is some(seat) and not is_apart(seat.slot, slot)
   }
 
   candidate_seats(state, slot.candidate, slot.start - longest_interview, slot.end)
@@ -109,6 +107,7 @@ spec fn is_apart(a: Slot, b: Slot) -> Bool {
 
 // The seats of a candidate's interviews that start in a period.
 fn candidate_seats(state: State, candidate: Str, from: Moment, until: Moment) -> List<SeatId> {
+  claim every id in result { state.seats.row(id)?.slot.candidate == candidate }
   claim every id: SeatId {
     if state.seats.row(id) is some(seat)
         and seat.slot.candidate == candidate

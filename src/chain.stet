@@ -25,6 +25,7 @@ pub fn Chain.unconfirmed_moves(self) -> Int {
 // When the first of its interviews begins, after which it can't be committed.
 pub fn Chain.deadline(self) -> Moment {
   claim every move in @moves { result <= move.slot.start }
+  claim any move in @moves { result == move.slot.start }
 
   @moves.map(move => move.slot.start).min() else panic("a chain has a move")
 }

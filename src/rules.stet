@@ -157,13 +157,11 @@ pub inline fn moves_by_chain(before: State, after: State) -> Bool {
 
 // Whether this change commits a chain in which `name` takes that seat.
 fn commits_move(before: State, after: State, seat: SeatId, name: Text) -> Bool {
-  claim every id: Text {
-    if before.chains.row(id) is some(chain)
-        and chain.status is :proposed
-        and after.chains.row(id)?.status == :committed
-        and chain.moves.any(move => move.seat == seat and move.interviewer == name) {
-      result
-    }
+  claim result == any id: Text {
+    before.chains.row(id) is some(chain)
+      and chain.status is :proposed
+      and after.chains.row(id)?.status == :committed
+      and chain.moves.any(move => move.seat == seat and move.interviewer == name)
   }
 
   before.chains.all_with_key(it => it.interviewer, name).keys().any(id => {

@@ -250,6 +250,10 @@ pub fn save_interviewer(edit state: State, name: Name, interviewer: Interviewer,
 pub fn add_absence(edit state: State, id: Str, absence: Absence, now: Moment) {
   claim state.only_empties_seats(old state, now) and state.adds_no_load(old state)
   claim state.only_adds_absences_around_seats(old state, now)
+  claim fails == ((old state).interviewers.row(absence.interviewer) is none)
+  claim if succeeds {
+    any saved: Text { state.absences.row(saved) == absence }
+  }
 
   Absence { interviewer: name, start, end } = absence
   if not state.interviewers.has(name) { fail Conflict.not_an_interviewer }
