@@ -3,6 +3,18 @@
 ## Open questions
 SPEC.md is silent on these. Each says what the service does until the owner decides otherwise.
 
+- **Who can remove an admin?** Nobody. No admin can dismiss, demote or reset another, not even a new
+  one from `ADMIN_NAME`, so an admin who leaves keeps their access. Admins could be allowed
+  to remove each other, or the `ADMIN_NAME` account could outrank them.
+- **What should a change of `TIME_ZONE` do?** It only affects later bookings, since an interview's
+  week is fixed when it's booked. So an interview near Monday midnight can be counted in the wrong
+  week, and someone can go over their limit. The service could recount the weeks, or refuse to start.
+- **May an interview that's over be canceled?** Yes, as for a no-show. Its panel can then be assigned
+  to that candidate again, and it no longer counts toward their limits. It could be refused instead.
+- **Can a decline or a withdrawal be undone?** No, even if nobody else can take the seat. And a
+  coordinator may withdraw someone who has confirmed. There could be a route to lift it.
+- **How long is history kept?** For ever, and in memory: past interviews, absences and ended chains.
+  The last two could be removed after some months.
 - **What does a weekly limit count?** Interviews, and not hours. A week runs from Monday to Sunday
   in one time zone for the whole service, and an interview counts in the week that it starts.
 - **Does "the same candidate twice" last for ever?** Yes. It covers all of a candidate's interviews
@@ -37,7 +49,6 @@ SPEC.md is silent on these. Each says what the service does until the owner deci
 - An interviewer has up to 50 skills, and a weekly limit from 0 to 1,000.
 - Losing a skill, or being dismissed, empties the upcoming seats that needed it.
 - A limit can't be lowered below someone's load in a week where they have an interview to come.
-- An interview's week is fixed when it's booked, so changing `TIME_ZONE` only affects later bookings.
 - Uploading the same absence twice saves it once. Removing an absence doesn't put anyone back, but
   they're offered their old seat before any other, as soon as they have room for it, unless someone
   has already confirmed another chain for it.
@@ -51,4 +62,4 @@ SPEC.md is silent on these. Each says what the service does until the owner deci
 - A chain that's worked out again needs everyone's confirmation afresh.
 - The service sends no notifications. Replacements find their offers at `GET /me/offers`.
 - An admin could sign in as someone by resetting their password, which is why leads can't manage
-  accounts. An admin can't dismiss, demote or reset another admin.
+  accounts.
