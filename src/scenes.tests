@@ -40,7 +40,10 @@ pub fn march(day_and_time: Str) -> Text { "2027-03-{day_and_time}:00Z" }
 
 // The JSON for an interview of an hour. Its panel is written as "coding:ann design:bo coding".
 pub fn interview(id: Str, candidate: Str, day_and_time: Str, panel: Str) -> Text {
-  start = time.parse(march(day_and_time)) else panic("bad time")
+  interview_at(id, candidate, time.parse(march(day_and_time)) else panic("bad time"), panel)
+}
+
+pub fn interview_at(id: Str, candidate: Str, start: Moment, panel: Str) -> Text {
   seats = panel.words().map(word => {
     (skill, name) = word.cut(':')
     json.object().put("skill", skill).put("interviewer", name).finish()
