@@ -1,6 +1,10 @@
 // Restarts the server in another time zone. An empty name leaves TIME_ZONE unset.
+import random
 import time
-import server/scenarios { Reply, TestClient, send_sigterm, start, start_command }
+import tzdata
+import server/scenarios {
+  Reply, TestClient, checkpoint, day, move_clock, send_sigterm, start, start_command,
+}
 import ./scenes { log_in, set_profile, with_server }
 
 with scenarios
@@ -69,5 +73,67 @@ test "the server takes up a zone that changes the week of no recent or upcoming 
     refused = book_ann(root, "i3", at(sunday))
     expect refused.status() == 409 and refused.text_at("error") == "over_limit"
     expect book_ann(root, "i4", at("2040-03-11T22:00:00Z")).status() == 201
+  })
+}
+
+fn now() -> Moment { Moment.from_ms(checkpoint().at) }
+
+// The Monday of a moment's week, by the calendar and not by `week_of`.
+fn monday_in(time_zone: Str, moment: Moment) -> Text {
+  "{(tzdata.load(time_zone) else panic("bad zone")).to_local(moment).date.monday()}"
+}
+
+// `monday` is by the zone that it was booked in.
+data Held { id: Text, begins: Moment, monday: Text }
+
+const zones: List<Text> = [
+  "UTC", "Europe/Berlin", "Australia/Sydney", "America/Santiago", "Pacific/Kiritimati",
+  "Etc/GMT+12",
+]
+
+test "no run of restarts and bookings puts someone over their limit" (seed: u64) {
+  set_time_limit(120s)
+  with_server(() => {
+    root = hire_ann()
+    var rng = random.new(seed), held = List<Held>(), time_zone: Text = "UTC"
+    for step in 0..12 {
+      if step % 3 < 2 {
+        // It's within 18 hours of a Monday's midnight, from two weeks ago to two weeks ahead.
+        begins = at("2027-02-14T06:00:00Z") + day * 7 * rng.below(5) + 1h * rng.below(36)
+        if book_ann(root, "i{step}", begins).status() == 201 {
+          held.push(Held { id: "i{step}", begins, monday: monday_in(time_zone, begins) })
+        }
+      } else {
+        move_clock(1h * rng.below(100))
+        next = zones[rng.below(zones.size)]
+        moved = held.filter(
+          it => now() - it.begins <= day * 14 and monday_in(next, it.begins) != it.monday
+        )
+        if refusal_in(next) is some(message) {
+          expect moved.any(it => message.contains(" {it.id} "))
+          start(["TIME_ZONE={time_zone}"])
+        } else {
+          expect moved.is_empty()
+          time_zone = next
+        }
+      }
+
+      mondays = held.map(it => monday_in(time_zone, it.begins))
+      for i, it in held {
+        if now() < it.begins { expect mondays.count(monday => monday == mondays[i]) == 1 }
+      }
+    }
+
+    expect root.get("/interviews?since=2027-01-01T00:00:00Z").int_at("interviews.size") == held.size
+  })
+}
+
+test "an interview holds up a new zone for 14 days after it starts, even with nobody on it" {
+  (age, is_refused) = each((day * 14 - 1m, true), (day * 14 + 1m, false))
+  with_server(() => {
+    booking = scenes.interview_at("i1", "c1", at(sunday), "coding")
+    expect scenes.book(log_in("root"), [booking]).status() == 201
+    move_clock(at(sunday) + age - now())
+    expect (refusal_in("Australia/Sydney") is not none) == is_refused
   })
 }
