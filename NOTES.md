@@ -6,9 +6,6 @@ SPEC.md is silent on these. Each says what the service does until the owner deci
 - **Who can remove an admin?** Nobody. No admin can dismiss, demote or reset another, not even a new
   one from `ADMIN_NAME`, so an admin who leaves keeps their access. Admins could be allowed
   to remove each other, or the `ADMIN_NAME` account could outrank them.
-- **What should a change of `TIME_ZONE` do?** It only affects later bookings, since an interview's
-  week is fixed when it's booked. So an interview near Monday midnight can be counted in the wrong
-  week, and someone can go over their limit. The service could recount the weeks, or refuse to start.
 - **May an interview that's over be canceled?** Yes, as for a no-show. Its panel can then be assigned
   to that candidate again, and it no longer counts toward their limits. It could be refused instead.
 - **Can a decline or a withdrawal be undone?** No, even if nobody else can take the seat. And a
@@ -27,7 +24,8 @@ SPEC.md is silent on these. Each says what the service does until the owner deci
 ## Rules that must always hold
 1. A candidate's interview time never changes, and nor do its seats or their skills.
 2. Nobody is booked in two places at once, whether they're an interviewer or a candidate.
-3. Nobody is put over their weekly limit, by a new seat or by a lower limit.
+3. Nobody is put over their weekly limit, by a new seat or by a lower limit. No restart, in any time
+   zone, lets someone be over it in a week where they have an interview to come.
 4. Nobody is assigned to the same candidate twice.
 5. A chain is committed whole or not at all, and never empties a seat that was properly filled.
 6. A chain moves people only after each has confirmed their own move, and a lead has committed it.

@@ -14,6 +14,10 @@ each other, so they can be committed in any order.
 It listens on 127.0.0.1:8080 (`HOST`, `PORT`) and keeps its data in data/ (`DATA`). `TIME_ZONE`, such
 as `Europe/Berlin`, says where a week begins, and is UTC by default.
 
+It refuses to start if `TIME_ZONE` would put an interview in another week than the one that it counts
+in, and names the earliest. Those that started more than 14 days ago don't matter. To change the
+zone anyway, start in the old zone, cancel those interviews, and book them again in the new one.
+
 In this example Dee is away for a design interview. Only Ann can stand in, so Bo takes over her
 coding interview.
 
@@ -114,7 +118,7 @@ have many hundreds of absences that are each longer than three days.
 - They show that a new server keeps the rules, and that each change does. Nothing rechecks rows that
   were saved before a rule was added.
 - "Begun" and "to come" go by the machine's clock. If that's set back, an interview can be to come
-  again, with someone on it who has since become absent. A week is by the `TIME_ZONE` of the booking.
+  again, with someone on it who has since become absent.
 - They're about what's stored. That a route saves what it was sent, and replies with what's stored,
   is only tested.
 

@@ -22,6 +22,7 @@ import ./interviewer_routes
 import ./plan_routes
 import ./replanning
 import ./state { database }
+import ./time_zones
 
 fn add_routes(edit router: http.Router<Text>) {
   accounts.add_routes(edit router)
@@ -52,6 +53,7 @@ fn main() {
   // Check the settings first, since opening the data may upgrade it, and that can't be undone.
   http_config.validate(host)
   with saved_state.Store = database.open(), settings.Given = settings.give(time_zone) {
+    time_zones.check_weeks(database.state().value, time_zone, Clock.now())
     members.add_admin_from_env("ADMIN_NAME", "ADMIN_PASSWORD", database, role: Role.admin.rank)
     cores.each(config.core_count(port), _ => {
       http.serve(

@@ -27,7 +27,7 @@ pub inline fn keeps_panels_whole(before: State, after: State) -> Bool {
   })
 }
 
-// A seat keeps the week that it's booked with, even if the server is later given another zone.
+// A seat keeps the week that it's booked with, which time_zones.stet checks again at each start.
 pub inline fn books_right_weeks(before: State, after: State, time_zone: zone.Zone) -> Bool {
   after.seats.all_changes(before.seats, (_, was, now) => {
     was is not none

@@ -3,7 +3,7 @@ import random
 import time
 import tzdata
 import server/scenarios {
-  Reply, TestClient, checkpoint, day, move_clock, send_sigterm, start, start_command,
+  HostProcess, Reply, TestClient, checkpoint, day, move_clock, kill, start_command,
 }
 import ./scenes { log_in, set_profile, with_server }
 
@@ -27,49 +27,49 @@ fn book_ann(root: TestClient, id: Str, begins: Moment) -> Reply {
   scenes.book(root, [scenes.interview_at(id, "for-{id}", begins, "coding:ann")])
 }
 
-// Returns the server's message if it refuses to start, and otherwise leaves it running.
-fn refusal_in(time_zone: Str) -> Text? {
-  send_sigterm()
-  server = start_command("TIME_ZONE={time_zone}")
-  if server.wait_for_exit(5s) is some(exit_code) {
-    expect exit_code == 2 and server.stdout() == ""  // It prints a line once it's listening.
-    return server.stderr()
-  }
+// A scene's own `start` can't be refused, so each restart is a command, and this holds the latest.
+type Server { process: HostProcess? = none }
 
-  server.signal(:term)
-  expect server.wait_for_exit(30s) == 0
-  start(["TIME_ZONE={time_zone}"])
-  none
+// Returns the server's message if it refuses to start, and otherwise leaves it running.
+fn Server.restart_in(edit self, time_zone: Str) -> Text? {
+  if @process is some(earlier) { earlier.signal(:kill) } else { kill() }
+  process = start_command(if time_zone == "" { "" } else { "TIME_ZONE={time_zone}" })
+  @process = process
+  exit_code = try process.wait_for_exit(5s)
+  expect exit_code == 2 and process.stdout() == ""  // It prints a line once it's listening.
+  process.stderr()
 }
 
 test "the server doesn't start in a zone that would change an interview's week" {
   (first, second) = each(("", "Australia/Sydney"), ("Australia/Sydney", ""))
   with_server(() => {
-    start(["TIME_ZONE={first}"])
+    var server = Server {}
+    expect server.restart_in(first) is none
     root = hire_ann()
     expect book_ann(root, "i1", at(sunday)).status() == 201
     booked = root.get("/interviews/i1").body
 
-    expect refusal_in(second) is some(message)
+    expect server.restart_in(second) is some(message)
       and message.contains("TIME_ZONE")
       and message.contains(" i1 ")
-    expect refusal_in(first) is none
+    expect server.restart_in(first) is none
     expect root.get("/interviews/i1").body == booked
 
     // This is the way out that README.md gives.
     expect root.delete("/interviews/i1").status() == 204
-    expect refusal_in(second) is none
+    expect server.restart_in(second) is none
     expect book_ann(root, "i1", at(sunday)).status() == 201
   })
 }
 
 test "the server takes up a zone that changes the week of no recent or upcoming interview" {
   with_server(() => {
+    var server = Server {}
     root = hire_ann()
     expect book_ann(root, "i2", at(tuesday)).status() == 201
     expect book_ann(root, "past", at("2020-03-01T22:00:00Z")).status() == 201
 
-    expect refusal_in("Australia/Sydney") is none
+    expect server.restart_in("Australia/Sydney") is none
     refused = book_ann(root, "i3", at(sunday))
     expect refused.status() == 409 and refused.text_at("error") == "over_limit"
     expect book_ann(root, "i4", at("2040-03-11T22:00:00Z")).status() == 201
@@ -94,6 +94,7 @@ const zones: List<Text> = [
 test "no run of restarts and bookings puts someone over their limit" (seed: u64) {
   set_time_limit(120s)
   with_server(() => {
+    var server = Server {}
     root = hire_ann()
     var rng = random.new(seed), held = List<Held>(), time_zone: Text = "UTC"
     for step in 0..12 {
@@ -109,9 +110,9 @@ test "no run of restarts and bookings puts someone over their limit" (seed: u64)
         moved = held.filter(
           it => now() - it.begins <= day * 14 and monday_in(next, it.begins) != it.monday
         )
-        if refusal_in(next) is some(message) {
+        if server.restart_in(next) is some(message) {
           expect moved.any(it => message.contains(" {it.id} "))
-          start(["TIME_ZONE={time_zone}"])
+          expect server.restart_in(time_zone) is none
         } else {
           expect moved.is_empty()
           time_zone = next
@@ -131,9 +132,10 @@ test "no run of restarts and bookings puts someone over their limit" (seed: u64)
 test "an interview holds up a new zone for 14 days after it starts, even with nobody on it" {
   (age, is_refused) = each((day * 14 - 1m, true), (day * 14 + 1m, false))
   with_server(() => {
+    var server = Server {}
     booking = scenes.interview_at("i1", "c1", at(sunday), "coding")
     expect scenes.book(log_in("root"), [booking]).status() == 201
     move_clock(at(sunday) + age - now())
-    expect (refusal_in("Australia/Sydney") is not none) == is_refused
+    expect (server.restart_in("Australia/Sydney") is not none) == is_refused
   })
 }
