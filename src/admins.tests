@@ -1,4 +1,7 @@
 // Which admins may dismiss, demote and reset which others.
+import json
+import random
+import tasks
 import server/members
 import server/saved_state
 import server/scenarios { Reply, TestClient, anonymous, start }
@@ -9,13 +12,14 @@ import ./state { database }
 
 with scenarios
 
-type Action = dismiss | demote | reset
+type Action = dismiss | demote | make_admin | reset
 
 fn Action.send(self, by: TestClient, name: Str) -> Reply {
   path = "/people/{name.percent_encode()}"
   match self {
     :dismiss => by.delete(path)
     :demote => by.put("{path}/role", `{"role":"lead"}`)
+    :make_admin => by.put("{path}/role", `{"role":"admin"}`)
     :reset => by.post("{path}/reset", "")
   }
 }
@@ -74,4 +78,110 @@ test "a new ADMIN_NAME takes the service back for good" { with_server(take_the_s
 test "a new ADMIN_NAME takes back data from an earlier build too" {
   settings = ["ADMIN_NAME=root", "ADMIN_PASSWORD=root password"]
   scenarios.run(main_on_old_data, settings: settings, take_the_service_back)
+}
+
+// `order` says how many accounts there were before it.
+type Standing = below_admin | admin | from_admin_name(order: Int)
+
+fn may_manage(by: Standing, other: Standing) -> Bool {
+  match (by, other) {
+    (:from_admin_name(later), :from_admin_name(earlier)) => earlier < later
+    (:from_admin_name(_), _) | (:admin, :below_admin) => true
+    else => false
+  }
+}
+
+data Account { name: Text, client: TestClient, standing: Standing, is_dismissed: Bool = false }
+
+// Until they've used their code, whoever could invite them again could take over their account.
+fn rejoin(accounts: [Account], account: Account, code: Str) -> Account {
+  for other in accounts.filter(
+    it => not it.is_dismissed and not may_manage(it.standing, account.standing)
+  ) {
+    expect other.client.post("/people", json.object().put("name", account.name).finish()).status()
+      == 403
+  }
+
+  form = json.object().put("code", code).put("password", "{account.name} password").finish()
+  expect anonymous().post("/join", form).status() == 204
+  Account { ..account, client: log_in(account.name), is_dismissed: false }
+}
+
+fn try_action(edit accounts: List<Account>, action: Action, caller: Int, target: Int) {
+  by = accounts[caller]
+  reply = action.send(by.client, accounts[target].name)
+  if by.is_dismissed or not may_manage(by.standing, accounts[target].standing) {
+    expect reply.status() == if by.is_dismissed { 401 } else { 403 }
+    return
+  }
+
+  expect reply.status() == if action is :reset { 200 } else { 204 }
+  match action {
+    :dismiss => accounts[target].is_dismissed = true
+    :demote => accounts[target].standing = :below_admin
+    :make_admin => accounts[target].standing = :admin
+    :reset => accounts[target] = rejoin(accounts, accounts[target], reply.text_at("code"))
+  }
+}
+
+const admin_names: List<Text> = ["root", "root2", "root3", "bea"]
+
+test "after any restarts and requests, each admin has just the power that they should" (seed: u64) {
+  set_time_limit(120s)
+  with_server(() => {
+    root = log_in("root")
+    var rng = random.new(seed)
+    var accounts: List<Account> = [
+      Account { name: "root", client: root, standing: :from_admin_name(0) },
+    ]
+    for name in ["bea", "cy"] {
+      accounts.push(Account { name, client: join(root, name, "admin"), standing: :admin })
+    }
+
+    for _ in 0..5 {
+      for _ in 0..12 {
+        action = Action.all[rng.below(Action.all.size)]
+        (caller, target) = (rng.below(accounts.size), rng.below(accounts.size))
+        try_action(edit accounts, action, caller, target)
+      }
+
+      name = admin_names[rng.below(admin_names.size)]
+      restart_as(name)
+      if not accounts.any(it => it.name == name) {
+        accounts.push(Account {
+          name,
+          client: log_in(name),
+          standing: :from_admin_name(accounts.size),
+        })
+      }
+    }
+
+    restart_as("last")
+    last = log_in("last")
+    for account in accounts {
+      expect Action.dismiss.send(last, account.name).status() == 204
+      expect account.client.get("/me/seats").status() == 401
+    }
+  })
+}
+
+test "an admin who fights back while they're being shut out still loses" {
+  (action, status) = each((Action.dismiss, 401), (Action.demote, 403), (Action.reset, 401))
+  set_time_limit(120s)
+  with_server(() => {
+    root = log_in("root")
+    bea = join(root, "bea", "admin")
+    (_, against_root, for_herself) = simulate(
+      only: [],
+      () => tasks.all(
+        () => action.send(root, "bea").status(),
+        () => action.send(bea, "root").status(),
+        () => Action.make_admin.send(bea, "bea").status(),
+      ),
+    )
+
+    for refused in [against_root, for_herself] { expect refused == 403 or refused == status }
+    expect bea.post("/people", `{"name":"dee"}`).status() == status
+    expect root.post("/people", `{"name":"dee"}`).status() == 201
+  })
 }
