@@ -3,9 +3,6 @@
 ## Open questions
 SPEC.md is silent on these. Each says what the service does until the owner decides otherwise.
 
-- **Who can remove an admin?** Nobody. No admin can dismiss, demote or reset another, not even a new
-  one from `ADMIN_NAME`, so an admin who leaves keeps their access. Admins could be allowed
-  to remove each other, or the `ADMIN_NAME` account could outrank them.
 - **May an interview that's over be canceled?** Yes, as for a no-show. Its panel can then be assigned
   to that candidate again, and it no longer counts toward their limits. It could be refused instead.
 - **Can a decline or a withdrawal be undone?** No, even if nobody else can take the seat. And a
@@ -33,6 +30,8 @@ SPEC.md is silent on these. Each says what the service does until the owner deci
    that's still to come.
 8. An interview that has begun keeps its panel, unless it's canceled.
 9. Nobody is offered, or moved into, an interview that they declined or were withdrawn from.
+10. Whoever starts the service can shut out any admin, and no request lets an admin gain that power
+    over their equals.
 
 ## Other rules
 - A period includes its start and not its end, so interviews may be back to back.

@@ -18,6 +18,11 @@ It refuses to start if `TIME_ZONE` would put an interview in another week than t
 in, and names the earliest. Those that started more than 14 days ago don't matter. To change the
 zone anyway, start in the old zone, cancel those interviews, and book them again in the new one.
 
+An account that's created from `ADMIN_NAME` may dismiss, demote and reset every admin who was given
+that role through the service, and every account from an earlier `ADMIN_NAME`. Ordinary admins can't
+do that to any admin, nobody can do it to themselves, and a restart doesn't undo it. So to take the
+service back, start it with an `ADMIN_NAME` that no account has.
+
 In this example Dee is away for a design interview. Only Ann can stand in, so Bo takes over her
 coding interview.
 

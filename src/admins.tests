@@ -5,7 +5,6 @@ import tasks
 import server/members
 import server/saved_state
 import server/scenarios { Reply, TestClient, anonymous, start }
-import ./access { Role }
 import ./main
 import ./scenes { join, log_in, with_server }
 import ./state { database }
@@ -95,11 +94,11 @@ data Account { name: Text, client: TestClient, standing: Standing, is_dismissed:
 
 // Until they've used their code, whoever could invite them again could take over their account.
 fn rejoin(accounts: [Account], account: Account, code: Str) -> Account {
-  for other in accounts.filter(
-    it => not it.is_dismissed and not may_manage(it.standing, account.standing)
-  ) {
-    expect other.client.post("/people", json.object().put("name", account.name).finish()).status()
-      == 403
+  invitation = json.object().put("name", account.name).finish()
+  for other in accounts.filter(it => not may_manage(it.standing, account.standing)) {
+    is_signed_out = other.is_dismissed or other.name == account.name
+    expect other.client.post("/people", invitation).status()
+      == if is_signed_out { 401 } else { 403 }
   }
 
   form = json.object().put("code", code).put("password", "{account.name} password").finish()

@@ -1,6 +1,6 @@
 // A service that restaffs booked interviews by chains of swaps when interviewers drop out.
 //
-// Settings: ADMIN_NAME and ADMIN_PASSWORD for the first account, TIME_ZONE for where a week begins,
+// Settings: ADMIN_NAME and ADMIN_PASSWORD for the top admin, TIME_ZONE for where a week begins,
 // DATA for the data's folder, HOST and PORT to listen on, and HOSTS for the server's names.
 
 import cores
@@ -54,7 +54,8 @@ fn main() {
   http_config.validate(host)
   with saved_state.Store = database.open(), settings.Given = settings.give(time_zone) {
     time_zones.check_weeks(database.state().value, time_zone, Clock.now())
-    members.add_admin_from_env("ADMIN_NAME", "ADMIN_PASSWORD", database, role: Role.admin.rank)
+    top_rank = access.rank_above(database.members().list().items)
+    members.add_admin_from_env("ADMIN_NAME", "ADMIN_PASSWORD", database, role: top_rank)
     cores.each(config.core_count(port), _ => {
       http.serve(
         host,
