@@ -60,3 +60,13 @@ test "a reset ends the old password and its sessions, and lets a dismissed perso
       == 200
   })
 }
+
+test "another spelling of an interviewer's name doesn't reach their account" {
+  with_server(() => {
+    scenes.Offsite { root, ann, .. } = scenes.offsite()
+    expect root.delete("/people/Ann").status() == 404
+    expect root.post("/people/Ann/reset", "").status() == 404
+    expect root.put("/people/Ann/role", `{"role":"lead"}`).status() == 404
+    expect ann.get("/me/seats").int_at("seats.size") == 1
+  })
+}

@@ -184,3 +184,17 @@ test "an admin who fights back while they're being shut out still loses" {
     expect root.post("/people", `{"name":"dee"}`).status() == 201
   })
 }
+
+test "an account from ADMIN_NAME can be shut out, whatever it's called" {
+  name = each("Boss", "Ops Admin", "René", ".x", "Ops@example.com", "a%b?c#d", `a\b`, "管理者")
+  action = each(Action.all)
+  with_server(() => {
+    restart_as(name)
+    login = json.object().put("name", name).put("password", "{name} password").finish()
+    earlier = scenarios.as_user("earlier").with_login(anonymous().post("/login", login))
+    restart_as("root2")
+    expect action.send(log_in("root2"), name).status() == if action is :reset { 200 } else { 204 }
+    expect earlier.delete("/people/root").status()
+      == if action is :dismiss | :reset { 401 } else { 403 }
+  })
+}
