@@ -42,7 +42,8 @@ SPEC.md is silent on these. Each says what the service does until the owner deci
 - A booking is refused if it breaks a rule, or if its candidate has another interview at that time.
   It isn't refused for clashing with a proposed chain, which is worked out again.
 - Names of people, skills, candidates and interviews are 1 to 64 lower-case letters, digits or `._-@+`,
-  and don't start with a dot.
+  and don't start with a dot. `ADMIN_NAME` needn't be, and the routes under `/people/:name` also take
+  it as it was spelled, percent-encoded.
 - An interviewer has up to 50 skills, and a weekly limit from 0 to 1,000.
 - Losing a skill, or being dismissed, empties the upcoming seats that needed it.
 - A limit can't be lowered below someone's load in a week where they have an interview to come.

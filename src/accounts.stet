@@ -41,40 +41,50 @@ fn invite(admin: Admin, request: Request, invitation: Invitation) -> Response {
   response.with_token("code", code)
 }
 
+// ADMIN_NAME needn't be a `Name`, so an account is also found by its exact spelling.
+fn find_member(everyone: members.Members, name: Str) -> members.Member {
+  member = error.found(everyone.by_name(name))
+  if Name.of(name) is none and name != member.name { fail error.not_found() }
+  member
+}
+
 data NewRole is Json { role: Role }
 
-fn set_role(admin: Admin, request: Request, name: Name, new: NewRole) -> Response {
+fn set_role(admin: Admin, request: Request, name: Str, new: NewRole) -> Response {
   database.write(request, admin, (_, tx) => {
-    member = error.found(tx.members.by_name(name))
+    member = find_member(tx.members, name)
     members.set_role(edit tx, member.id, new.role.rank, members.as_staff(admin), database)
     http.empty(204)
   })
 }
 
+data ResetAccount is Json { name: Text }
+
 // For someone who has forgotten their password, or is back after being dismissed. It ends their
 // sessions, and replies with a new code.
-fn reset(admin: Admin, request: Request, name: Name) -> Response {
+fn reset(admin: Admin, request: Request, name: Str) -> Response {
   code = auth.new_token()
   response = database.write(request, admin, (_, tx) => {
-    (member, permission) = (error.found(tx.members.by_name(name)), members.as_staff(admin))
+    (member, permission) = (find_member(tx.members, name), members.as_staff(admin))
     members.enable(edit tx, member.id, permission, database)
     members.set_password(edit tx, member.id, members.no_password(), permission, database)
     _ = password_reset.invite_by_hand(edit tx, name, code, permission, database)
-    http.json_of(200, Invitation { name })
+    http.json_of(200, ResetAccount { name })
   })
 
   response.with_token("code", code)
 }
 
 // Shuts someone out. An interviewer also loses their skills, and with them their seats and offers.
-fn dismiss(admin: Admin, request: Request, name: Name) -> Response {
+fn dismiss(admin: Admin, request: Request, name: Str) -> Response {
   database.write(request, admin, (state, tx) => {
-    member = error.found(tx.members.by_name(name))
+    member = find_member(tx.members, name)
     members.disable(edit tx, member.id, members.as_staff(admin), database)
-    if state.interviewers.get(name) is some(interviewer) {
+    if state.interviewer_of(member.id) is some(listed_as)
+        and state.interviewers.get(listed_as) is some(interviewer) {
       staffing.save_interviewer(
         edit state,
-        name,
+        Name(listed_as),
         Interviewer { ..interviewer, skills: [] },
         tx.now,
       ) catch _ {

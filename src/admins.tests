@@ -198,3 +198,16 @@ test "an account from ADMIN_NAME can be shut out, whatever it's called" {
       == if action is :dismiss | :reset { 401 } else { 403 }
   })
 }
+
+test "a dismissed admin loses their seats, by either spelling of their name" {
+  spelling = each("Boss", "boss")
+  with_server(() => {
+    restart_as("Boss")
+    restart_as("root2")
+    root2 = log_in("root2")
+    _ = scenes.set_profile(root2, "boss", ["coding"], 5)
+    _ = scenes.book(root2, [scenes.interview("i1", "c1", "02T10:00", "coding:boss")])
+    expect Action.dismiss.send(root2, spelling).status() == 204
+    expect scenes.panel(root2, "i1") == "-"
+  })
+}
