@@ -97,3 +97,21 @@ test "someone who is back gets their seat as soon as they aren't needed for a co
     }
   })
 }
+
+test "a harder search is only made for an interview that exists" {
+  with_server(() => {
+    root = log_in("root")
+    _ = book(root, [
+      interview("i1", "c1", "02T10:00", "coding"),
+      interview("over", "c2", "01T07:00", "coding"),
+    ])
+    plan = root.get("/plan").body
+
+    refused = root.post("/plan?interview=nope", "")
+    expect refused.status() == 404 and refused.text_at("error") == "not_found"
+    expect root.get("/plan").body == plan
+    for query in ["?interview=i1", "?interview=over", "?interview=", ""] {
+      expect root.post("/plan{query}", "").status() == 200
+    }
+  })
+}
