@@ -99,3 +99,40 @@ test "weeks are counted in the service's time zone" {
     expect book(root, interviews).status() == status
   })
 }
+
+table body_for(route: Str) -> Str {
+  "/people/:name/role"   => `{"role":"lead"}`
+  "/interviewers/:name"  => `{"skills":[],"weekly_limit":1}`
+  "/chains/:id/withdraw" => `{"without":"ann"}`
+  else                   => ""
+}
+
+test "every route that's given an unknown id says so, and changes nothing" {
+  with_server(() => {
+    root = scenes.offsite().root
+    _ = book(root, [interview("canceled", "c3", "03T10:00", "coding")])
+    _ = root.delete("/interviews/canceled")
+    rows = scenarios.stored_rows()
+
+    // There's an interview called "design".
+    ids: List<Text> = [
+      "canceled",
+      "desig",
+      "design0",
+      "Design",
+      "design%20",
+      "%20",
+      "c1",
+      "x".repeat(4_000),  // The server refuses an address of over 4,096 bytes.
+    ]
+    for (method, route) in scenarios.served_routes() + [("POST", "/plan?interview=:id")] {
+      if not route.contains(":") { continue }
+      for path in scenarios.fill_in_path(route, ids) {
+        reply = root.call(method, path, body_for(route))
+        expect (route, reply.status()) == (route, 404) and reply.text_at("error") == "not_found"
+      }
+    }
+
+    expect scenarios.stored_rows() == rows
+  })
+}
