@@ -70,7 +70,7 @@ Each role may also use the routes above its own.
 | | `POST /absences` `{absences}` | Saves them all or none, and returns the plan |
 | | `GET /absences?cursor=`, `DELETE /absences/:id` | Lists those that aren't over, or removes one |
 | | `GET /plan`, `GET /chains/:id` | Previews the proposed `chains`, and lists the `unfilled` seats |
-| | `POST /plan?interview=` | Plans again, and searches harder for that interview |
+| | `POST /plan?interview=` | Plans again, and searches harder for that interview. An unknown id gets 404 |
 | | `POST /chains/:id/withdraw` `{without}` | Works a chain out again without someone who doesn't answer |
 | Lead | `POST /chains/:id/commit` | Makes all of a chain's moves, once it `is_ready` |
 | Admin | `POST /people` `{name}` | Invites someone, and returns the `code` to hand to them |

@@ -25,6 +25,10 @@ data Focus is http.Query { interview: Text? = none }
 // Other changes plan by themselves. This is for searching harder where a search was cut short.
 fn plan_again(by: Coordinator, request: Request, focus: Focus) -> Response {
   database.write(request, by.caller, (state, tx) => {
+    if focus.interview is some(id) and state.seats.count_under(id) == 0 {
+      fail error.not_found("no interview has that id")
+    }
+
     replanning.replan(edit state, edit tx, focus.interview)
     http.json_of(200, PlanView(state, tx.now))
   })
