@@ -1,23 +1,5 @@
 # Notes
 
-## Open questions
-SPEC.md is silent on these. Each says what the service does until the owner decides otherwise.
-
-- **May an interview that's over be canceled?** Yes, as for a no-show. Its panel can then be assigned
-  to that candidate again, and it no longer counts toward their limits. It could be refused instead.
-- **Can a decline or a withdrawal be undone?** No, even if nobody else can take the seat. And a
-  coordinator may withdraw someone who has confirmed. There could be a route to lift it.
-- **How long is history kept?** For ever, and in memory: past interviews, absences and ended chains.
-  The last two could be removed after some months.
-- **What does a weekly limit count?** Interviews, and not hours. A week runs from Monday to Sunday
-  in one time zone for the whole service, and an interview counts in the week that it starts.
-- **Does "the same candidate twice" last for ever?** Yes. It covers all of a candidate's interviews
-  that the service holds, including those that are over.
-- **When does someone who is absent lose their seat?** As soon as the absence is uploaded. The seat
-  stays empty until a chain fills it, and no longer counts toward their limit.
-- **May a chain free someone from two seats at once?** No. Each move takes one seat and gives up at
-  most one, so a seat that could only be filled that way is listed as unfilled.
-
 ## Rules that must always hold
 1. A candidate's interview time never changes, and nor do its seats or their skills.
 2. Nobody is booked in two places at once, whether they're an interviewer or a candidate.
@@ -35,10 +17,15 @@ SPEC.md is silent on these. Each says what the service does until the owner deci
 
 ## Other rules
 - A period includes its start and not its end, so interviews may be back to back.
+- A weekly limit counts interviews, and not hours. A week runs from Monday to Sunday in one time zone
+  for the whole service, and an interview counts in the week that it starts.
+- "The same candidate twice" covers all of a candidate's interviews, including those that are over.
 - Once an interview has begun, an empty seat in it is no longer planned for or listed.
 - Past interviews may be booked, so that they count toward limits and candidates already met.
-- Canceling an interview forgets it, even if it's over. Its id can then be booked at any time, as a
-  new interview, and no confirmation or decline carries over.
+- An interview may be canceled even if it's over, and is then forgotten: it no longer counts toward
+  limits or candidates already met. Its id can be booked at any time, as a new interview, and no
+  confirmation or decline carries over.
+- Past interviews, absences and ended chains are kept for ever, in memory.
 - A booking is refused if it breaks a rule, or if its candidate has another interview at that time.
   It isn't refused for clashing with a proposed chain, which is worked out again.
 - Names of people, skills, candidates and interviews are 1 to 64 lower-case letters, digits or `._-@+`,
@@ -47,9 +34,13 @@ SPEC.md is silent on these. Each says what the service does until the owner deci
 - An interviewer has up to 50 skills, and a weekly limit from 0 to 1,000.
 - Losing a skill, or being dismissed, empties the upcoming seats that needed it.
 - A limit can't be lowered below someone's load in a week where they have an interview to come.
+- An absence empties its seats as soon as it's uploaded. Each stays empty until a chain fills it, and
+  no longer counts toward that person's limit.
 - Uploading the same absence twice saves it once. Removing an absence doesn't put anyone back, but
   they're offered their old seat before any other, as soon as they have room for it, unless someone
   has already confirmed another chain for it.
+- A move frees its mover from one seat at most. A seat that could only be filled by freeing someone
+  from two is listed as unfilled.
 - Direct replacements are found first, soonest seat first, and go to whoever is least busy that week.
 - A proposed chain stays as it is, unless it stops working or one of its interviews begins. While
   nobody has confirmed it, it may also be rerouted to fill another seat, or give way to someone who
@@ -57,6 +48,8 @@ SPEC.md is silent on these. Each says what the service does until the owner deci
 - If a change leaves room for only one of two chains, the one with fewer unconfirmed moves is kept.
 - One answer covers all of someone's moves in a chain. They may decline after confirming, until the
   commit. They're then never offered those interviews again, and the same goes for a withdrawal.
+- A decline or a withdrawal can't be undone, even if nobody else can take the seat. Someone who has
+  confirmed may be withdrawn.
 - A chain that's worked out again needs everyone's confirmation afresh.
 - The service sends no notifications. Replacements find their offers at `GET /me/offers`.
 - An admin could sign in as someone by resetting their password, which is why leads can't manage
