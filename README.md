@@ -116,6 +116,11 @@ have many hundreds of absences that are each longer than three days.
 - An interviewer's new skills and limit are turned down only if they'd leave someone over a limit.
 - A candidate is found to be busy only if they have an interview that overlaps.
 - An absence is saved, unless its person isn't an interviewer.
+- A time zone is refused just when it would change the week of an interview that's to come, or that
+  started in the last 14 days. Every change keeps those weeks right, and an older interview can't
+  share a week with one that's to come, in any zones that are within a day of UTC.
+- The rank that's chosen for `ADMIN_NAME` is above an admin's, and above each account's that it's
+  compared with.
 
 **Where the proofs stop:**
 - They take the libraries' word for how the store's tables work, who is signed in, and a time zone's
@@ -143,6 +148,10 @@ candidate twice. src/state.tests breaks each checked rule on purpose, to see tha
 - That someone who is back is offered their old seats.
 - That every empty seat has a chain or is listed, and that a proposed chain can be committed once
   it's confirmed.
+- That each start checks its zone before it serves, over random runs of restarts and bookings.
+- Which admins may dismiss, demote and reset which, against a model, over random runs of restarts
+  and requests.
+- That an unknown id in a path, or in `POST /plan?interview=`, gets 404 and changes nothing.
 - Who may use each route, and that an interviewer can't learn of a colleague's absence, or of its
   chain, if that doesn't ask them.
 - A commit that races with a decline, a withdrawal, another commit, a booking, a cancellation, an

@@ -138,9 +138,10 @@ pub State is saved_state.Stored {
     )
     proved require kept_panels
 
+    time_zone = settings.Given<zone.Zone>.get()
     kept_weeks = tx.keeps_rule(
       "an interview counts in the week that it starts",
-      rules.books_right_weeks(before, after, settings.Given<zone.Zone>.get()),
+      rules.books_right_weeks(before, after, time_zone),
     )
     proved require kept_weeks
 
@@ -241,6 +242,10 @@ pub State is saved_state.Stored {
     if not tx.skips_proof {
       proved require if before.has_no_clashes() { after.has_no_clashes() }
       proved require if before.has_no_candidate_clashes() { after.has_no_candidate_clashes() }
+      proved require if before.has_right_weeks(time_zone, tx.now) {
+        after.has_right_weeks(time_zone, tx.now)
+      }
+
       proved require if before.is_within_limits(tx.now) { after.is_within_limits(tx.now) }
       proved require if before.has_fit_holders(tx.now) { after.has_fit_holders(tx.now) }
     }

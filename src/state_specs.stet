@@ -1,7 +1,7 @@
 // The terms in which the claims describe the stored data. None of this runs.
 part of state
 
-import ./schedule { Slot }
+import ./schedule { Slot, week_of }
 
 // What's true of the data at one moment
 
@@ -37,6 +37,15 @@ pub proof fn new_state_has_no_clashes() {
 
 pub spec fn State.holds_upcoming(self, name: Str, id: SeatId, now: Moment) -> Bool {
   @seats.row(id) is some(seat) and seat.holder == name and now < seat.slot.start
+}
+
+// Each interview counts in its week by `time_zone`, unless it started more than 14 days ago.
+pub spec fn State.has_right_weeks(self, time_zone: zone.Zone, now: Moment) -> Bool {
+  every id: SeatId {
+    if @seats.row(id) is some(seat) and now - 14 * 24h <= seat.slot.start {
+      seat.slot.week == week_of(seat.slot.start, time_zone)
+    }
+  }
 }
 
 // This doesn't use an index, so the proofs also show that the index counts the right seats.
