@@ -15,6 +15,17 @@ test "an invitation works once, and can't reopen an account" {
   })
 }
 
+test "a code ends when its account is dismissed or given another" {
+  is_dismissed = each(false, true)
+  with_server(() => {
+    root = scenes.log_in("root")
+    code = root.post("/people", `{"name":"ann"}`).text_at("code")
+    _ = if is_dismissed { root.delete("/people/ann") } else { root.post("/people/ann/reset", "") }
+    form = json.object().put("code", code).put("password", "ann password").finish()
+    expect anonymous().post("/join", form).status() == 403
+  })
+}
+
 test "a role applies at once, and only an admin gives one" {
   with_server(() => {
     root = scenes.log_in("root")
