@@ -1,5 +1,14 @@
 # Notes
 
+## Open questions
+Each says what the service does until the owner decides otherwise.
+
+- **How does the top admin find every admin?** Only by knowing their names, since no route lists
+  accounts. So one who is about to leave could make a second admin account that nobody knows of.
+  There could be a `GET /people`.
+- **Should an admin's unused codes end when they're shut out?** They don't. A code from an invitation
+  or a reset works for its seven days, unless that account is dismissed or given another.
+
 ## Rules that must always hold
 1. A candidate's interview time never changes, and nor do its seats or their skills.
 2. Nobody is booked in two places at once, whether they're an interviewer or a candidate.
@@ -54,3 +63,7 @@
 - The service sends no notifications. Replacements find their offers at `GET /me/offers`.
 - An admin could sign in as someone by resetting their password, which is why leads can't manage
   accounts.
+- An account from `ADMIN_NAME` keeps its power through a reset. It loses it for good once it's given
+  a role through the service, even `admin`, and is then like any other account with that role.
+- An `ADMIN_NAME` that an account already has promotes nobody, and the service still starts. Accounts
+  from before `ADMIN_NAME` had this power are ordinary admins.

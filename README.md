@@ -15,13 +15,16 @@ It listens on 127.0.0.1:8080 (`HOST`, `PORT`) and keeps its data in data/ (`DATA
 as `Europe/Berlin`, says where a week begins, and is UTC by default.
 
 It refuses to start if `TIME_ZONE` would put an interview in another week than the one that it counts
-in, and names the earliest. Those that started more than 14 days ago don't matter. To change the
-zone anyway, start in the old zone, cancel those interviews, and book them again in the new one.
+in, and names one of them. Those that started more than 14 days ago don't matter. To change the
+zone anyway, start in the old zone, cancel those interviews, and book them again in the new one. If
+an earlier build booked such interviews in two zones, so that neither starts, cancel them with that
+build, which still opens the data.
 
 An account that's created from `ADMIN_NAME` may dismiss, demote and reset every admin who was given
 that role through the service, and every account from an earlier `ADMIN_NAME`. Ordinary admins can't
 do that to any admin, nobody can do it to themselves, and a restart doesn't undo it. So to take the
-service back, start it with an `ADMIN_NAME` that no account has.
+service back, start it with an `ADMIN_NAME` that no account has. Accounts that an admin invited or
+reset outlast that admin, as do their codes, so dismiss or reset those too if you don't trust them.
 
 In this example Dee is away for a design interview. Only Ann can stand in, so Bo takes over her
 coding interview.
