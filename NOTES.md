@@ -3,11 +3,12 @@
 ## Open questions
 Each says what the service does until the owner decides otherwise.
 
-- **How does the top admin find every admin?** Only by knowing their names, since no route lists
-  accounts. So one who is about to leave could make a second admin account that nobody knows of.
-  There could be a `GET /people`.
-- **Should an admin's unused codes end when they're shut out?** They don't. A code from an invitation
-  or a reset works for its seven days, unless that account is dismissed or given another.
+- **Should the rest of a pinned chain be as short as it can be, or spare other seats' offers?** It
+  spares them, as planning does, even if that takes more moves. But the named person never leaves a
+  seat just to keep an offer that isn't firm.
+- **How hard should the service search when one change breaks many pins?** A write has about a
+  second, so they share the work of four asks. A pin whose share runs out is forgotten, as for
+  `search_cut_short`. One that needs only one move takes no share.
 
 ## Rules that must always hold
 1. A candidate's interview time never changes, and nor do its seats or their skills.
@@ -20,9 +21,14 @@ Each says what the service does until the owner decides otherwise.
 7. Nobody is given a seat that they aren't qualified for, or are absent for, or is left in one
    that's still to come.
 8. An interview that has begun keeps its panel, unless it's canceled.
-9. Nobody is offered, or moved into, an interview that they declined or were withdrawn from.
+9. Nobody is offered, or moved into, an interview that they declined. The same goes for one that they
+   were withdrawn from, until a coordinator asks for them for one of its seats.
 10. Whoever starts the service can shut out any admin, and no request lets an admin gain that power
     over their equals.
+11. Asking for someone never moves anybody by itself, never undoes a decline, and never ends another
+    seat's firm chain. A chain is firm if it's pinned, or anyone has confirmed it.
+12. Someone is listed with no obstacles exactly when they could be given the seat, with nobody else
+    moving, and no rule would break.
 
 ## Other rules
 - A period includes its start and not its end, so interviews may be back to back.
@@ -46,19 +52,29 @@ Each says what the service does until the owner decides otherwise.
 - An absence empties its seats as soon as it's uploaded. Each stays empty until a chain fills it, and
   no longer counts toward that person's limit.
 - Uploading the same absence twice saves it once. Removing an absence doesn't put anyone back, but
-  they're offered their old seat before any other, as soon as they have room for it, unless someone
-  has already confirmed another chain for it.
+  they're offered their old seat before any other, as soon as they have room for it, unless it has a
+  firm chain.
 - A move frees its mover from one seat at most. A seat that could only be filled by freeing someone
   from two is listed as unfilled.
 - Direct replacements are found first, soonest seat first, and go to whoever is least busy that week.
 - A proposed chain stays as it is, unless it stops working or one of its interviews begins. While
-  nobody has confirmed it, it may also be rerouted to fill another seat, or give way to someone who
-  is back. It's then `outdated`.
-- If a change leaves room for only one of two chains, the one with fewer unconfirmed moves is kept.
+  it isn't firm, it may also be rerouted to fill another seat, or give way to a pinned chain or to
+  someone who is back. It's then `outdated`.
+- If a change leaves room for only one of two chains, a firm one beats one that isn't. Otherwise the
+  one with fewer unconfirmed moves is kept.
+- Asking for the person whom a seat's chain starts with pins that chain, with its id and
+  confirmations. Asking for anyone else outdates it, even if it's pinned, and is refused if it has a
+  confirmation.
+- If the named person declines a pinned chain or is withdrawn from it, the seat is planned as usual.
+  If it stops working, or someone else in it declines or is withdrawn, the service asks for the named
+  person again, and lifts no withdrawal. If that would be refused, the pin is forgotten.
+- A chain that has ended still shows whether it was pinned. `GET /me/offers` doesn't show pins.
 - One answer covers all of someone's moves in a chain. They may decline after confirming, until the
-  commit. They're then never offered those interviews again, and the same goes for a withdrawal.
-- A decline or a withdrawal can't be undone, even if nobody else can take the seat. Someone who has
-  confirmed may be withdrawn.
+  commit. They're then kept out of those interviews, and the same goes for a withdrawal.
+- A decline can't be undone, even if nobody else can take the seat. Someone who has confirmed may be
+  withdrawn. Withdrawals that were saved before they could be lifted count as declines.
+- An ask lifts a withdrawal for the whole of that interview and no other, and it stays lifted when
+  the pinned chain ends.
 - A chain that's worked out again needs everyone's confirmation afresh.
 - The service sends no notifications. Replacements find their offers at `GET /me/offers`.
 - An admin could sign in as someone by resetting their password, which is why leads can't manage
@@ -67,3 +83,5 @@ Each says what the service does until the owner decides otherwise.
   a role through the service, even `admin`, and is then like any other account with that role.
 - An `ADMIN_NAME` that an account already has promotes nobody, and the service still starts. Accounts
   from before `ADMIN_NAME` had this power are ordinary admins.
+- `GET /people` spells an `ADMIN_NAME` as it was given. Names are sorted by their bytes, so capitals
+  come first.
