@@ -12,6 +12,11 @@ pub table Role | rank: Int {
   admin        | 3
 }
 
+// The accounts from ADMIN_NAME rank above `admin`, and are admins too.
+pub fn role_of(account: Member) -> Role {
+  Role.all.last_where(role => role.rank <= account.role) else panic("no rank is below 0")
+}
+
 pub type Coordinator = verbs.HasRole<Text, 1>
 pub type Lead = verbs.HasRole<Text, 2>
 

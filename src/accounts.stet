@@ -1,4 +1,4 @@
-// Inviting and dismissing people, giving them roles, and logging in and out.
+// Listing, inviting and dismissing people, giving them roles, and logging in and out.
 import error
 import json { Json }
 import server/account
@@ -14,6 +14,7 @@ import ./staffing
 import ./state { database }
 
 pub fn add_routes(edit router: http.Router<Text>) {
+  router.read("GET /people", list)
   router.write("POST /people", invite)
   router.write("PUT /people/:name/role", set_role)
   router.write("POST /people/:name/reset", reset)
@@ -24,6 +25,20 @@ pub fn add_routes(edit router: http.Router<Text>) {
   router.with(members.slow, group => {
     group.write("POST /join", join)
     group.write("POST /login", log_in)
+  })
+}
+
+data PersonView { name: Text, role: Role, is_dismissed: Bool }
+data People is Json { people: List<PersonView> }
+
+fn list(_: Admin, request: Request) -> People {
+  everyone = database.members()
+  request.compute(() => {
+    people = everyone.list().items.map(member => {
+      PersonView { name: member.name, role: access.role_of(member), is_dismissed: member.disabled }
+    })
+
+    People { people: people.sorted_by(person => person.name[..]) }
   })
 }
 

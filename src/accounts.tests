@@ -81,3 +81,46 @@ test "another spelling of an interviewer's name doesn't reach their account" {
     expect ann.get("/me/seats").int_at("seats.size") == 1
   })
 }
+
+// Each account, as in "ann lead" or "bo interviewer dismissed".
+fn people_seen_by(admin: scenarios.TestClient) -> List<Text> {
+  listed = json.parse(admin.get("/people").body)
+  var lines = List<Text>()
+  for person in listed.at("people").items() {
+    mark = if person.at("is_dismissed").bool() { " dismissed" } else { "" }
+    lines.push("{person.at("name").text()} {person.at("role").text()}{mark}")
+  }
+
+  lines
+}
+
+test "only an admin lists the accounts, which include the invited and the dismissed" {
+  with_server(() => {
+    scenes.Team { root, cy, .. } = scenes.team()
+    expect root.post("/people", `{"name":"gil"}`).status() == 201
+    expect root.delete("/people/flo").status() == 204
+    expect people_seen_by(root) == [
+      "ann interviewer",
+      "bo interviewer",
+      "cy interviewer",
+      "dee interviewer",
+      "eve interviewer",
+      "flo interviewer dismissed",
+      "gil interviewer",
+      "root admin",
+    ]
+
+    for role in ["coordinator", "lead"] {
+      _ = root.put("/people/cy/role", json.object().put("role", role).finish())
+      expect people_seen_by(root)[2] == "cy {role}" and cy.get("/people").status() == 403
+    }
+  })
+}
+
+test "every kind of admin is listed as an admin" {
+  with_server(() => {
+    bea = scenes.join(scenes.log_in("root"), "bea", "admin")
+    scenarios.start(["ADMIN_NAME=Ops@example.com", "ADMIN_PASSWORD=another password"])
+    expect people_seen_by(bea) == ["Ops@example.com admin", "bea admin", "root admin"]
+  })
+}

@@ -117,6 +117,35 @@ pub fn offsite() -> Offsite {
   Offsite { root, ann, bo, cy, chain: plan.text_at("chains.0.id") }
 }
 
+pub data Team {
+  root: TestClient,
+  ann: TestClient,
+  bo: TestClient,
+  cy: TestClient,
+  eve: TestClient,
+  chain: Text,
+}
+
+// Dee is away for "i1", which `chain` offers to Eve. Ann could take it too, if Bo or Cy took her
+// "i2". Flo has the skill, but a limit of 0.
+pub fn team() -> Team {
+  root = log_in("root")
+  ann = hire(root, "ann", ["coding", "design"])
+  (bo, cy) = (hire(root, "bo", ["coding"]), hire(root, "cy", ["coding"]))
+  _ = hire(root, "dee", ["design"])
+  eve = hire(root, "eve", ["design"])
+  _ = hire(root, "flo", ["design"], weekly_limit: 0)
+  _ = book(root, [
+    interview("i1", "c1", "02T10:00", "design:dee"),
+    interview("i2", "c2", "02T10:00", "coding:ann"),
+    interview("i3", "c3", "02T14:00", "coding:cy"),
+  ])
+
+  plan = upload(root, [absence("dee", "02T00:00", "03T00:00")])
+  expect plan_in(plan) == ["eve>i1"]
+  Team { root, ann, bo, cy, eve, chain: plan.text_at("chains.0.id") }
+}
+
 // Confirms, declines or commits a chain.
 pub fn act(by: TestClient, action: Str, chain: Str) -> Reply {
   by.post("/chains/{chain}/{action}", "")
