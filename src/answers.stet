@@ -43,10 +43,17 @@ pub fn rule_out(edit state: State, id: Str, name: Name, ending: Ending, now: Mom
 
   for done, move in chain.moves {
     invariant every earlier in chain.moves[..done] {
-      earlier.interviewer != name or state.ruled_out.row((earlier.seat.0, name)) is not none
+      earlier.interviewer != name or match ending {
+        :declined => state.declines.row((earlier.seat.0, name)) is not none
+        :withdrawn => state.withdrawals.row((earlier.seat.0, name)) is not none
+      }
     }
 
-    if move.interviewer == name { state.ruled_out.put((move.seat.0, name), now) }
+    if move.interviewer != name { continue }
+    match ending {
+      :declined => state.declines.put((move.seat.0, name), now)
+      :withdrawn => state.withdrawals.put((move.seat.0, name), now)
+    }
   }
 
   chain.status = match ending {

@@ -66,7 +66,8 @@ pub fn Board.new(state: State, now: Moment) -> Board {
     }
 
     board.place_of[id] = board.places.size
-    ruled_out = state.ruled_out.keys_in(:under(id.0)).map(((_, name)) => board.find_person(name))
+    keys = state.declines.keys_in(:under(id.0)) + state.withdrawals.keys_in(:under(id.0))
+    ruled_out = keys.map(((_, name)) => board.find_person(name))
     board.places.push(Place { id, seat, is_locked: seat.slot.start <= now, ruled_out })
   }
 

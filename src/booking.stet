@@ -142,5 +142,6 @@ pub fn cancel(edit state: State, id: Str) {
     proof loads_follow_seat(earlier, state, seat)
   }
 
-  _ = state.ruled_out.remove_range(:under(id))
+  _ = state.declines.remove_range(:under(id))
+  _ = state.withdrawals.remove_range(:under(id))
 }

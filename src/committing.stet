@@ -36,12 +36,13 @@ pub fn commit(edit state: State, id: Str, now: Moment) {
     }
   }
 
-  // Nobody gets a seat in an interview that they declined.
+  // Nobody gets a seat in an interview that they declined or are withdrawn from.
   claim if succeeds {
     every seat: SeatId {
       state.seats.row(seat) == (old state).seats.row(seat)
         or (state.seats.row(seat)?.holder is some(name)
-          and state.ruled_out.row((seat.0, name)) is none)
+          and state.declines.row((seat.0, name)) is none
+          and state.withdrawals.row((seat.0, name)) is none)
     }
   }
 
@@ -57,7 +58,7 @@ pub fn commit(edit state: State, id: Str, now: Moment) {
     fail error.conflict("the chain's seats have changed", code: "outdated")
   }
 
-  if chain.moves.any(move => state.ruled_out.has((move.seat.0, move.interviewer))) {
+  if chain.moves.any(move => state.is_ruled_out(move.seat.0, move.interviewer)) {
     fail error.conflict(
       "someone in the chain has been ruled out of their interview",
       code: "outdated",

@@ -14,7 +14,8 @@ pub fn replan(edit state: State, edit tx: Tx, focus: Str? = none) {
   claim identical(state.seats, old state.seats)
     and identical(state.interviewers, old state.interviewers)
     and identical(state.absences, old state.absences)
-    and identical(state.ruled_out, old state.ruled_out)
+    and identical(state.declines, old state.declines)
+    and identical(state.withdrawals, old state.withdrawals)
     and only_proposes(old state, state)
 
   var board = Board(state, tx.now), kept = Map<Size, Kept>(), settled = Set<Size>()

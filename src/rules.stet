@@ -181,18 +181,31 @@ pub inline fn declines_only_for(account: Str, before: State, after: State) -> Bo
   })
 }
 
-// Whoever a chain is declined by, or withdrawn from, is ruled out of each interview that it offered
-// them, until that's canceled.
+// Whoever declines a chain is out of each interview that it offered them, until that's canceled.
 pub inline fn remembers_declines(before: State, after: State) -> Bool {
   records_them = after.chains.all_changes(before.chains, (_, _, now) => {
     now is not some(chain)
-      or chain.status is not :declined | :withdrawn
+      or chain.status is not :declined
       or (chain.ruled_out is some(name) and chain.moves.all(move => {
-        move.interviewer != name or after.ruled_out.has((move.seat.0, name))
+        move.interviewer != name or after.declines.has((move.seat.0, name))
       }))
   })
 
-  records_them and after.ruled_out.all_changes(before.ruled_out, (key, _, now) => {
+  records_them and after.declines.all_changes(before.declines, (key, _, now) => {
+    now is not none or after.seats.count_under(key.0) == 0
+  })
+}
+
+pub inline fn remembers_withdrawals(before: State, after: State) -> Bool {
+  records_them = after.chains.all_changes(before.chains, (_, _, now) => {
+    now is not some(chain)
+      or chain.status is not :withdrawn
+      or (chain.ruled_out is some(name) and chain.moves.all(move => {
+        move.interviewer != name or after.withdrawals.has((move.seat.0, name))
+      }))
+  })
+
+  records_them and after.withdrawals.all_changes(before.withdrawals, (key, _, now) => {
     now is not none or after.seats.count_under(key.0) == 0
   })
 }
@@ -203,17 +216,26 @@ pub inline fn offers_nothing_declined(before: State, after: State) -> Bool {
     now is not some(chain) or chain.status is not :proposed or asks_nobody_ruled_out(after, chain)
   })
 
-  new_offers_fit and after.ruled_out.all_changes(before.ruled_out, (key, _, now) => {
-    now is none
-      or after.chains
-        .all_with_key(it => it.interviewer, key.1)
-        .values()
-        .all(chain => asks_nobody_ruled_out(after, chain))
+  declines_fit = after.declines.all_changes(before.declines, (key, _, now) => {
+    now is none or has_only_allowed_offers(after, key.1)
   })
+
+  withdrawals_fit = after.withdrawals.all_changes(before.withdrawals, (key, _, now) => {
+    now is none or has_only_allowed_offers(after, key.1)
+  })
+
+  new_offers_fit and declines_fit and withdrawals_fit
+}
+
+fn has_only_allowed_offers(state: State, name: Str) -> Bool {
+  state.chains
+    .all_with_key(it => it.interviewer, name)
+    .values()
+    .all(chain => asks_nobody_ruled_out(state, chain))
 }
 
 fn asks_nobody_ruled_out(state: State, chain: Chain) -> Bool {
-  not chain.moves.any(move => state.ruled_out.has((move.seat.0, move.interviewer)))
+  not chain.moves.any(move => state.is_ruled_out(move.seat.0, move.interviewer))
 }
 
 pub inline fn seats_nobody_ruled_out(before: State, after: State) -> Bool {
@@ -221,6 +243,6 @@ pub inline fn seats_nobody_ruled_out(before: State, after: State) -> Bool {
     was is none
       or now?.holder is not some(name)
       or was?.holder == name
-      or not after.ruled_out.has((id.0, name))
+      or not (after.declines.has((id.0, name)) or after.withdrawals.has((id.0, name)))
   })
 }

@@ -84,11 +84,17 @@ pub type State {
   pub chains: store.Table<Text, Chain, store.InMemory, ChainIndexes> = store.Table(),
   pub unfilled: store.Table<SeatId, Reason> = store.Table(),  // as of the latest planning
 
-  // When someone was ruled out of an interview, by the interview's id and their name.
-  pub ruled_out: store.Table<(Text, Text), Moment> = store.Table(),
+  // When someone declined an interview or was withdrawn from it, by its id and their name.
+  pub declines: store.Table<(Text, Text), Moment> = store.Table(),
+  pub withdrawals: store.Table<(Text, Text), Moment> = store.Table(),
 }
 
-pub State is store.Tables
+// Earlier builds kept both kinds in "ruled_out", so their withdrawals count as declines.
+pub State is store.Tables { declines as "ruled_out" }
+
+pub fn State.is_ruled_out(self, interview: Str, name: Str) -> Bool {
+  @declines.has((interview, name)) or @withdrawals.has((interview, name))
+}
 
 // The name of the interviewer whom an account answers for, if there is one.
 pub fn State.interviewer_of(self, account: Str) -> Text? {
@@ -126,7 +132,15 @@ pub State is saved_state.Stored {
   // `keeps_rule` tests a rule on every write and is also proved. `guard_rule` only tests it.
   fn rules(before: State, after: State, edit tx: Tx) {
     // A new table won't compile until it's listed here. Give it a rule in rules.stet.
-    State { interviewers, seats: _, absences: _, chains: _, unfilled: _, ruled_out: _ } = after
+    State {
+      interviewers,
+      seats: _,
+      absences: _,
+      chains: _,
+      unfilled: _,
+      declines: _,
+      withdrawals: _,
+    } = after
 
     kept_times =
       tx.keeps_rule("a candidate's interview time never changes", rules.keeps_times(before, after))
@@ -186,6 +200,12 @@ pub State is saved_state.Stored {
       rules.remembers_declines(before, after),
     )
     proved require kept_declines
+
+    kept_withdrawals = tx.keeps_rule(
+      "a withdrawal is remembered until its interview is canceled",
+      rules.remembers_withdrawals(before, after),
+    )
+    proved require kept_withdrawals
 
     kept_out = tx.keeps_rule(
       "nobody is moved into an interview that they declined",

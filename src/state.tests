@@ -268,7 +268,17 @@ fn decline_for_bo(edit state: State) {
   answers.rule_out(edit state, "swap", "bo", :declined, hour(0)) catch _ { panic("Bo can decline") }
 }
 
-fn rule_out_bo(edit state: State) { state.ruled_out.put(("anns", "bo"), hour(0)) }
+fn rule_out_bo(edit state: State, ending: answers.Ending) {
+  match ending {
+    :declined => state.declines.put(("anns", "bo"), hour(0))
+    :withdrawn => state.withdrawals.put(("anns", "bo"), hour(0))
+  }
+}
+
+fn let_bo_back(edit state: State) {
+  state.declines.remove(("anns", "bo"))
+  state.withdrawals.remove(("anns", "bo"))
+}
 
 fn propose_again(edit state: State) {
   chain = state.chains.get("swap") else panic("no such chain")
@@ -281,37 +291,45 @@ test "only Bo declines for Bo" {
     == "nobody declines for someone else"
 }
 
-const forgotten = "a decline is remembered until its interview is canceled"
+table forgotten(ending: answers.Ending) -> Str {
+  :declined  => "a decline is remembered until its interview is canceled"
+  :withdrawn => "a withdrawal is remembered until its interview is canceled"
+}
 
 test "a chain can't be declined or withdrawn without ruling that person out" {
   ending = each(answers.Ending.all)
   broken = broken_rule(with_a_chain([]), state => {
     answers.rule_out(edit state, "swap", "bo", ending, hour(0))
-    state.ruled_out.remove(("anns", "bo"))
+    let_bo_back(edit state)
   }, "bo")
 
-  expect broken == forgotten
+  expect broken == forgotten(ending)
 }
 
-test "someone who declined stays out of that interview until it's canceled" {
-  var declined = with_a_chain([])
-  decline_for_bo(edit declined)
-  expect broken_rule(declined, state => state.ruled_out.remove(("anns", "bo"))) == forgotten
-  expect broken_rule(declined, state => booking.cancel(edit state, "anns")) is none
+test "someone who is ruled out stays out of that interview until it's canceled" {
+  ending = each(answers.Ending.all)
+  var ended = with_a_chain([])
+  answers.rule_out(edit ended, "swap", "bo", ending, hour(0))
+  expect broken_rule(ended, let_bo_back) == forgotten(ending)
+  expect broken_rule(ended, state => booking.cancel(edit state, "anns")) is none
+
+  booking.cancel(edit ended, "anns")
+  expect not ended.is_ruled_out("anns", "bo")
 }
 
-test "nobody has an offer, new or old, for an interview that they declined" {
-  var declined = with_a_chain([])
-  expect broken_rule(declined, propose_again) is none
-  decline_for_bo(edit declined)
-  expect broken_rule(declined, propose_again) == "nobody is offered an interview that they declined"
-  expect broken_rule(with_a_chain([]), rule_out_bo)
+test "nobody has an offer, new or old, for an interview that they're ruled out of" {
+  ending = each(answers.Ending.all)
+  var ended = with_a_chain([])
+  expect broken_rule(ended, propose_again) is none
+  answers.rule_out(edit ended, "swap", "bo", ending, hour(0))
+  expect broken_rule(ended, propose_again) == "nobody is offered an interview that they declined"
+  expect broken_rule(with_a_chain([]), state => rule_out_bo(edit state, ending))
     == "nobody is offered an interview that they declined"
 }
 
-test "a confirmed chain doesn't move someone into an interview that they declined" {
+test "a confirmed chain doesn't move someone into an interview that they're ruled out of" {
   var before = with_a_chain(["ann", "bo"])
-  rule_out_bo(edit before)
+  rule_out_bo(edit before, each(answers.Ending.all))
   expect broken_rule(before, commit_swap) == "nobody is moved into an interview that they declined"
   expect committing.commit(edit before, "swap", hour(0)) fails error.Error { status: 409, .. }
 }

@@ -74,7 +74,7 @@ fn expect_a_complete_plan(state: State, now: Moment) {
   var listed = state.unfilled.all().keys()
   for (_, chain) in state.proposed_chains() {
     listed.push(chain.moves[0].seat)
-    expect not chain.moves.any(move => state.ruled_out.has((move.seat.0, move.interviewer)))
+    expect not chain.moves.any(move => state.is_ruled_out(move.seat.0, move.interviewer))
   }
 
   empty =
