@@ -21,6 +21,7 @@ import ./interview_routes
 import ./interviewer_routes
 import ./plan_routes
 import ./replanning
+import ./seat_routes
 import ./state { database }
 import ./time_zones
 
@@ -30,6 +31,7 @@ fn add_routes(edit router: http.Router<Text>) {
   interview_routes.add_routes(edit router)
   absence_routes.add_routes(edit router)
   plan_routes.add_routes(edit router)
+  seat_routes.add_routes(edit router)
   answer_routes.add_routes(edit router)
   router.background(() => {
     jobs.when_due(database, state => state.chains.times(it => it.deadline), replanning.lapse)

@@ -127,7 +127,7 @@ test "every route that's given an unknown id says so, and changes nothing" {
     ]
     for (method, route) in scenarios.served_routes() + [("POST", "/plan?interview=:id")] {
       if not route.contains(":") { continue }
-      for path in scenarios.fill_in_path(route, ids) {
+      for path in scenarios.fill_in_path(route.replace(":seat", "0"), ids) {
         reply = root.call(method, path, body_for(route))
         expect (route, reply.status()) == (route, 404) and reply.text_at("error") == "not_found"
       }

@@ -55,13 +55,15 @@ fn conflict(state: State, name: Text, skill: Name, slot: Slot) -> Conflict? {
   interviewer = state.interviewers.get(name) else return :not_an_interviewer
   if not interviewer.skills.has(skill) { return :not_qualified }
   if is_absent(state, name, slot) { return :absent }
-  if state.seats.count_by(it => it.holder_candidate, (name, slot.candidate)) > 0 {
-    return :same_candidate
-  }
-
+  if has_candidate(state, name, slot.candidate) { return :same_candidate }
   if not seats_during(state, name, slot.start, slot.end).is_empty() { return :double_booked }
   if load(state, name, slot.week) >= interviewer.weekly_limit { return :over_limit }
   none
+}
+
+// Whether someone has a seat in any of a candidate's interviews.
+pub fn has_candidate(state: State, name: Text, candidate: Name) -> Bool {
+  state.seats.count_by(it => it.holder_candidate, (name, candidate)) > 0
 }
 
 pub fn has_fit_holder(state: State, id: SeatId) -> Bool {
@@ -176,7 +178,7 @@ pub fn seats_during(state: State, name: Str, start: Moment, end: Moment) -> List
 }
 
 // How many interviews someone has in a week.
-fn load(state: State, name: Text, week: Int) -> Int {
+pub fn load(state: State, name: Text, week: Int) -> Int {
   claim result == min(state.load(name, week), 1 << 50)
 
   count = state.seats.count_by(it => it.holder_week, (name, week))
