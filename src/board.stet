@@ -236,3 +236,10 @@ pub fn Board.steps_for(self, moves: [Move]) -> List<Step>? {
 
   if works { steps } else { none }
 }
+
+// The step in which `name` takes a seat that's waiting for a chain, if they have its skill.
+pub fn Board.first_step(self, id: SeatId, name: Str) -> Step? {
+  (seat, person) = (try @place_of.get(id), @find_person(name))
+  is_waiting = @places[seat].seat.holder is none and not @places[seat].is_locked
+  if is_waiting and @qualified_for(seat).has(person) { Step { person, seat } } else { none }
+}

@@ -40,11 +40,18 @@ pub fn set_holder(edit seats: Seats, id: SeatId, name: Str?) {
 }
 
 // The fewest moves that fill `empty`, found by trying everyone in every way. Each move has to leave
-// a proper schedule, and no seat changes hands twice.
-pub fn fewest_moves(state: State, seats: Seats, empty: SeatId, used: List<SeatId> = []) -> Int? {
+// a proper schedule, and no seat changes hands twice. If `first` is given, they take `empty`.
+pub fn fewest_moves(
+  state: State,
+  seats: Seats,
+  empty: SeatId,
+  used: List<SeatId> = [],
+  first: Str? = none,
+) -> Int? {
   var lengths = List<Int>()
   for name in state.interviewers.all().keys() {
     if state.seats.get(empty)?.holder == name { continue }
+    if first is some(named) and named != name { continue }
     var taken = copy seats
     set_holder(edit taken, empty, name)
     if is_proper(state, taken) { return 1 }

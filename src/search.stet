@@ -22,6 +22,16 @@ data Link { route: Size, mover: Size }
 
 // It always looks for a direct replacement, even if the budget is spent.
 pub fn find_chain(board: Board, empty_seat: Size, edit budget: Budget) -> Outcome {
+  find_chain_by(board, empty_seat, board.qualified_for(empty_seat), edit budget)
+}
+
+// The first move has to be by one of `qualified`.
+pub fn find_chain_by(
+  board: Board,
+  empty_seat: Size,
+  qualified: [Size],
+  edit budget: Budget,
+) -> Outcome {
   var routes: List<Route> = [Route { seat: empty_seat, link: none }]
   var is_reached = List.filled(board.places.size, false)
   var was_asked = List.filled(board.people.size, false), asked = List<Size>()
@@ -29,7 +39,8 @@ pub fn find_chain(board: Board, empty_seat: Size, edit budget: Budget) -> Outcom
   while next < routes.size {
     seat = routes[next].seat
     var steps = steps_of(routes, next)
-    options = options_for(board, seat, board.qualified_for(seat), steps, edit budget)
+    people = if next == 0 { qualified } else { board.qualified_for(seat) }
+    options = options_for(board, seat, people, steps, edit budget)
     if best_free(board, seat, options) is some(person) {
       steps.push(Step { person, seat })
       return :found(steps)

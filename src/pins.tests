@@ -1,0 +1,78 @@
+import ./model
+import ./state { State }
+import ./worlds { book, hire, hour, show_chain, slot }
+
+// Reads moves that are written as "ann>a bo>b".
+fn steps_in(board: Board, moves: Str) -> List<Step> {
+  moves.words().filter_map(move => {
+    (name, id) = move.cut('>')
+    board.first_step((id else panic("bad move"), 0), name)
+  })
+}
+
+// The chain or the refusal for each of `asks`. Each of `offers` is a loose chain of one move.
+fn answers_to(state: State, asks: Str, offers: Str = "", work: Int = usual_work) -> List<Text> {
+  var board = Board(state, hour(0))
+  loose = steps_in(board, offers).map(step => Chain { moves: board.moves_for([step]) })
+  firsts = steps_in(board, asks)
+  refused = hold_chains(edit board, firsts, loose, work)
+  firsts.map(first => match board.chains.get(first.seat) {
+    some(steps) => show_chain(board, steps)
+    none => "{refused[first.seat]}"
+  })
+}
+
+// To take "a", Ann has to leave "anns". "x" and "y" are empty, and at the same time.
+fn with_ann_busy() -> State {
+  var state = State {}
+  hire(edit state, "ann", "coding design", weekly_limit: 2)
+  for name in ["bo", "cy"] { hire(edit state, name, "coding") }
+  book(edit state, "a", slot("c1", 10, hours: 2), "design")
+  book(edit state, "anns", slot("c2", 10), "coding:ann")
+  for id in ["x", "y"] { book(edit state, id, slot(id, 10), "coding") }
+  state
+}
+
+test "the rest of the chain spares the loose ones if it can" {
+  var state = with_ann_busy()
+  expect answers_to(state, "ann>a") == ["ann>a bo>anns"]
+  expect answers_to(state, "ann>a", offers: "bo>x") == ["ann>a cy>anns"]
+  expect answers_to(state, "ann>a", offers: "bo>x cy>y") == ["ann>a bo>anns"]
+
+  book(edit state, "clash", slot("c3", 11), "design")
+  expect answers_to(state, "ann>a", offers: "ann>clash bo>x") == ["ann>a cy>anns"]
+}
+
+test "the named person doesn't leave a seat just to keep a loose offer" {
+  var state = with_ann_busy()
+  for start in [20, 30] {
+    book(edit state, "at{start}", slot("c{start}", start), "design")
+  }
+
+  expect answers_to(state, "ann>at20", offers: "ann>at30") == ["ann>at20"]
+}
+
+test "a chain that has just been pinned doesn't give way to the next" {
+  var state = with_ann_busy()
+  book(edit state, "b", slot("c3", 10), "design")
+  expect answers_to(state, "ann>a ann>b") == ["ann>a bo>anns", "no_chain"]
+}
+
+test "with no budget, only a chain of one move is found" {
+  expect answers_to(with_ann_busy(), "ann>a bo>x", work: 0) == ["search_cut_short", "bo>x"]
+}
+
+test "someone gets a chain exactly when the model has one for them, and it's as short" {
+  var with_swaps = 0
+  for seed in u64(0)..500 {
+    state = model.random_world(seed, people: 4, filled: 6, empty: 1)
+    for name in state.interviewers.all().keys() {
+      fewest = model.fewest_moves(state, model.seats_of(state), ("i0", 0), first: name)
+      moves = answers_to(state, "{name}>i0").sum(answer => answer.count(">"))
+      expect moves == (fewest else 0)
+      if moves > 1 { with_swaps += 1 }
+    }
+  }
+
+  expect with_swaps > 50  // The worlds are crowded enough to test something.
+}
