@@ -14,7 +14,11 @@ pub data Chain {
   status: Status = :proposed,
   confirmed_by: List<Name> = [],
   ruled_out: Name? = none,  // whoever it was declined by, or withdrawn from
+  is_pinned: Bool = false,  // whether a coordinator asked for its first interviewer by name
 } where not moves.is_empty()
+
+// A firm chain isn't rerouted, and gives way to nobody while it still works.
+pub fn Chain.is_firm(self) -> Bool { @is_pinned or not @confirmed_by.is_empty() }
 
 pub fn Chain.asks(self, name: Str) -> Bool { @moves.any(move => move.interviewer == name) }
 

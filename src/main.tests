@@ -9,7 +9,7 @@ import ./scenes { absence, act, book, hire, interview, join, log_in, upload, wit
 with scenarios
 
 // The tools call this for two "customers", who here are teams on the same schedule. It leaves one
-// chain committed, one ready and one withdrawn.
+// chain committed, one ready and pinned, and one withdrawn.
 fn set_up_team(name: Str) -> Customer {
   root = log_in("root")
   (lead, coordinator) =
@@ -36,6 +36,8 @@ fn set_up_team(name: Str) -> Customer {
   without_bo = json.object().put("without", "{name}-bo").finish()
   expect coordinator.post("/chains/{third}/withdraw", without_bo).status() == 200
   expect coordinator.post("/plan?interview={name}-a04", "").status() == 200
+  expect coordinator.get("/interviews/{name}-a04/seats/0/options").status() == 200
+  expect scenes.ask_for(coordinator, "{name}-ann", "{name}-a03").text_at("id") == second
   Customer {
     people: [root, lead, coordinator, ann, bo],
     refused: [
@@ -80,6 +82,8 @@ test "an interviewer can't tell that a colleague is away, or what the others are
     for outsider in [cy, anonymous()] {
       for action in ["confirm", "decline", "commit"] { _ = act(outsider, action, chain) }
       _ = outsider.post("/chains/{chain}/withdraw", `{"without":"ann"}`)
+      _ = outsider.get("/interviews/a/seats/0/options")
+      _ = scenes.ask_for(outsider, "dee", "a")
     }
   })
 }
@@ -101,10 +105,11 @@ test "weeks are counted in the service's time zone" {
 }
 
 table body_for(route: Str) -> Str {
-  "/people/:name/role"   => `{"role":"lead"}`
-  "/interviewers/:name"  => `{"skills":[],"weekly_limit":1}`
-  "/chains/:id/withdraw" => `{"without":"ann"}`
-  else                   => ""
+  "/people/:name/role"              => `{"role":"lead"}`
+  "/interviewers/:name"             => `{"skills":[],"weekly_limit":1}`
+  "/chains/:id/withdraw"            => `{"without":"ann"}`
+  "/interviews/:id/seats/:seat/ask" => `{"interviewer":"ann"}`
+  else                              => ""
 }
 
 test "every route that's given an unknown id says so, and changes nothing" {

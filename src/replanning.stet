@@ -20,14 +20,17 @@ pub fn replan(edit state: State, edit tx: Tx, focus: Str? = none) {
 
   var board = Board(state, tx.now), kept = Map<Size, Kept>(), settled = Set<Size>()
 
-  // If two chains no longer fit together, the one that's closer to being committed is kept.
-  for (id, chain) in state.proposed_chains().sorted_by(row => row.1.unconfirmed_moves()) {
+  // If two chains no longer fit together, a firm one is kept, or else the one that's closer to
+  // being committed.
+  chains =
+    state.proposed_chains().sorted_by(row => (not row.1.is_firm(), row.1.unconfirmed_moves()))
+  for (id, chain) in chains {
     invariant only_proposes(old state, state)
 
     if board.steps_for(chain.moves) is some(steps) {
       board.hold(steps)
       kept[steps[0].seat] = Kept { id, steps }
-      if not chain.confirmed_by.is_empty() { settled.add(steps[0].seat) }
+      if chain.is_firm() { settled.add(steps[0].seat) }
     } else {
       mark_outdated(edit state, id)
     }
@@ -60,7 +63,7 @@ pub spec fn only_proposes(before: State, after: State) -> Bool {
   }
 }
 
-fn mark_outdated(edit state: State, id: Str) {
+pub fn mark_outdated(edit state: State, id: Str) {
   _ = state.chains.update(id, chain => {
     if chain.status is not :proposed { panic("only a proposed chain is outdated") }
     chain.status = :outdated

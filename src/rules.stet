@@ -196,6 +196,7 @@ pub inline fn remembers_declines(before: State, after: State) -> Bool {
   })
 }
 
+// The same goes for a withdrawal, which also ends if they're asked for by name.
 pub inline fn remembers_withdrawals(before: State, after: State) -> Bool {
   records_them = after.chains.all_changes(before.chains, (_, _, now) => {
     now is not some(chain)
@@ -206,7 +207,18 @@ pub inline fn remembers_withdrawals(before: State, after: State) -> Bool {
   })
 
   records_them and after.withdrawals.all_changes(before.withdrawals, (key, _, now) => {
-    now is not none or after.seats.count_under(key.0) == 0
+    now is not none or after.seats.count_under(key.0) == 0 or pins(before, after, key.0, key.1)
+  })
+}
+
+// Whether this change adds a pinned chain that starts by giving `name` a seat in that interview.
+inline fn pins(before: State, after: State, interview: Str, name: Str) -> Bool {
+  not after.chains.all_changes(before.chains, (_, was, now) => {
+    not (was is none
+      and now is some(chain)
+      and chain.is_pinned
+      and chain.moves[0].seat.0 == interview
+      and chain.moves[0].interviewer == name)
   })
 }
 

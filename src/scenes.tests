@@ -78,7 +78,7 @@ pub fn panel(by: TestClient, id: Str) -> Text {
   names.join(" ")
 }
 
-// The plan in a reply, as in ["ann>a bo>b", "c: no_chain"], with its chains first.
+// The plan in a reply, as in ["ann>a bo>b", "cy>c (pinned)", "d: no_chain"], with its chains first.
 pub fn plan_in(reply: Reply) -> List<Text> {
   plan = json.parse(reply.body)
   var lines = List<Text>()
@@ -88,6 +88,7 @@ pub fn plan_in(reply: Reply) -> List<Text> {
       moves.push("{move.at("interviewer").text()}>{move.at("takes").at("interview").text()}")
     }
 
+    if chain.at("is_pinned").bool() { moves.push("(pinned)") }
     lines.push(moves.join(" "))
   }
 
@@ -149,4 +150,12 @@ pub fn team() -> Team {
 // Confirms, declines or commits a chain.
 pub fn act(by: TestClient, action: Str, chain: Str) -> Reply {
   by.post("/chains/{chain}/{action}", "")
+}
+
+pub fn ask_for(by: TestClient, name: Str, id: Str, seat: Str = "0") -> Reply {
+  by.post("/interviews/{id}/seats/{seat}/ask", json.object().put("interviewer", name).finish())
+}
+
+pub fn withdraw(by: TestClient, name: Str, chain: Str) -> Reply {
+  by.post("/chains/{chain}/withdraw", json.object().put("without", name).finish())
 }

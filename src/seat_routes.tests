@@ -1,5 +1,7 @@
 import server/scenarios { TestClient }
-import ./scenes { Team, book, interview, set_profile, team, with_server }
+import ./scenes {
+  Team, act, ask_for, book, interview, panel, plan_in, set_profile, team, with_server, withdraw,
+}
 
 with scenarios
 
@@ -39,5 +41,139 @@ test "the options go by the seats that are held in that week, and not by offers"
     ])
 
     expect options_of(root, "i4", seat: 1).first_items(2) == ["eve 1/5", "dee 0/5 absent"]
+  })
+}
+
+test "asking for someone pins a chain, which is confirmed and committed like any other" {
+  with_server(() => {
+    Team { root, ann, bo, chain, .. } = team()
+    pinned = ask_for(root, "ann", "i1").text_at("id")
+    expect plan_in(root.get("/plan")) == ["ann>i1 bo>i2 (pinned)"]
+    expect root.get("/chains/{chain}").text_at("status") == "outdated"
+    expect panel(root, "i1") == "-" and panel(root, "i2") == "ann"
+
+    _ = act(ann, "confirm", pinned)
+    again = ask_for(root, "ann", "i1")
+    expect again.status() == 200 and again.text_at("id") == pinned
+    expect again.json_at("moves.0.is_confirmed") == "true"
+    expect act(root, "commit", pinned).text_at("error") == "not_confirmed"
+
+    _ = act(bo, "confirm", pinned)
+    expect act(root, "commit", pinned).status() == 200
+    expect panel(root, "i1") == "ann" and panel(root, "i2") == "bo"
+  })
+}
+
+test "a chain that the plan made can be pinned, and then replaced by another ask" {
+  with_server(() => {
+    Team { root, chain, .. } = team()
+    pinned = ask_for(root, "eve", "i1")
+    expect pinned.text_at("id") == chain and pinned.json_at("is_pinned") == "true"
+
+    _ = ask_for(root, "ann", "i1")
+    expect plan_in(root.get("/plan")) == ["ann>i1 bo>i2 (pinned)"]
+    expect root.get("/chains/{chain}").text_at("status") == "outdated"
+  })
+}
+
+// The status and the code of a refusal.
+fn refusal(reply: scenarios.Reply) -> Text { "{reply.status()} {reply.text_at("error")}" }
+
+test "asking lifts a withdrawal, but not a decline" {
+  says_yes = each(true, false)
+  with_server(() => {
+    Team { root, eve, chain, .. } = team()
+    _ = withdraw(root, "eve", chain)
+    expect options_of(root, "i1").has("eve 0/5 withdrawn")
+
+    pinned = ask_for(root, "eve", "i1").text_at("id")
+    expect plan_in(root.get("/plan")) == ["eve>i1 (pinned)"]
+    expect options_of(root, "i1")[0] == "eve 0/5"
+    _ = act(eve, if says_yes { "confirm" } else { "decline" }, pinned)
+    if says_yes {
+      expect act(root, "commit", pinned).status() == 200
+    } else {
+      expect options_of(root, "i1").has("eve 0/5 declined")
+      expect refusal(ask_for(root, "eve", "i1")) == "409 declined"
+      expect plan_in(root.get("/plan")) == ["ann>i1 bo>i2"]
+    }
+  })
+}
+
+test "another seat's chain gives way, unless it's firm" {
+  with_server(() => {
+    Team { root, bo, .. } = team()
+    _ = book(root, [interview("i4", "c4", "02T10:00", "design")])
+    expect plan_in(root.get("/plan")).sorted() == ["ann>i4 bo>i2", "eve>i1"]
+    expect ask_for(root, "eve", "i4").status() == 200
+    expect plan_in(root.get("/plan")).sorted() == ["ann>i1 bo>i2", "eve>i4 (pinned)"]
+
+    for expected in ["409 no_chain", "409 already_confirmed"] {
+      plan = root.get("/plan").body
+      expect refusal(ask_for(root, "eve", "i1")) == expected and root.get("/plan").body == plan
+      _ = act(bo, "confirm", bo.get("/me/offers").text_at("offers.0.chain"))
+    }
+  })
+}
+
+test "an ask that's refused says why, and changes nothing" {
+  with_server(() => {
+    Team { root, eve, chain, .. } = team()
+    in_2020 = Moment.from_seconds(1_583_488_800)
+    _ = book(root, [scenes.interview_at("past", "c4", in_2020, "design coding:bo")])
+    rows = scenarios.stored_rows()
+    expect ["zed", "bo", "dee", "flo"].map(name => refusal(ask_for(root, name, "i1")))
+      == ["409 not_an_interviewer", "409 not_qualified", "409 absent", "409 no_chain"]
+
+    for (by, id, seat, expected) in [
+      (root, "i2", "0", "409 seat_filled"),
+      (root, "past", "0", "409 begun"),
+      (root, "past", "1", "409 begun"),
+      (root, "past", "2", "404 not_found"),
+      (root, "nope", "0", "404 not_found"),
+      (root, "i1", "1", "404 not_found"),
+      (root, "i1", "-1", "404 not_found"),
+      (root, "i1", "x", "404 not_found"),
+      (eve, "i1", "0", "403 forbidden"),
+    ] {
+      expect refusal(by.get("/interviews/{id}/seats/{seat}/options")) == expected
+      for name in ["ann", "zed"] { expect refusal(ask_for(by, name, id, seat)) == expected }
+    }
+
+    expect scenarios.stored_rows() == rows and root.get("/plan").text_at("chains.0.id") == chain
+  })
+}
+
+test "a refusal is the first that applies, and lifts no withdrawal" {
+  with_server(() => {
+    Team { root, ann, chain, .. } = team()
+    next = withdraw(root, "eve", chain).text_at("chains.0.id")
+    _ = set_profile(root, "eve", ["design"], 0)
+    expect refusal(ask_for(root, "eve", "i1")) == "409 no_chain"
+    _ = act(ann, "confirm", next)
+    expect refusal(ask_for(root, "eve", "i1")) == "409 already_confirmed"
+    expect refusal(ask_for(root, "dee", "i1")) == "409 absent"
+    expect options_of(root, "i1").has("eve 0/0 withdrawn over_limit")
+
+    _ = act(ann, "decline", next)
+    _ = scenes.upload(root, [scenes.absence("ann", "02T00:00", "03T00:00")])
+    expect refusal(ask_for(root, "ann", "i1")) == "409 declined"
+    _ = root.delete("/people/ann")
+    expect refusal(ask_for(root, "ann", "i1")) == "409 not_qualified"
+  })
+}
+
+test "when only one of two chains still fits, a firm one beats a shorter one" {
+  with_server(() => {
+    Team { root, .. } = team()
+    _ = set_profile(root, "ann", ["coding", "design"], 1)
+    pinned = ask_for(root, "ann", "i1").text_at("id")
+    _ = book(root, [interview("i5", "c5", "02T14:00", "coding")])
+    expect plan_in(root.get("/plan")) == ["ann>i1 bo>i2 (pinned)", "bo>i5"]
+
+    _ = set_profile(root, "bo", ["coding"], 1)
+    plan = root.get("/plan")
+    expect plan_in(plan) == ["ann>i1 bo>i2 (pinned)", "i5: no_chain"]
+    expect plan.text_at("chains.0.id") == pinned
   })
 }

@@ -202,7 +202,7 @@ pub State is saved_state.Stored {
     proved require kept_declines
 
     kept_withdrawals = tx.keeps_rule(
-      "a withdrawal is remembered until its interview is canceled",
+      "a withdrawal ends only with a cancellation, or an ask for that person",
       rules.remembers_withdrawals(before, after),
     )
     proved require kept_withdrawals

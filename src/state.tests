@@ -293,7 +293,7 @@ test "only Bo declines for Bo" {
 
 table forgotten(ending: answers.Ending) -> Str {
   :declined  => "a decline is remembered until its interview is canceled"
-  :withdrawn => "a withdrawal is remembered until its interview is canceled"
+  :withdrawn => "a withdrawal ends only with a cancellation, or an ask for that person"
 }
 
 test "a chain can't be declined or withdrawn without ruling that person out" {
@@ -332,4 +332,20 @@ test "a confirmed chain doesn't move someone into an interview that they're rule
   rule_out_bo(edit before, each(answers.Ending.all))
   expect broken_rule(before, commit_swap) == "nobody is moved into an interview that they declined"
   expect committing.commit(edit before, "swap", hour(0)) fails error.Error { status: 409, .. }
+}
+
+test "only a pinned chain for that person and interview ends a withdrawal, and none ends a decline" {
+  (ending, is_pinned) = (each(answers.Ending.all), each(true, false))
+  (id, candidate) = each(("anns", "c2"), ("empty", "c1"))
+  interviewer = Name(each("bo", "ann"))
+  var ended = with_a_chain([])
+  answers.rule_out(edit ended, "swap", "bo", ending, hour(0))
+  move = Move { seat: (id, 0), slot: slot(candidate, 10), skill: "coding", interviewer }
+  broken = broken_rule(ended, state => {
+    let_bo_back(edit state)
+    state.chains.insert("new", Chain { moves: [move], is_pinned })
+  })
+
+  is_lifted = ending is :withdrawn and is_pinned and id == "anns" and interviewer == "bo"
+  expect if is_lifted { broken is none } else { broken == forgotten(ending) }
 }

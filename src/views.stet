@@ -49,6 +49,7 @@ pub data ChainView {
   id: Text,
   status: Status,
   is_ready: Bool,
+  is_pinned: Bool,
   ruled_out: Text?,
   moves: List<MoveView>,
 }
@@ -61,6 +62,7 @@ pub fn ChainView.new(id: Str, chain: Chain) -> ChainView {
     id,
     status: chain.status,
     is_ready,
+    is_pinned: chain.is_pinned,
     ruled_out: chain.ruled_out,
     moves: moves_of(chain),
   }
