@@ -44,7 +44,7 @@ fn decline(caller: SignedIn<Text>, request: Request, id: Str) -> Response {
   database.write(request, caller, (state, tx) => {
     name = answers.respondent(state, id, tx.user_id)
     answers.rule_out(edit state, id, name, :declined, tx.now)
-    replanning.replan(edit state, edit tx)
+    replanning.replan(edit state, edit tx, ended: id)
     http.empty(204)
   })
 }
@@ -55,7 +55,7 @@ data Withdrawal is Json { without: Name }
 fn withdraw(by: Coordinator, request: Request, id: Str, withdrawal: Withdrawal) -> Response {
   database.write(request, by.caller, (state, tx) => {
     answers.rule_out(edit state, id, withdrawal.without, :withdrawn, tx.now)
-    replanning.replan(edit state, edit tx)
+    replanning.replan(edit state, edit tx, ended: id)
     http.json_of(200, PlanView(state, tx.now))
   })
 }

@@ -2,14 +2,16 @@
 import server/saved_state { Tx }
 import ./board { Board, Step }
 import ./chain { Chain, Reason }
+import ./pins
 import ./planner
 import ./state { State }
 
 // A stored chain that still works.
 data Kept { id: Text, steps: List<Step> }
 
-// Call this at the end of any change that could spoil a chain or make a new one possible.
-pub fn replan(edit state: State, edit tx: Tx, focus: Str? = none) {
+// Call this at the end of any change that could spoil a chain or make a new one possible. `ended`
+// is the id of a chain that the change has declined or withdrawn.
+pub fn replan(edit state: State, edit tx: Tx, focus: Str? = none, ended: Str? = none) {
   // Planning only proposes.
   claim identical(state.seats, old state.seats)
     and identical(state.interviewers, old state.interviewers)
@@ -18,23 +20,21 @@ pub fn replan(edit state: State, edit tx: Tx, focus: Str? = none) {
     and identical(state.withdrawals, old state.withdrawals)
     and only_proposes(old state, state)
 
-  var board = Board(state, tx.now), kept = Map<Size, Kept>(), settled = Set<Size>()
+  var board = Board(state, tx.now), kept = Map<Size, Kept>()
 
   // If two chains no longer fit together, a firm one is kept, or else the one that's closer to
   // being committed.
-  chains =
-    state.proposed_chains().sorted_by(row => (not row.1.is_firm(), row.1.unconfirmed_moves()))
-  for (id, chain) in chains {
-    invariant only_proposes(old state, state)
-
-    if board.steps_for(chain.moves) is some(steps) {
-      board.hold(steps)
-      kept[steps[0].seat] = Kept { id, steps }
-      if chain.is_firm() { settled.add(steps[0].seat) }
-    } else {
-      mark_outdated(edit state, id)
-    }
+  proposed = state.proposed_chains().sorted_by(row => row.1.unconfirmed_moves())
+  firm = proposed.filter(row => row.1.is_firm())
+  loose = proposed.filter(row => not row.1.is_firm())
+  var lost = keep_working(edit state, edit board, edit kept, firm)
+  if ended is some(id) {
+    lost.push(state.chains.get(id) else panic("chains are never removed"))
   }
+
+  ask_again(edit board, lost, loose)
+  settled = Set.of(board.chains.keys())
+  _ = keep_working(edit state, edit board, edit kept, loose)
 
   unfilled = planner.plan(edit board, settled, focus)
   for seat, steps in board.chains {
@@ -45,10 +45,48 @@ pub fn replan(edit state: State, edit tx: Tx, focus: Str? = none) {
       mark_outdated(edit state, earlier.id)
     }
 
-    state.chains.insert(tx.new_id(), Chain { moves: board.moves_for(steps) })
+    // A new chain can only be settled by asking again.
+    is_pinned = settled.has(seat)
+    state.chains.insert(tx.new_id(), Chain { moves: board.moves_for(steps), is_pinned })
   }
 
   save_unfilled(edit state, board, unfilled)
+}
+
+// Holds each of `chains` that still works. The others are outdated, and returned.
+fn keep_working(
+  edit state: State,
+  edit board: Board,
+  edit kept: Map<Size, Kept>,
+  chains: [(Text, Chain)],
+) -> List<Chain> {
+  claim only_proposes(old state, state)
+
+  var lost = List<Chain>()
+  for (id, chain) in chains {
+    invariant only_proposes(old state, state)
+
+    if board.steps_for(chain.moves) is some(steps) {
+      board.hold(steps)
+      kept[steps[0].seat] = Kept { id, steps }
+    } else {
+      mark_outdated(edit state, id)
+      lost.push(chain)
+    }
+  }
+
+  lost
+}
+
+// Holds a new chain for each of the `lost` ones that was pinned, if its named person can still have
+// the seat. They can't if they're the one who declined or was withdrawn.
+fn ask_again(edit board: Board, lost: [Chain], loose: [(Text, Chain)]) {
+  asks = lost
+    .filter(chain => chain.is_pinned)
+    .filter_map(chain => board.first_step(chain.moves[0].seat, chain.moves[0].interviewer))
+  if not asks.is_empty() {
+    _ = pins.hold_chains(edit board, asks, loose.map(row => row.1))
+  }
 }
 
 // Each chain is as it was, or was proposed and is outdated, or is new and has no answers.

@@ -177,3 +177,99 @@ test "when only one of two chains still fits, a firm one beats a shorter one" {
     expect plan.text_at("chains.0.id") == pinned
   })
 }
+
+fn remove_absence(root: TestClient) {
+  expect root.delete("/absences/{root.get("/absences").text_at("absences.0.id")}").status() == 204
+}
+
+test "a pin outlasts a return, a restart and others' declines, until no chain is left for it" {
+  with_server(() => {
+    Team { root, ann, bo, cy, .. } = team()
+    pinned = ask_for(root, "ann", "i1").text_at("id")
+    before = root.get("/plan").body
+    remove_absence(root)
+    expect root.post("/plan", "").body == before
+    scenarios.kill()
+    scenarios.start([])
+    expect root.get("/plan").body == before
+
+    _ = act(ann, "confirm", pinned)
+    _ = act(bo, "decline", pinned)
+    plan = root.get("/plan")
+    expect plan_in(plan) == ["ann>i1 cy>i2 (pinned)"] and not plan.contains(`"is_confirmed":true`)
+
+    _ = act(cy, "decline", plan.text_at("chains.0.id"))
+    expect plan_in(root.get("/plan")) == ["dee>i1"]
+  })
+}
+
+// What can happen to Ann's and Bo's pinned chain, and the plan that follows.
+table Mishap      | plan: Str {
+  bo_withdrawn    | "ann>i1 cy>i2 (pinned)"
+  bo_absent       | "ann>i1 cy>i2 (pinned)"
+  bo_booked       | "ann>i1 cy>i2 (pinned)"
+  bo_dismissed    | "ann>i1 cy>i2 (pinned)"
+  i2_canceled     | "ann>i1 (pinned)"
+  ann_withdrawn   | "eve>i1"
+  ann_unqualified | "eve>i1"
+  ann_absent      | "bo>i2, eve>i1"
+  i1_canceled     | ""
+}
+
+test "when a pinned chain ends, the named person is asked for again if they can be" {
+  mishap = each(Mishap.all)
+  with_server(() => {
+    Team { root, .. } = team()
+    pinned = ask_for(root, "ann", "i1").text_at("id")
+    _ = match mishap {
+      :bo_withdrawn => withdraw(root, "bo", pinned)
+      :bo_absent => scenes.upload(root, [scenes.absence("bo", "02T00:00", "03T00:00")])
+      :bo_booked => book(root, [interview("i4", "c4", "02T10:00", "coding:bo")])
+      :bo_dismissed => root.delete("/people/bo")
+      :i2_canceled => root.delete("/interviews/i2")
+      :ann_withdrawn => withdraw(root, "ann", pinned)
+      :ann_unqualified => set_profile(root, "ann", ["coding"], 5)
+      :ann_absent => scenes.upload(root, [scenes.absence("ann", "02T00:00", "03T00:00")])
+      :i1_canceled => root.delete("/interviews/i1")
+    }
+
+    expect plan_in(root.get("/plan")).sorted().join(", ") == mishap.plan
+  })
+}
+
+test "asking again displaces a chain unless it's firm, and a pin that's refused is forgotten" {
+  is_firm = each(false, true)
+  with_server(() => {
+    Team { root, bo, cy, .. } = team()
+    pinned = ask_for(root, "ann", "i1").text_at("id")
+    _ = book(root, [interview("i4", "c4", "02T10:00", "coding")])
+    if is_firm {
+      _ = act(cy, "confirm", cy.get("/me/offers").text_at("offers.0.chain"))
+    }
+
+    _ = act(bo, "decline", pinned)
+    expect plan_in(root.get("/plan")).sorted().join(", ")
+      == if is_firm { "cy>i4, eve>i1" } else { "ann>i1 cy>i2 (pinned), bo>i4" }
+
+    _ = root.delete("/interviews/i4")
+    expect plan_in(root.get("/plan")).has("eve>i1") == is_firm
+  })
+}
+
+test "a pinned chain that lapses is asked for again, if its own seat is still to come" {
+  with_server(() => {
+    Team { root, .. } = team()
+    _ = set_profile(root, "ann", ["coding", "design"], 2)
+    _ = book(root, [
+      interview("i4", "c4", "04T10:00", "coding:ann"),
+      interview("i5", "c5", "05T10:00", "design"),
+    ])
+
+    expect ask_for(root, "ann", "i5").text_at("moves.1.takes.interview") == "i2"
+    scenarios.move_clock(25h)
+    expect scenarios.becomes_true(
+      10s,
+      () => plan_in(root.get("/plan")) == ["ann>i5 bo>i4 (pinned)"],
+    )
+  })
+}
