@@ -3,7 +3,7 @@
 //
 // They're `inline` so that a route's proof can follow each row into them.
 import zone
-import ./chain { Chain }
+import ./chain { Chain, Move }
 import ./schedule { Seat, SeatId, week_of }
 import ./staffing { has_fit_holder, is_absent, is_within_limit, seats_during, upcoming_seats }
 import ./state { State }
@@ -110,6 +110,29 @@ pub inline fn keeps_terms(before: State, after: State) -> Bool {
   })
 }
 
+// Unless the schedule changes, a firm chain is outdated only at its deadline, or by an ask for its
+// own seat before anyone has confirmed it.
+pub inline fn keeps_firm_chains(before: State, after: State, time: Moment) -> Bool {
+  has_same_schedule = after.seats.all_changes(before.seats, (_, _, _) => false)
+    and after.interviewers.all_changes(before.interviewers, (_, _, _) => false)
+    and after.absences.all_changes(before.absences, (_, _, _) => false)
+
+  not has_same_schedule or after.chains.all_changes(before.chains, (_, was, now) => {
+    was is not some(chain)
+      or not chain.is_firm()
+      or now?.status != :outdated
+      or chain.deadline() <= time
+      or (chain.confirmed_by.is_empty()
+        and adds_pinned_chain(before, after, first => first.seat == chain.moves[0].seat))
+  })
+}
+
+inline fn adds_pinned_chain(before: State, after: State, starts_with: fn(Move) -> Bool) -> Bool {
+  not after.chains.all_changes(before.chains, (_, was, now) => {
+    not (was is none and now is some(chain) and chain.is_pinned and starts_with(chain.moves[0]))
+  })
+}
+
 pub inline fn confirms_only_for(account: Str, before: State, after: State) -> Bool {
   after.chains.all_changes(before.chains, (_, was, now) => {
     now is not some(chain) or chain.confirmed_by.all(name => {
@@ -207,18 +230,13 @@ pub inline fn remembers_withdrawals(before: State, after: State) -> Bool {
   })
 
   records_them and after.withdrawals.all_changes(before.withdrawals, (key, _, now) => {
-    now is not none or after.seats.count_under(key.0) == 0 or pins(before, after, key.0, key.1)
-  })
-}
-
-// Whether this change adds a pinned chain that starts by giving `name` a seat in that interview.
-inline fn pins(before: State, after: State, interview: Str, name: Str) -> Bool {
-  not after.chains.all_changes(before.chains, (_, was, now) => {
-    not (was is none
-      and now is some(chain)
-      and chain.is_pinned
-      and chain.moves[0].seat.0 == interview
-      and chain.moves[0].interviewer == name)
+    now is not none
+      or after.seats.count_under(key.0) == 0
+      or adds_pinned_chain(
+        before,
+        after,
+        first => first.seat.0 == key.0 and first.interviewer == key.1,
+      )
   })
 }
 

@@ -1,3 +1,4 @@
+import tasks
 import server/scenarios { TestClient }
 import ./scenes {
   Team, act, ask_for, book, interview, panel, plan_in, set_profile, team, with_server, withdraw,
@@ -271,5 +272,41 @@ test "a pinned chain that lapses is asked for again, if its own seat is still to
       10s,
       () => plan_in(root.get("/plan")) == ["ann>i5 bo>i4 (pinned)"],
     )
+  })
+}
+
+// Root is offered "a", Bo is offered "b", and they're at the same time.
+fn with_two_offers() -> TestClient {
+  root = scenes.log_in("root")
+  _ = root.post("/people", `{"name":"bo"}`)
+  for name in ["root", "bo"] { _ = set_profile(root, name, ["coding"], 5) }
+  for id in ["b", "a"] { _ = book(root, [interview(id, id, "02T10:00", "coding")]) }
+  root
+}
+
+test "when two asks race for one person, exactly one gets them" {
+  with_server(() => {
+    root = with_two_offers()
+    statuses =
+      simulate(only: [], () => tasks.map_index(2, i => ask_for(root, "bo", ["a", "b"][i]).status()))
+    expect statuses.sorted() == [200, 409]
+    expect plan_in(root.get("/plan")).sorted().join(", ")
+      == if statuses[0] == 200 { "bo>a (pinned), root>b" } else { "bo>b (pinned), root>a" }
+  })
+}
+
+test "when an ask races with a confirmation, exactly one of them happens" {
+  with_server(() => {
+    root = with_two_offers()
+    chain = root.get("/me/offers").text_at("offers.0.chain")
+    statuses = simulate(
+      only: [],
+      () => tasks.all(
+        () => ask_for(root, "bo", "a").status(),
+        () => act(root, "confirm", chain).status(),
+      ),
+    )
+
+    expect statuses is (200, 409) | (409, 204)
   })
 }

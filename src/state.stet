@@ -183,6 +183,11 @@ pub State is saved_state.Stored {
     )
     proved require kept_terms
 
+    tx.guard_rule(
+      "a firm chain doesn't give way to another seat's",
+      rules.keeps_firm_chains(before, after, tx.now),
+    )
+
     kept_own_confirmations = tx.keeps_rule(
       "nobody confirms for someone else",
       rules.confirms_only_for(tx.user_id, before, after),

@@ -349,3 +349,19 @@ test "only a pinned chain for that person and interview ends a withdrawal, and n
   is_lifted = ending is :withdrawn and is_pinned and id == "anns" and interviewer == "bo"
   expect if is_lifted { broken is none } else { broken == forgotten(ending) }
 }
+
+test "a firm chain gives way to no ask, unless it's unconfirmed and the ask is for its own seat" {
+  (is_pinned, is_confirmed) = (each(true, false), each(true, false))
+  (id, candidate) = each(("empty", "c1"), ("other", "c3"))
+  var before = with_a_chain(if is_confirmed { ["ann"] } else { [] })
+  _ = before.chains.update("swap", chain => chain.is_pinned = is_pinned)
+  book(edit before, "other", slot("c3", 10), "coding")
+  move = Move { seat: (id, 0), slot: slot(candidate, 10), skill: "coding", interviewer: "bo" }
+  broken = broken_rule(before, state => {
+    _ = state.chains.update("swap", chain => chain.status = :outdated)
+    state.chains.insert("new", Chain { moves: [move], is_pinned: true })
+  })
+
+  must_stay = is_confirmed or (is_pinned and id == "other")
+  expect broken == if must_stay { "a firm chain doesn't give way to another seat's" } else { none }
+}

@@ -1,12 +1,16 @@
-// Lives through random weeks of bookings, absences, answers and commits, and compares the schedule
-// with the model's rules after each.
+// Lives through random weeks of bookings, absences, asks, answers and commits, and compares the
+// schedule with the model's rules after each.
 import random
 import server/saved_state
 import ./answers
+import ./asking
 import ./booking
+import ./chain { Chain }
 import ./committing
 import ./model
+import ./options
 import ./replanning
+import ./rules
 import ./schedule { Interviewer, SeatId, WeeklyLimit }
 import ./staffing
 import ./state { State }
@@ -91,6 +95,90 @@ test "the schedule stays proper, and every empty seat has a chain or is listed" 
       answer_a_chain(edit state, edit rng, now)
     } else {
       change_schedule(edit state, edit rng, step, now)
+    }
+
+    replanning.replan(edit state, edit tx)
+    expect model.is_proper(state, model.seats_of(state), now)
+    expect_a_complete_plan(state, now)
+  }
+}
+
+// Asks for everyone in turn for one empty seat, and keeps one of the outcomes.
+fn ask_around(edit state: State, edit tx: saved_state.Tx, edit rng: random.Rng) {
+  (before, now) = (copy state, tx.now)
+  empty = before.seats.all()
+    .to_list()
+    .filter(((_, seat)) => seat.holder is none and now < seat.slot.start)
+  (seat_id, seat) = rng.choice(empty) else return
+  proposed = before.proposed_chains()
+  current = proposed.first_where(row => row.1.moves[0].seat == seat_id)
+  firm = proposed.filter(row => row.1.is_pinned or row.1.confirmed_by.size > 0)
+  for option in options.list(before, seat_id, seat) {
+    name = schedule.Name(option.interviewer)
+    is_free = option.obstacles.is_empty()
+      and not firm.any(row => row.1.asks(name) or row.1.moves[0].seat == seat_id)
+    var after = copy before
+    id = asking.ask(edit after, edit tx, seat_id, name) catch _ {
+      expect not is_free
+      continue
+    }
+
+    replanning.replan(edit after, edit tx)
+    pinned = answers.open_chain(after, id, now)
+    if current is some((current_id, chain)) and chain.moves[0].interviewer == name {
+      expect id == current_id and pinned == Chain { ..chain, is_pinned: true }
+    } else {
+      expect pinned.is_pinned and (pinned.moves.size == 1 or not is_free)
+    }
+
+    for (other, chain) in firm {
+      if chain.moves[0].seat != seat_id { expect after.chains.get(other) == chain }
+    }
+
+    expect model.seats_of(after) == model.seats_of(before)
+    expect after.declines.all().keys() == before.declines.all().keys()
+    expect rules.keeps_firm_chains(before, after, now)
+    expect_a_complete_plan(after, now)
+    if rng.below(2) == 0 { state = after }
+  }
+}
+
+// Someone declines a chain or is withdrawn from it. A pin is kept just if an ask would now succeed.
+fn end_a_chain(edit state: State, edit tx: saved_state.Tx, edit rng: random.Rng) {
+  chains = state.proposed_chains()
+  (id, chain) = rng.choice(chains) else return
+  (first, someone) = (chain.moves[0], chain.moves[rng.below(chain.moves.size)].interviewer)
+  before = copy state
+  answers.rule_out(edit state, id, someone, answers.Ending.all[rng.below(2)], tx.now)
+  var asked = copy state, expected: Chain? = none
+  if chain.is_pinned and someone != first.interviewer {
+    {
+      again = asking.ask(edit asked, edit tx, first.seat, first.interviewer)
+      expected = asked.chains.get(again)
+    } catch _ {}
+  }
+
+  replanning.replan(edit state, edit tx, ended: id)
+  pinned = state.proposed_chains().map(row => row.1).filter(it => it.is_pinned)
+  expect pinned.first_where(it => it.moves[0].seat == first.seat) == expected
+  expect rules.keeps_firm_chains(before, state, tx.now)
+}
+
+test "asks and pins keep the schedule proper, and leave other seats' firm chains alone" (
+  seed: u64,
+) {
+  var state = model.random_world(seed, people: 6, filled: 10, empty: 4), rng = random.new(seed)
+  for step in 0..40 {
+    now = hour(step / 3) + 1ms * step
+    var tx = saved_state.fake_tx("", now)
+    if step % 3 == 0 {
+      change_schedule(edit state, edit rng, step, now)
+    } else {
+      match rng.below(4) {
+        0 => answer_a_chain(edit state, edit rng, now)
+        1 => end_a_chain(edit state, edit tx, edit rng)
+        else => ask_around(edit state, edit tx, edit rng)
+      }
     }
 
     replanning.replan(edit state, edit tx)
