@@ -29,26 +29,45 @@ pub fn hold_chains(
   if must_move.is_empty() { return refused }
   var crowded = with_loose_chains(board, loose)
   var left = whole_searches * work, for_sparing = Budget { left: work }
-  for done, ask in must_move {
-    share = min(work, left / (must_move.size - done))
-    var budget = Budget { left: share }
-    outcome = match find_sparing(board, edit crowded, ask, edit for_sparing) {
-      :found(steps) => Outcome.found(steps)
-      :failed(_, _) => find(board, ask, edit budget)
-    }
-
-    left -= share - budget.left
-    match outcome {
-      :found(steps) => {
-        for step in steps { release_loose_offers(board, edit crowded, step.person) }
-        crowded.hold(steps)
-        board.hold(steps)
+  loop {
+    for done, ask in must_move {
+      share = min(work, left / (must_move.size - done))
+      var budget = Budget { left: share }
+      match hold_chain(edit board, edit crowded, ask, edit budget, edit for_sparing) {
+        some(reason) => refused[ask.seat] = reason
+        none => _ = refused.swap_remove(ask.seat)
       }
-      :failed(reason, _) => refused[ask.seat] = reason
-    }
-  }
 
-  refused
+      left -= share - budget.left
+    }
+
+    // What the easy ones didn't use goes to those that were cut short.
+    count = must_move.size
+    must_move.retain(ask => refused.get(ask.seat) == :search_cut_short)
+    if must_move.size == count or left <= 0 { return refused }
+  }
+}
+
+// Holds a chain on both boards, or returns why there's none. `crowded` is `board` with the loose
+// chains that may still be spared.
+fn hold_chain(
+  edit board: Board,
+  edit crowded: Board,
+  ask: Step,
+  edit budget: Budget,
+  edit for_sparing: Budget,
+) -> Reason? {
+  var outcome = find_sparing(board, edit crowded, ask, edit for_sparing)
+  if outcome is :failed(_, _) { outcome = find(board, ask, edit budget) }
+  match outcome {
+    :found(steps) => {
+      for step in steps { release_loose_offers(board, edit crowded, step.person) }
+      crowded.hold(steps)
+      board.hold(steps)
+      none
+    }
+    :failed(reason, _) => reason
+  }
 }
 
 fn with_loose_chains(board: Board, loose: [Chain]) -> Board {

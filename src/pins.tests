@@ -62,6 +62,24 @@ test "with no budget, only a chain of one move is found" {
   expect answers_to(with_ann_busy(), "ann>a bo>x", work: 0) == ["search_cut_short", "bo>x"]
 }
 
+test "a long search gets the work that many short ones leave" {
+  var state = State {}, asks = "p0>i0"
+  for i in 0..=9 {
+    hire(edit state, "p{i}", "s{i} s{i + 1}")
+    book(edit state, "i{i}", slot("c{i}", 10), if i == 0 { "s0" } else { "s{i}:p{i - 1}" })
+  }
+
+  for i in 0..10 {
+    for name in ["busy{i}", "free{i}"] { hire(edit state, name, "t{i}") }
+    book(edit state, "held{i}", slot("held{i}", 10), "t{i}:busy{i}")
+    book(edit state, "empty{i}", slot("empty{i}", 10), "t{i}")
+    asks.add(" busy{i}>empty{i}")
+  }
+
+  expect answers_to(state, "p0>i0", work: 100) == ["search_cut_short"]
+  expect answers_to(state, asks, work: 200).all(answer => answer.contains(">"))
+}
+
 test "someone gets a chain exactly when the model has one for them, and it's as short" {
   var with_swaps = 0
   for seed in u64(0)..500 {
