@@ -3,7 +3,7 @@
 // It also holds the chains that have been proposed. Any of them may be committed, in any order, or
 // never, so a person counts as having both the seats that they hold and those they've been offered.
 import ./chain { Move }
-import ./schedule { Absence, Name, Seat, SeatId, Slot }
+import ./schedule { Name, Seat, SeatId, Slot }
 import ./state { State }
 
 // Seats that started longer ago than this can't share a week with one that's to come.
@@ -15,10 +15,14 @@ pub data Step { person: Size, seat: Size }
 // A chain is known by its first seat, which is the empty one that it fills.
 pub data Offer { chain: Size, seat: Size, adds_to_week: Bool }
 
+// One of someone's absences, which are sorted by their ends. `earliest_start` is the first start of
+// this one and all those after it.
+pub data Away { end: Moment, earliest_start: Moment }
+
 pub data Person {
   name: Text,
   weekly_limit: Int,
-  absences: List<Absence> = [],
+  absences: List<Away> = [],
   held: List<Size> = [],
   offers: List<Offer> = [],
 }
@@ -52,7 +56,16 @@ pub fn Board.new(state: State, now: Moment) -> Board {
   }
 
   for absence in state.absences.all_by(it => it.end).after(now).values() {
-    board.people[board.find_person(absence.interviewer)].absences.push(absence)
+    away = Away { end: absence.end, earliest_start: absence.start }
+    board.people[board.find_person(absence.interviewer)].absences.push(away)
+  }
+
+  for edit person in board.people {
+    edit absences = person.absences
+    for i in reverse 1..absences.size {
+      absences[i - 1].earliest_start =
+        min(absences[i - 1].earliest_start, absences[i].earliest_start)
+    }
   }
 
   var candidate_numbers = Map<Text, Size>()
@@ -119,8 +132,10 @@ pub fn Board.span(self, seat: Size) -> Span { @spans[seat] }
 // Whether `person` could be asked to take `seat`, leaving aside their other interviews.
 pub fn Board.is_available(self, person: Size, seat: Size) -> Bool {
   slot = @places[seat].seat.slot
-  not @places[seat].ruled_out.has(person)
-    and not @people[person].absences.any(absence => slot.overlaps(absence.start, absence.end))
+  absences = @people[person].absences
+  over = absences.partition_point(away => away.end <= slot.start)
+  is_absent = absences.get(over) is some(away) and away.earliest_start < slot.end
+  not is_absent and not @places[seat].ruled_out.has(person)
 }
 
 // What someone would have to give up to take a seat. `load` is their count for its week.

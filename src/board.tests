@@ -63,3 +63,17 @@ test "a swap within a week takes up no more of it" {
   ])
   expect board.price(0, board.seat_of("y"), []) == :nothing(1)
 }
+
+test "someone is available unless an absence overlaps the seat" (absences: List<(u8, u8)>) {
+  var state = State {}
+  hire(edit state, "ann", "coding")
+  periods = absences.map(((start, hours)) => (Int(start), Int(start) + 1 + hours % 30))
+  for (start, end) in periods { worlds.send_away(edit state, "ann", start, end) }
+  for at in 1..100 { book(edit state, "i{at}", slot("c{at}", at), "coding") }
+
+  board = Board(state, hour(0))
+  for at in 1..100 {
+    expect board.is_available(0, board.seat_of("i{at}"))
+      == not periods.any(((start, end)) => start <= at < end)
+  }
+}
