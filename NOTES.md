@@ -7,7 +7,7 @@ Each says what the service does until the owner decides otherwise.
   spares them, as planning does, even if that takes more moves. But the named person never leaves a
   seat just to keep an offer that isn't firm.
 - **How hard should the service search when one change breaks many pins?** A write has about a
-  second, so they share the work of four asks. A pin whose share runs out is forgotten, as for
+  second, so they share the work of one ask. A pin whose share runs out is forgotten, as for
   `search_cut_short`. One that needs only one move takes no share.
 
 ## Rules that must always hold

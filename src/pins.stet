@@ -5,12 +5,11 @@ import ./chain { Chain, Reason }
 import ./planner { usual_work }
 import ./search { Budget, Outcome }
 
-// One change can break any number of pins, and still has to end in time. So each gets the work of
-// an interview in focus, but all together get only this many times as much.
-const whole_searches = 4
-
 // Holds a chain that starts with each of `asks`, and returns the reasons of the seats that get
 // none. `board` has the firm chains, and not those that are `loose`.
+//
+// One change can break any number of pins, and still has to end in time. So they share the `work`,
+// as the seats of an interview in focus do. Sparing the loose chains gets as much again.
 pub fn hold_chains(
   edit board: Board,
   asks: [Step],
@@ -28,10 +27,10 @@ pub fn hold_chains(
 
   if must_move.is_empty() { return refused }
   var crowded = with_loose_chains(board, loose)
-  var left = whole_searches * work, for_sparing = Budget { left: work }
+  var left = work, for_sparing = Budget { left: work }
   loop {
     for done, ask in must_move {
-      share = min(work, left / (must_move.size - done))
+      share = left / (must_move.size - done)
       var budget = Budget { left: share }
       match hold_chain(edit board, edit crowded, ask, edit budget, edit for_sparing) {
         some(reason) => refused[ask.seat] = reason

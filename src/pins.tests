@@ -76,8 +76,9 @@ test "a long search gets the work that many short ones leave" {
     asks.add(" busy{i}>empty{i}")
   }
 
-  expect answers_to(state, "p0>i0", work: 100) == ["search_cut_short"]
-  expect answers_to(state, asks, work: 200).all(answer => answer.contains(">"))
+  book(edit state, "loose", slot("loose", 10), "s10")
+  expect answers_to(state, "p0>i0", "p9>loose", work: 100) == ["search_cut_short"]
+  expect answers_to(state, asks, "p9>loose", work: 400).all(answer => answer.contains(">"))
 }
 
 test "someone gets a chain exactly when the model has one for them, and it's as short" {

@@ -1,6 +1,7 @@
 // Runs the built server at its largest sizes: 1,000 interviewers, 10,000 seats and 10,000 absences.
 // Half of the interviewers then drop out at once, and a chain is taken through to its commit.
-// Other servers have all of those seats and absences for one person.
+// Other servers have all of those seats and absences for one person, or many pins that break at
+// once.
 import exec
 import io
 import json { Json }
@@ -24,9 +25,12 @@ data Absence { interviewer: Text, start: Moment, end: Moment }
 data Upload is Json { absences: List<Absence> }
 data Place { interview: Text, seat: Size }
 data Move { interviewer: Text, takes: Place }
-data Chain { id: Text, moves: List<Move> }
-data Unfilled { reason: Text }
+data Chain is Json { id: Text, is_pinned: Bool, moves: List<Move> }
+data Unfilled { seat: Place, reason: Text }
 data Plan is Json { chains: List<Chain>, unfilled: List<Unfilled> }
+data Option is Json { interviewer: Text }
+data Options is Json { options: List<Option> }
+data People is Json { people: List<Named> }
 
 // A Monday in 2100.
 fn hour(number: Int) -> Moment { Moment.from_seconds(4_102_704_000) + 1h * number }
@@ -62,21 +66,21 @@ fn log_in(name: Str) -> web.Client {
 
 fn post(body: Str) -> web.Request { web.Request { method: "POST", body: :json(body) } }
 
+fn set_limit(root: web.Client, person: Int, weekly_limit: Int) {
+  profile = Profile { skills: ["s{person % skills}", "s{(person + 1) % skills}"], weekly_limit }
+  _ = root.request("/interviewers/p{person}", web.Request {
+    method: "PUT",
+    body: :json(json.encode(profile)),
+  })
+}
+
 // Returns each person's invitation code.
-fn hire_everyone(root: web.Client) -> Map<Text, Text> {
+fn hire_everyone(root: web.Client, weekly_limit: Int) -> Map<Text, Text> {
   var codes = Map<Text, Text>()
   for person in 0..people {
     name = "p{person}"
     codes[name] = root.post_json<Invitation>("/people", json.encode(Named { name })).code
-    profile = Profile {
-      skills: ["s{person % skills}", "s{(person + 1) % skills}"],
-      weekly_limit: 18,
-    }
-
-    _ = root.request("/interviewers/{name}", web.Request {
-      method: "PUT",
-      body: :json(json.encode(profile)),
-    })
+    set_limit(root, person, weekly_limit)
   }
 
   codes
@@ -165,7 +169,51 @@ fn load_one_person(placing: Placing, books_first: Bool, leave_ends: Int) {
   io.remove_tree("one-person")
 }
 
+// Everyone is at their limit, so whoever is asked for has to hand a seat to one of a few who get
+// more room. When those leave, every pin breaks, and each search is long and finds nothing.
+fn break_many_pins() {
+  server = start("pins")
+  root = log_in("root")
+  _ = hire_everyone(root, rounds)
+  book_everyone(root)
+  if root.get_json<People>("/people").people.size != people + 1 { panic("an account is missing") }
+
+  absences = List.filled_by(20, i => Absence {
+    interviewer: "p{i * skills}",
+    start: hour(0),
+    end: hour(100),
+  })
+
+  empty = root.post_json<Plan>("/absences", json.encode(Upload { absences })).unfilled
+  spares = List.filled_by(20, i => people - (i + 1) * skills)
+  for spare in spares { set_limit(root, spare, 1_000) }
+  for i, Unfilled { seat, .. } in empty {
+    listed = root.get_json<Options>("/interviews/{seat.interview}/seats/{seat.seat}/options")
+    if listed.options.size != people / 2 { panic("an option is missing") }
+    chain = json.decode<Chain>(ask_for(root, (20 + i) * skills, seat))
+    if not chain.is_pinned or chain.moves.size != 2 { panic("the wrong chain was pinned") }
+  }
+
+  leave = spares.map(spare => Absence { interviewer: "p{spare}", start: hour(0), end: hour(100) })
+  plan = root.post_json<Plan>("/absences", json.encode(Upload { absences: leave }))
+  if plan.unfilled.size != 400 or not plan.chains.is_empty() { panic("a pin wasn't forgotten") }
+  if not ask_for(root, people / 2, empty[0].seat).contains("search_cut_short") {
+    panic("a hopeless ask wasn't cut short")
+  }
+
+  if exec.stop(server, :term, 10s) is not :exited(0) { panic("the server didn't stop cleanly") }
+  io.remove_tree("pins")
+}
+
+fn ask_for(root: web.Client, person: Int, seat: Place) -> List<u8> {
+  wanted = json.encode(Option { interviewer: "p{person}" })
+  sent = root.send("/interviews/{seat.interview}/seats/{seat.seat}/ask", post(wanted))
+  :response(response) = sent else panic("the server didn't answer")
+  response.body
+}
+
 fn main() {
+  break_many_pins()
   for placing in Placing.all {
     for books_first in [true, false] {
       for leave_ends in [20_000, 50_000] { load_one_person(placing, books_first, leave_ends) }
@@ -174,7 +222,7 @@ fn main() {
 
   var server = start()
   root = log_in("root")
-  codes = hire_everyone(root)
+  codes = hire_everyone(root, 18)
   book_everyone(root)
   for later in 1_000..1_009 {
     _ = root.request("/absences", post(away(people, later, later + 1)))
