@@ -25,6 +25,12 @@ pub fn ask(edit state: State, edit tx: Tx, seat: SeatId, name: Name) -> Text {
   claim identical(state.seats, old state.seats) and identical(state.declines, old state.declines)
   claim state.withdrawals.differs_only_at((old state).withdrawals, (seat.0, name))
 
+  claim if succeeds and (old state).chains.row(result) is not none {
+    identical(state.withdrawals, old state.withdrawals)
+  }
+
+  claim only_pins(old state, state, seat)
+
   check_person(state, seat, name, tx.now)
   if chain_for(state, seat) is some((id, chain)) {
     // The job that ends a chain at its deadline may not have run yet.
@@ -44,8 +50,25 @@ pub fn ask(edit state: State, edit tx: Tx, seat: SeatId, name: Name) -> Text {
 
   state.withdrawals.remove((seat.0, name))
   (new_id, moves) = (tx.new_id(), find_moves(state, seat, name, tx.now))
+  if moves[0].seat != seat or moves[0].interviewer != name { panic("the chain starts elsewhere") }
   state.chains.insert(new_id, Chain { moves, is_pinned: true })
   new_id
+}
+
+// Each chain is as it was, or is this seat's and is pinned or outdated, or is new and has no
+// answers.
+pub spec fn only_pins(before: State, after: State, seat: SeatId) -> Bool {
+  every id: Text {
+    match (before.chains.row(id), after.chains.row(id)) {
+      (some(was), some(chain)) => chain == was
+        or (was.status is :proposed
+          and was.moves[0].seat == seat
+          and (chain == Chain { ..was, is_pinned: true }
+            or chain == Chain { ..was, status: :outdated }))
+      (none, some(chain)) => chain.confirmed_by.is_empty() and chain.status is :proposed
+      (was, none) => was is none
+    }
+  }
 }
 
 // Fails if `name` couldn't have the seat, whoever else moved.
@@ -67,6 +90,7 @@ fn chain_for(state: State, seat: SeatId) -> (Text, Chain)? {
   }
 
   for (id, chain) in state.proposed_chains() {
+    if chain.status is not :proposed { panic("only proposed chains are indexed") }
     if chain.moves[0].seat == seat { return (id, chain) }
   }
 

@@ -128,6 +128,12 @@ pub fn cancel(edit state: State, id: Str) {
   }
 
   claim if succeeds { state.seats.count_in(:under(id)) == 0 }
+  claim identical(state.chains, old state.chains)
+  claim every key: (Text, Text) {
+    key.0 == id
+      or (state.declines.row(key) == (old state).declines.row(key)
+        and state.withdrawals.row(key) == (old state).withdrawals.row(key))
+  }
 
   seats = state.seats.keys_in(:under(id))
   if seats.is_empty() { fail error.not_found() }

@@ -20,6 +20,14 @@ pub fn replan(edit state: State, edit tx: Tx, focus: Str? = none, ended: Str? = 
     and identical(state.withdrawals, old state.withdrawals)
     and only_proposes(old state, state)
 
+  // These follow from that, but the routes' proofs need them spelled out.
+  claim state.adds_no_load(old state)
+  claim every id: Text {
+    if state.chains.row(id)?.status == :committed {
+      identical(state.chains.row(id), (old state).chains.row(id))
+    }
+  }
+
   var board = Board(state, tx.now), kept = Map<Size, Kept>()
 
   // If two chains no longer fit together, a firm one is kept, or else the one that's closer to

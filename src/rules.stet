@@ -3,7 +3,7 @@
 //
 // They're `inline` so that a route's proof can follow each row into them.
 import zone
-import ./chain { Chain, Move }
+import ./chain { Chain }
 import ./schedule { Seat, SeatId, week_of }
 import ./staffing { has_fit_holder, is_absent, is_within_limit, seats_during, upcoming_seats }
 import ./state { State }
@@ -122,14 +122,13 @@ pub inline fn keeps_firm_chains(before: State, after: State, time: Moment) -> Bo
       or not chain.is_firm()
       or now?.status != :outdated
       or chain.deadline() <= time
-      or (chain.confirmed_by.is_empty()
-        and adds_pinned_chain(before, after, first => first.seat == chain.moves[0].seat))
+      or (chain.confirmed_by.is_empty() and adds_pinned_chain(before, after, chain.moves[0].seat))
   })
 }
 
-inline fn adds_pinned_chain(before: State, after: State, starts_with: fn(Move) -> Bool) -> Bool {
+inline fn adds_pinned_chain(before: State, after: State, seat: SeatId) -> Bool {
   not after.chains.all_changes(before.chains, (_, was, now) => {
-    not (was is none and now is some(chain) and chain.is_pinned and starts_with(chain.moves[0]))
+    not (was is none and now is some(chain) and chain.is_pinned and chain.moves[0].seat == seat)
   })
 }
 
@@ -230,13 +229,25 @@ pub inline fn remembers_withdrawals(before: State, after: State) -> Bool {
   })
 
   records_them and after.withdrawals.all_changes(before.withdrawals, (key, _, now) => {
-    now is not none
-      or after.seats.count_under(key.0) == 0
-      or adds_pinned_chain(
-        before,
-        after,
-        first => first.seat.0 == key.0 and first.interviewer == key.1,
-      )
+    now is not none or after.seats.count_under(key.0) == 0 or is_asked_for(after, key.0, key.1)
+  })
+}
+
+// Whether a pinned chain is proposed that starts by giving `name` a seat in that interview.
+fn is_asked_for(state: State, interview: Text, name: Text) -> Bool {
+  claim result == any id: Text {
+    state.chains.row(id) is some(chain)
+      and chain.status is :proposed
+      and chain.is_pinned
+      and chain.moves[0].seat.0 == interview
+      and chain.moves[0].interviewer == name
+  }
+
+  state.chains.all_with_key(it => it.interviewer, name).keys().any(id => {
+    state.chains.get(id) is some(chain)
+      and chain.is_pinned
+      and chain.moves[0].seat.0 == interview
+      and chain.moves[0].interviewer == name
   })
 }
 

@@ -1,9 +1,9 @@
 // The routes by which a coordinator chooses someone for an empty seat.
-import error
 import json { Json }
 import server/http { Request, Response }
 import server/verbs { Verbs }
 import ./access { Coordinator }
+import ./answers
 import ./asking
 import ./options { Option }
 import ./replanning
@@ -32,6 +32,6 @@ fn ask(by: Coordinator, request: Request, id: Name, seat: Int, wanted: Ask) -> R
   database.write(request, by.caller, (state, tx) => {
     pinned = asking.ask(edit state, edit tx, (id, seat), wanted.interviewer)
     replanning.replan(edit state, edit tx)
-    http.json_of(200, ChainView(pinned, error.found(state.chains.get(pinned))))
+    http.json_of(200, ChainView(pinned, answers.open_chain(state, pinned, tx.now)))
   })
 }
