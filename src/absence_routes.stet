@@ -38,8 +38,6 @@ fn add_all(edit state: State, edit tx: Tx, absences: [NewAbsence]) {
   claim state.only_adds_absences_around_seats(old state, tx.now)
 
   for position, new in absences {
-    invariant state.only_empties_seats(old state, tx.now) and state.adds_no_load(old state)
-
     absence = Absence { interviewer: new.interviewer, start: new.start, end: new.end }
     staffing.add_absence(edit state, tx.new_id(), absence, tx.now) catch conflict {
       fail error.with_field(conflict.to_error(), "absences[{position}].interviewer")

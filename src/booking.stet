@@ -21,7 +21,10 @@ pub fn book_all(edit state: State, interviews: [NewInterview], time_zone: zone.Z
   claim identical(state.chains, old state.chains)
 
   for position, interview in interviews {
+    // The interviews so far are all new,
     invariant only_adds_interviews(old state, state, time_zone)
+
+    // and each holder may have their seat.
     invariant state.breaks_no_limit(old state) and state.seats_only_the_fit(old state)
 
     book(edit state, interview, time_zone, "interviews[{position}]")
@@ -139,8 +142,14 @@ pub fn cancel(edit state: State, id: Str) {
   if seats.is_empty() { fail error.not_found() }
   for done, seat in seats {
     invariant state.adds_no_load(old state)
+
+    // The seats so far are gone,
     invariant every i in 0..done { state.seats.row(seats[i]) is none }
+
+    // the rest are still there,
     invariant every i in done..seats.size { state.seats.row(seats[i]) is not none }
+
+    // and so each removal lowers the count by one.
     invariant state.seats.count_in(:under(id)) == seats.size - done
 
     spec earlier = state

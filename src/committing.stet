@@ -105,11 +105,7 @@ fn make_moves(edit state: State, moves: [Move]) {
   claim keeps_other_seats(old state, state, moves)
   claim state.breaks_no_limit(old state) and state.seats_only_the_fit(old state)
 
-  for move in moves {
-    invariant state.breaks_no_limit(old state) and state.seats_only_the_fit(old state)
-
-    staffing.vacate(edit state, move.seat)
-  }
+  for move in moves { staffing.vacate(edit state, move.seat) }
 
   for done, move in moves {
     invariant state.breaks_no_limit(old state) and state.seats_only_the_fit(old state)

@@ -159,13 +159,17 @@ pub inline fn commits_whole(before: State, after: State) -> Bool {
 // other was held by the interviewer of the move before, so nobody is moved without being asked.
 pub inline fn commits_as_offered(before: State, after: State) -> Bool {
   after.chains.all_changes(before.chains, (_, _, now) => {
-    now is not some(chain) or chain.status is not :committed or every i, move in chain.moves {
-      before.seats.get(move.seat) is some(seat)
-        and seat.slot == move.slot
-        and seat.skill == move.skill
-        and seat.holder == if i == 0 { none } else { chain.moves[i - 1].interviewer }
-    }
+    now is not some(chain) or chain.status is not :committed or finds_its_seats(before, chain)
   })
+}
+
+fn finds_its_seats(state: State, chain: Chain) -> Bool {
+  every i, move in chain.moves {
+    state.seats.get(move.seat) is some(seat)
+      and seat.slot == move.slot
+      and seat.skill == move.skill
+      and seat.holder == if i == 0 { none } else { chain.moves[i - 1].interviewer }
+  }
 }
 
 pub inline fn moves_by_chain(before: State, after: State) -> Bool {
