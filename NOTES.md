@@ -68,6 +68,8 @@ Each says what the service does until the owner decides otherwise.
 - If the named person declines a pinned chain or is withdrawn from it, the seat is planned as usual.
   If it stops working, or someone else in it declines or is withdrawn, the service asks for the named
   person again, and lifts no withdrawal. If that would be refused, the pin is forgotten.
+- Someone with no obstacles may still have to leave a seat, or be refused, because of an offer in a
+  firm chain. A seat with a chain counts as empty until the commit.
 - A chain that has ended still shows whether it was pinned. `GET /me/offers` doesn't show pins.
 - One answer covers all of someone's moves in a chain. They may decline after confirming, until the
   commit. They're then kept out of those interviews, and the same goes for a withdrawal.

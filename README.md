@@ -4,7 +4,8 @@ An HTTP service that restaffs booked interviews when interviewers drop out, and 
 times alone. A coordinator uploads the absences, and the service proposes a chain of swaps for each
 seat that they empty, or says why it can't. Each replacement confirms or declines their own move. A
 lead commits a fully confirmed chain, and a declined one is worked out again. Chains don't depend on
-each other, so they can be committed in any order.
+each other, so they can be committed in any order. A coordinator can also see who could take a seat,
+and ask for one of them by name.
 
 ## Running it
 
@@ -18,7 +19,8 @@ It refuses to start if `TIME_ZONE` would put an interview in another week than t
 in, and names one of them. Those that started more than 14 days ago don't matter. To change the
 zone anyway, start in the old zone, cancel those interviews, and book them again in the new one. If
 an earlier build booked such interviews in two zones, so that neither starts, cancel them with that
-build, which still opens the data.
+build, which still opens the data. An earlier build can't open data in which this one has saved a
+pin or a withdrawal, so take a backup if you may go back.
 
 An account that's created from `ADMIN_NAME` may dismiss, demote and reset every admin who was given
 that role through the service, and every account from an earlier `ADMIN_NAME`. Ordinary admins can't
@@ -75,8 +77,11 @@ Each role may also use the routes above its own.
 | | `GET /plan`, `GET /chains/:id` | Previews the proposed `chains`, and lists the `unfilled` seats |
 | | `POST /plan?interview=` | Plans again, and searches harder for that interview. An unknown id gets 404 |
 | | `POST /chains/:id/withdraw` `{without}` | Works a chain out again without someone who doesn't answer |
+| | `GET /interviews/:id/seats/:seat/options` | Lists everyone with an empty seat's skill, and their `obstacles` |
+| | `POST /interviews/:id/seats/:seat/ask` `{interviewer}` | Returns a chain that gives them the seat, and `is_pinned` |
 | Lead | `POST /chains/:id/commit` | Makes all of a chain's moves, once it `is_ready` |
 | Admin | `POST /people` `{name}` | Invites someone, and returns the `code` to hand to them |
+| | `GET /people` | Lists every account's `name`, `role` and `is_dismissed` |
 | | `PUT /people/:name/role` `{role}` | Sets `interviewer`, `coordinator`, `lead` or `admin` |
 | | `DELETE /people/:name`, `POST /people/:name/reset` | Dismisses someone, or gives them a new `code` |
 
@@ -88,6 +93,18 @@ repeats an `idempotency-key` header isn't done twice. An unfilled seat has one o
 - `no_chain`: no chain was found that fits beside the others.
 - `search_cut_short`: planning ran out of work. That's usual when many seats can't be filled, even
   with 30 interviewers. `POST /plan?interview=` searches further.
+
+Seats are numbered from 0. Both routes for a seat give 404, then 409 `begun`, then 409 `seat_filled`.
+An option has the person's `load` in that week and their `weekly_limit`. Its `obstacles` are any of
+`declined`, `withdrawn`, `absent`, `same_candidate`, `double_booked` and `over_limit`. Offers don't
+count, only seats held. The fewest obstacles come first, then the lowest load.
+
+A chain is *firm* if it's pinned, or anyone has confirmed it. A firm chain is never rerouted. An ask
+lifts that person's withdrawal from the interview, and has other chains that are in its way worked
+out again, unless they're firm. It's refused with the first that applies of `not_an_interviewer`,
+`not_qualified`, `declined`, `absent`, `already_confirmed`, and `no_chain` or `search_cut_short`. If a
+pinned chain stops working, or someone else in it declines or is withdrawn, the service asks for the
+named person again, or else plans the seat as usual.
 
 It holds 1,000 interviewers, 10,000 upcoming seats and 10,000 absences that aren't over. An upload
 has up to 1,000 items, a panel up to 20 seats, and an interview lasts up to 24 hours. A write that
@@ -110,12 +127,16 @@ have many hundreds of absences that are each longer than three days.
   times and skills that were offered, and everyone who takes or leaves a seat has confirmed it.
 - A chain's moves never change, and one that has ended stays as it is.
 - Nobody confirms or declines for anyone but the interviewer whose account is signed in.
-- A decline or a withdrawal is remembered until its interview is canceled, and no commit moves that
-  person into it.
+- A decline is remembered until its interview is canceled. So is a withdrawal, unless a pinned chain
+  names that person for one of its seats. Until then, no commit moves them into it.
 
 **Proved of the functions that decide,** so that refusing everyone wouldn't pass:
 - Someone is turned down for an empty seat only if they aren't an interviewer with its skill, are
   absent, have a clashing seat, or have reached their limit.
+- The options have everyone with the seat's skill. Someone has no obstacles exactly when they aren't
+  absent, have no clashing seat, are under their limit, and haven't declined or been withdrawn.
+- An ask changes no seat, undoes no decline, and lifts no withdrawal but the named person's from that
+  interview. The planning that follows it, or that asks again, changes none of those.
 - An interviewer's new skills and limit are turned down only if they'd leave someone over a limit.
 - A candidate is found to be busy only if they have an interview that overlaps.
 - An absence is saved, unless its person isn't an interviewer.
@@ -137,7 +158,9 @@ have many hundreds of absences that are each longer than three days.
 
 **Checked on every write,** which saves nothing if it breaks one. These aren't proved:
 - Only a lead or an admin commits a chain.
-- No proposed chain offers someone an interview that they declined or were withdrawn from.
+- No proposed chain offers someone an interview that they declined or are withdrawn from.
+- An ask ends no other seat's firm chain, unless one of that chain's interviews has begun.
+- The chain that an ask returns starts by giving that person that seat.
 - An interviewer stays with their own account.
 
 The proved rules are checked on every write too, apart from the one about overlaps and meeting a
@@ -148,6 +171,8 @@ candidate twice. src/state.tests breaks each checked rule on purpose, to see tha
   a brute-force model does, and any subset of its chains keeps the rules. Seats at one time are
   filled as fully as direct replacements allow, even in a crowded week. It isn't guaranteed to fill
   the most seats possible.
+- Finding pinned chains, against the same model, and that asking again gives what an ask would.
+- Which obstacles are listed, the order of the options, and why an ask is refused.
 - That someone who is back is offered their old seats.
 - That every empty seat has a chain or is listed, and that a proposed chain can be committed once
   it's confirmed.
@@ -158,5 +183,6 @@ candidate twice. src/state.tests breaks each checked rule on purpose, to see tha
 - Who may use each route, and that an interviewer can't learn of a colleague's absence, or of its
   chain, if that doesn't ask them.
 - A commit that races with a decline, a withdrawal, another commit, a booking, a cancellation, an
-  absence, a new profile or a dismissal. Each race is tried in a sample of task orders.
+  absence, a new profile or a dismissal, and an ask that races with another or with a confirmation.
+  Each race is tried in a sample of task orders.
 - Crashes and disk faults during a commit, and the largest sizes on the built program.
