@@ -3,12 +3,10 @@
 ## Open questions
 Each says what the service does until the owner decides otherwise.
 
-- **Should the rest of a pinned chain be as short as it can be, or spare other seats' offers?** It
-  spares them, as planning does, even if that takes more moves. But the named person never leaves a
-  seat just to keep an offer that isn't firm.
-- **How hard should the service search when one change breaks many pins?** A write has about a
-  second, so they share the work of one ask. A pin whose share runs out is forgotten, as for
-  `search_cut_short`. One that needs only one move takes no share.
+- **Should a correction go through if it shows that a rule was already broken in real life?** Under
+  the right name, the candidate may have two interviews at once, or meet someone twice. Rules 2 and 4
+  outrank it, so it's refused with 409, even if the interviews are over. One of the two then has to
+  be canceled, or the wrong name stays.
 
 ## Rules that must always hold
 1. A candidate's interview time never changes, and nor do its seats or their skills.
@@ -29,6 +27,9 @@ Each says what the service does until the owner decides otherwise.
     seat's firm chain. A chain is firm if it's pinned, or anyone has confirmed it.
 12. Someone is listed with no obstacles exactly when they could be given the seat, with nobody else
     moving, and no rule would break.
+13. A correction never changes an interview's time, its seats, their skills, or who is on any panel.
+14. Nothing but a correction changes an interview's candidate, and all of its seats always show the
+    same one.
 
 ## Other rules
 - A period includes its start and not its end, so interviews may be back to back.
@@ -43,6 +44,13 @@ Each says what the service does until the owner decides otherwise.
 - Past interviews, absences and ended chains are kept for ever, in memory.
 - A booking is refused if it breaks a rule, or if its candidate has another interview at that time.
   It isn't refused for clashing with a proposed chain, which is worked out again.
+- A corrected interview keeps its id, its declines and withdrawals, and who dropped out of each seat.
+  Other interviews under the old name stay as they are. Its panel counts as having met the new
+  candidate, and no longer the old one.
+- A correction isn't refused for clashing with a proposed chain, even a firm one. A chain that would
+  now have someone meet a candidate twice is worked out again, whichever interviews it moves people
+  into.
+- Sending the name that an interview already has changes nothing, and doesn't plan again.
 - Names of people, skills, candidates and interviews are 1 to 64 lower-case letters, digits or `._-@+`,
   and don't start with a dot. `ADMIN_NAME` needn't be, and the routes under `/people/:name` also take
   it as it was spelled, percent-encoded.
@@ -68,9 +76,14 @@ Each says what the service does until the owner decides otherwise.
 - If the named person declines a pinned chain or is withdrawn from it, the seat is planned as usual.
   If it stops working, or someone else in it declines or is withdrawn, the service asks for the named
   person again, and lifts no withdrawal. If that would be refused, the pin is forgotten.
+- The rest of a pinned chain spares other seats' offers, as planning does, even if that takes more
+  moves. But the named person never leaves a seat just to keep an offer that isn't firm.
+- If one change breaks many pins, they share the work of one ask. A pin whose share runs out is
+  forgotten, as for `search_cut_short`. One that needs only one move takes no share.
 - Someone with no obstacles may still have to leave a seat, or be refused, because of an offer in a
   firm chain. A seat with a chain counts as empty until the commit.
-- A chain that has ended still shows whether it was pinned. `GET /me/offers` doesn't show pins.
+- A chain that has ended still shows the candidates that it offered, and whether it was pinned.
+  `GET /me/offers` doesn't show pins.
 - One answer covers all of someone's moves in a chain. They may decline after confirming, until the
   commit. They're then kept out of those interviews, and the same goes for a withdrawal.
 - A decline can't be undone, even if nobody else can take the seat. Someone who has confirmed may be
