@@ -68,10 +68,7 @@ fn book(edit state: State, interview: NewInterview, time_zone: zone.Zone, path: 
   }
 
   slot = Slot { candidate, start, end, week: week_of(start, time_zone) }
-  if is_candidate_booked(state, slot) {
-    busy = error.conflict("the candidate has another interview at that time", code: "double_booked")
-    fail error.with_field(busy, "{path}.candidate")
-  }
+  check_candidate_is_free(state, slot, "{path}.candidate")
 
   for number, seat in seats {
     invariant if (old state).has_no_candidate_clashes() { state.has_no_candidate_clashes() }
@@ -92,6 +89,14 @@ fn book(edit state: State, interview: NewInterview, time_zone: zone.Zone, path: 
         fail error.with_field(conflict.to_error(), "{path}.seats[{number}]")
       }
     }
+  }
+}
+
+// Fails, and names `field`, if the slot's candidate has an interview that overlaps it.
+pub fn check_candidate_is_free(state: State, slot: Slot, field: Str) {
+  if is_candidate_booked(state, slot) {
+    busy = error.conflict("the candidate has another interview at that time", code: "double_booked")
+    fail error.with_field(busy, field)
   }
 }
 

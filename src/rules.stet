@@ -4,7 +4,7 @@
 // They're `inline` so that a route's proof can follow each row into them.
 import zone
 import ./chain { Chain }
-import ./schedule { Seat, SeatId, week_of }
+import ./schedule { Seat, SeatId, Slot, week_of }
 import ./staffing { has_fit_holder, is_absent, is_within_limit, seats_during, upcoming_seats }
 import ./state { State }
 
@@ -12,8 +12,37 @@ import ./state { State }
 
 pub inline fn keeps_times(before: State, after: State) -> Bool {
   after.seats.all_changes(before.seats, (_, was, now) => {
-    was is none or now is none or was?.slot == now?.slot
+    was is not some(earlier) or now is not some(seat) or is_same_time(earlier.slot, seat.slot)
   })
+}
+
+fn is_same_time(a: Slot, b: Slot) -> Bool {
+  a.start == b.start and a.end == b.end and a.week == b.week
+}
+
+pub inline fn keeps_candidates(before: State, after: State) -> Bool {
+  after.seats.all_changes(before.seats, (id, was, now) => {
+    was is not some(earlier)
+      or now is not some(seat)
+      or seat.slot.candidate == earlier.slot.candidate
+      or (after.corrections.count(id.0) > before.corrections.count(id.0)
+        and is_all_with(after, id.0, seat.slot.candidate))
+  })
+}
+
+fn is_all_with(state: State, interview: Str, candidate: Str) -> Bool {
+  state.seats.keys_in(:under(interview)).all(id => state.seats.get(id)?.slot.candidate == candidate)
+}
+
+pub inline fn corrects_only_names(before: State, after: State) -> Bool {
+  corrects_nothing = after.corrections.has_none_since(before.corrections)
+  corrects_nothing or after.seats.all_changes(before.seats, (_, was, now) => {
+    was is some(earlier) and now is some(seat) and is_same_but_for_candidate(earlier, seat)
+  })
+}
+
+fn is_same_but_for_candidate(a: Seat, b: Seat) -> Bool {
+  is_same_time(a.slot, b.slot) and b == Seat { ..a, slot: b.slot }
 }
 
 // A seat is only added with a new interview, at the time of its first seat, and only removed with
@@ -37,9 +66,13 @@ pub inline fn books_right_weeks(before: State, after: State, time_zone: zone.Zon
 }
 
 // An interview that has begun may still be booked or canceled, which `keeps_panels_whole` covers.
+// It may also be corrected, which `keeps_candidates` does.
 pub inline fn keeps_begun_panels(before: State, after: State, time: Moment) -> Bool {
   after.seats.all_changes(before.seats, (_, was, now) => {
-    was is not some(earlier) or now is none or time < earlier.slot.start
+    was is not some(earlier)
+      or now is not some(seat)
+      or time < earlier.slot.start
+      or is_same_but_for_candidate(earlier, seat)
   })
 }
 

@@ -8,6 +8,7 @@ import server/saved_state { Tx }
 import server/store
 import ./access { Role }
 import ./chain { Chain, Reason }
+import ./correcting { Corrections }
 import ./rules
 import ./schedule { Absence, Interviewer, Seat, SeatId }
 
@@ -87,6 +88,8 @@ pub type State {
   // When someone declined an interview or was withdrawn from it, by its id and their name.
   pub declines: store.Table<(Text, Text), Moment> = store.Table(),
   pub withdrawals: store.Table<(Text, Text), Moment> = store.Table(),
+
+  pub corrections: Corrections = Corrections(),
 }
 
 // Earlier builds kept both kinds in "ruled_out", so their withdrawals count as declines.
@@ -140,6 +143,7 @@ pub State is saved_state.Stored {
       unfilled: _,
       declines: _,
       withdrawals: _,
+      corrections: _,
     } = after
 
     kept_times =
@@ -151,6 +155,18 @@ pub State is saved_state.Stored {
       rules.keeps_panels_whole(before, after),
     )
     proved require kept_panels
+
+    kept_candidates = tx.keeps_rule(
+      "only a correction changes a candidate, and for the whole panel",
+      rules.keeps_candidates(before, after),
+    )
+    proved require kept_candidates
+
+    kept_to_names = tx.keeps_rule(
+      "a correction changes nothing about any seat but its candidate",
+      rules.corrects_only_names(before, after),
+    )
+    proved require kept_to_names
 
     time_zone = settings.Given<zone.Zone>.get()
     kept_weeks = tx.keeps_rule(

@@ -7,6 +7,7 @@ import ./answers
 import ./booking
 import ./chain { Move }
 import ./committing
+import ./correcting { correct }
 import ./schedule { Absence, Name }
 import ./worlds { book, hire, hour, send_away, slot }
 
@@ -109,6 +110,63 @@ test "a panel can change until its interview begins, and then it can only be can
   expect broken_rule(before, commit_swap, now: now) == expected
   expect broken_rule(before, state => send_away(edit state, "ann", 0, 11), now: now) == expected
   expect broken_rule(before, state => booking.cancel(edit state, "anns"), now: now) is none
+}
+
+const renamed = "only a correction changes a candidate, and for the whole panel"
+
+// Unlike `correct`, this checks nothing, and doesn't count as a correction.
+fn force_candidate(edit state: State, id: Str, numbers: [Int]) {
+  for number in numbers {
+    _ = state.seats.update((id, number), seat => seat.slot = Slot { ..seat.slot, candidate: "kim" })
+  }
+}
+
+test "a candidate changes only by a correction of that interview, and in all of its seats" {
+  var before = with_a_panel()
+  book(edit before, "other", slot("c2", 11), "coding")
+  now = hour(each(0, 10, 500))
+  expect broken_rule(before, state => _ = correct(edit state, "panel", "kim"), now: now) is none
+
+  broken = broken_rule(
+    before,
+    state => match each(0..3) {
+      0 => force_candidate(edit state, "panel", [0, 1, 2])
+      1 => {
+        _ = correct(edit state, "other", "c3")
+        force_candidate(edit state, "panel", [0, 1, 2])
+      }
+      else => {
+        missed = each(0..3)
+        _ = correct(edit state, "panel", "c3")
+        force_candidate(edit state, "panel", [0, 1, 2].filter(number => number != missed))
+      }
+    },
+    now: now,
+  )
+
+  expect broken == renamed
+}
+
+test "a correction doesn't let a later change pass for one" {
+  var before = with_a_panel()
+  _ = correct(edit before, "panel", "c2")
+  expect broken_rule(before, state => force_candidate(edit state, "panel", [0, 1, 2])) == renamed
+  expect broken_rule(before, state => _ = correct(edit state, "panel", "kim")) is none
+}
+
+test "a correction does nothing else to its own panel, or to another" {
+  broken = broken_rule(with_a_chain(["ann", "bo"]), state => {
+    _ = correct(edit state, "anns", "kim")
+    match each(0..5) {
+      0 => commit_swap(edit state)
+      1 => send_away(edit state, "ann", 0, 11)
+      2 => _ = state.seats.update(("empty", 0), seat => seat.dropped_out = "bo")
+      3 => booking.cancel(edit state, "empty")
+      else => book(edit state, "new", slot("c3", 11), "coding")
+    }
+  })
+
+  expect broken == "a correction changes nothing about any seat but its candidate"
 }
 
 const over_limit = "nobody is put over their weekly limit"
