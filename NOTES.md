@@ -7,6 +7,10 @@ Each says what the service does until the owner decides otherwise.
   the right name, the candidate may have two interviews at once, or meet someone twice. Rules 2 and 4
   outrank it, so it's refused with 409, even if the interviews are over. One of the two then has to
   be canceled, or the wrong name stays.
+- **Which reason does a seat get if everyone with its skill is absent, declined or withdrawn?** It
+  gets `nobody_available`, as it always has, and a correction doesn't change that. Case 4 of the
+  ticket on corrections expects `no_chain` there. That's the answer if the scene also has Flo, from
+  the ticket before, who has the skill and a limit of 0.
 
 ## Rules that must always hold
 1. A candidate's interview time never changes, and nor do its seats or their skills.

@@ -7,6 +7,7 @@ import server/http { Request, Response, SignedIn }
 import server/verbs { Verbs }
 import ./access { Coordinator }
 import ./booking { NewInterview }
+import ./correcting
 import ./replanning
 import ./schedule { Name }
 import ./staffing
@@ -18,6 +19,7 @@ pub fn add_routes(edit router: http.Router<Text>) {
   router.read("GET /interviews", list)
   router.read("GET /interviews/:id", show)
   router.write("DELETE /interviews/:id", cancel)
+  router.write("PUT /interviews/:id/candidate", correct)
   router.read("GET /me/seats", list_own_seats)
 }
 
@@ -39,6 +41,16 @@ fn cancel(by: Coordinator, request: Request, id: Name) -> Response {
     booking.cancel(edit state, id)
     replanning.replan(edit state, edit tx)
     http.empty(204)
+  })
+}
+
+data Correction is Json { candidate: Name }
+
+fn correct(by: Coordinator, request: Request, id: Name, correction: Correction) -> Response {
+  database.write(request, by.caller, (state, tx) => {
+    has_changed = correcting.correct(edit state, id, correction.candidate)
+    if has_changed { replanning.replan(edit state, edit tx) }
+    http.json_of(200, error.found(find_interview(state, id)))
   })
 }
 

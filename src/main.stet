@@ -17,6 +17,7 @@ import ./absence_routes
 import ./access { Role }
 import ./accounts
 import ./answer_routes
+import ./correcting
 import ./interview_routes
 import ./interviewer_routes
 import ./plan_routes
@@ -24,6 +25,9 @@ import ./replanning
 import ./seat_routes
 import ./state { database }
 import ./time_zones
+
+// No other route or job makes a correction.
+claim never uses correcting.correct except [interview_routes.correct]
 
 fn add_routes(edit router: http.Router<Text>) {
   accounts.add_routes(edit router)

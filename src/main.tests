@@ -38,6 +38,7 @@ fn set_up_team(name: Str) -> Customer {
   expect coordinator.post("/plan?interview={name}-a04", "").status() == 200
   expect coordinator.get("/interviews/{name}-a04/seats/0/options").status() == 200
   expect scenes.ask_for(coordinator, "{name}-ann", "{name}-a03").text_at("id") == second
+  expect scenes.rename(coordinator, "{name}-b04", "{name}-kim").status() == 200
   Customer {
     people: [root, lead, coordinator, ann, bo],
     refused: [
@@ -84,6 +85,7 @@ test "an interviewer can't tell that a colleague is away, or what the others are
       _ = outsider.post("/chains/{chain}/withdraw", `{"without":"ann"}`)
       _ = outsider.get("/interviews/a/seats/0/options")
       _ = scenes.ask_for(outsider, "dee", "a")
+      _ = scenes.rename(outsider, "a", "kim")
     }
   })
 }
@@ -107,6 +109,7 @@ test "weeks are counted in the service's time zone" {
 table body_for(route: Str) -> Str {
   "/people/:name/role"              => `{"role":"lead"}`
   "/interviewers/:name"             => `{"skills":[],"weekly_limit":1}`
+  "/interviews/:id/candidate"       => `{"candidate":"kim"}`
   "/chains/:id/withdraw"            => `{"without":"ann"}`
   "/interviews/:id/seats/:seat/ask" => `{"interviewer":"ann"}`
   else                              => ""

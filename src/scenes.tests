@@ -99,6 +99,20 @@ pub fn plan_in(reply: Reply) -> List<Text> {
   lines
 }
 
+// Each option for a seat, as in "ann 1/5 absent double_booked", with their load and their limit.
+pub fn options_of(by: TestClient, id: Str, seat: Int = 0) -> List<Text> {
+  listed = json.parse(by.get("/interviews/{id}/seats/{seat}/options").body)
+  var lines = List<Text>()
+  for option in listed.at("options").items() {
+    (load, limit) = (option.at("load").int(), option.at("weekly_limit").int())
+    var line = "{option.at("interviewer").text()} {load}/{limit}"
+    for obstacle in option.at("obstacles").items() { line.add(" {obstacle.text()}") }
+    lines.push(line)
+  }
+
+  lines
+}
+
 pub data Offsite { root: TestClient, ann: TestClient, bo: TestClient, cy: TestClient, chain: Text }
 
 // Dee is away for "design". Only Ann can stand in, and then Bo or Cy has to take her "coding",
@@ -158,4 +172,8 @@ pub fn ask_for(by: TestClient, name: Str, id: Str, seat: Str = "0") -> Reply {
 
 pub fn withdraw(by: TestClient, name: Str, chain: Str) -> Reply {
   by.post("/chains/{chain}/withdraw", json.object().put("without", name).finish())
+}
+
+pub fn rename(by: TestClient, id: Str, candidate: Str) -> Reply {
+  by.put("/interviews/{id}/candidate", json.object().put("candidate", candidate).finish())
 }

@@ -1,24 +1,11 @@
 import tasks
 import server/scenarios { TestClient }
 import ./scenes {
-  Team, act, ask_for, book, interview, panel, plan_in, set_profile, team, with_server, withdraw,
+  Team, act, ask_for, book, interview, options_of, panel, plan_in, set_profile, team, with_server,
+  withdraw,
 }
 
 with scenarios
-
-// Each option for a seat, as in "ann 1/5 absent double_booked", with their load and their limit.
-fn options_of(by: TestClient, id: Str, seat: Int = 0) -> List<Text> {
-  listed = json.parse(by.get("/interviews/{id}/seats/{seat}/options").body)
-  var lines = List<Text>()
-  for option in listed.at("options").items() {
-    (load, limit) = (option.at("load").int(), option.at("weekly_limit").int())
-    var line = "{option.at("interviewer").text()} {load}/{limit}"
-    for obstacle in option.at("obstacles").items() { line.add(" {obstacle.text()}") }
-    lines.push(line)
-  }
-
-  lines
-}
 
 test "the options are everyone with the skill, and all that stops each of them" {
   with_server(() => {

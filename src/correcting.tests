@@ -1,0 +1,201 @@
+import time
+import server/scenarios { Reply, TestClient }
+import ./scenes {
+  Team, act, ask_for, book, hire, options_of, panel, plan_in, rename, with_server, withdraw,
+}
+
+with scenarios
+
+fn interview(id: Str, candidate: Str, start: Str, seats: Str, day: Str = "2040-03-06") -> Text {
+  scenes.interview_at(id, candidate, time.parse("{day}T{start}:00Z") else panic("bad time"), seats)
+}
+
+// Dee is away for "i1", which `chain` offers to Eve. Unlike `scenes.team`, it has no Flo.
+fn team() -> Team {
+  root = scenes.log_in("root")
+  ann = hire(root, "ann", ["coding", "design"])
+  (bo, cy) = (hire(root, "bo", ["coding"]), hire(root, "cy", ["coding"]))
+  _ = hire(root, "dee", ["design"])
+  eve = hire(root, "eve", ["design"])
+  _ = book(root, [
+    interview("i1", "c1", "10:00", "design:dee"),
+    interview("i2", "c2", "10:00", "coding:ann"),
+    interview("i3", "c3", "14:00", "coding:cy"),
+  ])
+
+  plan = scenes.upload(root, [
+    `{"interviewer":"dee","start":"2040-03-06T00:00:00Z","end":"2040-03-07T00:00:00Z"}`,
+  ])
+
+  expect plan_in(plan) == ["eve>i1"]
+  Team { root, ann, bo, cy, eve, chain: plan.text_at("chains.0.id") }
+}
+
+fn candidate_of(by: TestClient, id: Str) -> Text { by.get("/interviews/{id}").text_at("candidate") }
+
+test "a correction renames one interview wherever it's shown, and outlasts a restart" {
+  with_server(() => {
+    Team { root, ann, bo, eve, chain, .. } = team()
+    expect act(eve, "confirm", chain).status() == 204
+    _ = book(root, [interview("i4", "c3", "16:00", "coding:bo design:ann")])
+    (booked, plan) = (root.get("/interviews/i4").body, root.get("/plan").body)
+
+    reply = rename(root, "i4", "kim")
+    expect reply.status() == 200 and reply.body == booked.replace(`"c3"`, `"kim"`)
+    if each(false, true) {
+      scenarios.kill()
+      scenarios.start([])
+    }
+
+    expect root.get("/interviews/i4").body == reply.body
+    expect root.get("/interviews").text_at("interviews.3.candidate") == "kim"
+    expect bo.get("/me/seats").text_at("seats.0.candidate") == "kim"
+    expect ann.get("/me/seats").text_at("seats.1.candidate") == "kim"
+    expect candidate_of(root, "i3") == "c3" and root.get("/plan").body == plan
+    expect rename(root, "i4", "c3").body == booked
+  })
+}
+
+test "a chain into a corrected interview is outdated, and has to be confirmed afresh" {
+  with_server(() => {
+    Team { root, eve, chain, .. } = team()
+    expect act(eve, "confirm", chain).status() == 204
+    _ = rename(root, "i1", "kim")
+    ended = root.get("/chains/{chain}")
+    expect ended.text_at("status") == "outdated"
+      and ended.text_at("moves.0.takes.candidate") == "c1"
+    expect act(root, "commit", chain).status() == 409
+
+    offers = eve.get("/me/offers")
+    next = offers.text_at("offers.0.chain")
+    expect offers.int_at("offers.size") == 1 and plan_in(root.get("/plan")) == ["eve>i1"]
+    expect offers.text_at("offers.0.moves.0.takes.candidate") == "kim"
+    expect act(root, "commit", next).text_at("error") == "not_confirmed"
+    _ = act(eve, "confirm", next)
+    expect act(root, "commit", next).status() == 200 and panel(root, "i1") == "eve"
+
+    committed = root.get("/chains/{next}").body
+    expect rename(root, "i1", "lee").status() == 200
+    expect root.get("/chains/{next}").body == committed
+  })
+}
+
+test "a pinned chain is asked for again when the interview of a later move is corrected" {
+  with_server(() => {
+    Team { root, ann, .. } = team()
+    pinned = ask_for(root, "ann", "i1").text_at("id")
+    expect act(ann, "confirm", pinned).status() == 204
+    _ = rename(root, "i2", "kim")
+    expect root.get("/chains/{pinned}").text_at("status") == "outdated"
+    expect panel(root, "i2") == "ann"
+
+    plan = root.get("/plan")
+    expect plan_in(plan) == ["ann>i1 bo>i2 (pinned)"] and not plan.contains(`"is_confirmed":true`)
+    expect plan.text_at("chains.0.moves.1.takes.candidate") == "kim"
+  })
+}
+
+// The ticket's case 4 has no Flo, and yet expects `no_chain`. See the open questions in NOTES.md.
+test "a corrected interview keeps its declines, its withdrawals and who dropped out" {
+  (has_flo, reason) = each((false, "nobody_available"), (true, "no_chain"))
+  with_server(() => {
+    Team { root, eve, chain, .. } = team()
+    if has_flo { _ = hire(root, "flo", ["design"], weekly_limit: 0) }
+    _ = act(eve, "decline", chain)
+    next = root.get("/plan").text_at("chains.0.id")
+    expect plan_in(withdraw(root, "ann", next)) == ["i1: {reason}"]
+
+    _ = rename(root, "i1", "kim")
+    plan = root.get("/plan")
+    expect plan_in(plan) == ["i1: {reason}"]
+    expect plan.text_at("unfilled.0.seat.candidate") == "kim"
+    expect plan.text_at("unfilled.0.dropped_out") == "dee"
+    options = options_of(root, "i1")
+    expect options.has("eve 0/5 declined") and options.has("ann 1/5 withdrawn double_booked")
+
+    _ = root.delete("/absences/{root.get("/absences").text_at("absences.0.id")}")
+    expect plan_in(root.get("/plan")) == ["dee>i1"]
+  })
+}
+
+test "the name that an interview already has changes nothing" {
+  with_server(() => {
+    Team { root, eve, chain, .. } = team()
+    expect act(eve, "confirm", chain).status() == 204
+    (rows, plan) = (scenarios.stored_rows(), root.get("/plan").body)
+    for (id, candidate) in [("i1", "c1"), ("i2", "c2")] {
+      reply = rename(root, id, candidate)
+      expect reply.status() == 200 and reply.body == root.get("/interviews/{id}").body
+    }
+
+    expect scenarios.stored_rows() == rows and root.get("/plan").body == plan
+  })
+}
+
+test "an interview that's over or has begun can be corrected" {
+  (day, start) = each(("2020-03-03", "10:00"), ("2027-03-01", "08:30"))
+  with_server(() => {
+    Team { root, .. } = team()
+    _ = book(root, [interview("i0", "c0", start, "coding:bo", day)])
+    expect rename(root, "i0", "kim").status() == 200
+    expect candidate_of(root, "i0") == "kim" and panel(root, "i0") == "bo"
+  })
+}
+
+test "a correction needs a known interview, a valid name and a coordinator" {
+  with_server(() => {
+    Team { root, eve, chain, .. } = team()
+    rows = scenarios.stored_rows()
+    expect rename(root, "nope", "kim").status() == 404
+    for reply in [rename(root, "i1", "Kim Lee"), root.put("/interviews/i1/candidate", `{}`)] {
+      expect reply.status() == 400 and reply.text_at("field") == "candidate"
+    }
+
+    expect rename(eve, "i1", "kim").status() == 403
+    expect scenarios.stored_rows() == rows and candidate_of(root, "i1") == "c1"
+    expect root.get("/plan").text_at("chains.0.id") == chain
+  })
+}
+
+fn refusal(reply: Reply) -> Text {
+  "{reply.status()} {reply.text_at("error")} {reply.text_at("field")}"
+}
+
+test "a correction can't put a candidate in two places, or with someone twice, even in the past" {
+  day = each("2040-03-07", "2020-03-03")
+  with_server(() => {
+    Team { root, .. } = team()
+    _ = book(root, [
+      interview("typo", "kin", "10:00", "coding:bo coding:cy", day),
+      interview("overlaps", "kim", "10:59", "coding", day),
+      interview("follows", "lee", "11:00", "coding:ann", day),
+    ])
+
+    rows = scenarios.stored_rows()
+    expect refusal(rename(root, "typo", "kim")) == "409 double_booked candidate"
+    expect refusal(rename(root, "overlaps", "kin")) == "409 double_booked candidate"
+    expect refusal(rename(root, "typo", "c3")) == "409 same_candidate candidate"
+    expect refusal(rename(root, "i3", "kin")) == "409 same_candidate candidate"
+    expect scenarios.stored_rows() == rows
+
+    expect rename(root, "typo", "lee").status() == 200
+    expect rename(root, "i3", "kin").status() == 200
+  })
+}
+
+test "a correction ends another interview's offer to someone who now has its candidate" {
+  (day, plan) = each(("2040-03-07", "eve>i1 dee>i0"), ("2020-03-03", "i1: no_chain"))
+  with_server(() => {
+    Team { root, eve, chain, .. } = team()
+    _ = book(root, [interview("i0", "c0", "10:00", "design:eve", day)])
+    _ = scenes.set_profile(root, "ann", ["coding"], 5)
+    expect act(eve, "confirm", chain).status() == 204
+
+    expect rename(root, "i0", "c1").status() == 200
+    expect act(root, "commit", chain).text_at("error") == "outdated"
+    expect plan_in(root.get("/plan")).join(", ") == plan
+
+    _ = rename(root, "i0", "c0")
+    expect plan_in(root.get("/plan")) == ["eve>i1"]
+  })
+}
