@@ -111,6 +111,7 @@ table Rival    | commit_first: Str | commit_second: Str {
   lost_skill   | "200 200 -"       | "409 200 root"
   dismissal    | "200 204 -"       | "409 204 root"
   cancellation | "200 204 bo"      | "409 204 root"
+  correction   | "200 200 bo"      | "409 200 root"
 }
 
 fn send(rival: Rival, swap: Swap) -> Int {
@@ -122,6 +123,7 @@ fn send(rival: Rival, swap: Swap) -> Int {
     :lost_skill => set_profile(root, "bo", [], 5)
     :dismissal => root.delete("/people/bo")
     :cancellation => root.delete("/interviews/design")
+    :correction => scenes.rename(root, "coding", "kim")
   }
 
   reply.status()

@@ -1,3 +1,4 @@
+import tasks
 import time
 import server/scenarios { Reply, TestClient }
 import ./scenes {
@@ -197,5 +198,18 @@ test "a correction ends another interview's offer to someone who now has its can
 
     _ = rename(root, "i0", "c0")
     expect plan_in(root.get("/plan")) == ["eve>i1"]
+  })
+}
+
+test "when two interviews at one time race for a name, exactly one gets it" {
+  with_server(() => {
+    root = scenes.log_in("root")
+    ids = ["a", "b"]
+    _ = book(root, ids.map(id => interview(id, id, "10:00", "coding design")))
+    statuses =
+      simulate(only: [], () => tasks.map_index(2, i => rename(root, ids[i], "kim").status()))
+    expect statuses.sorted() == [200, 409]
+    expect ids.map(id => candidate_of(root, id)).join(" ")
+      == if statuses[0] == 200 { "kim b" } else { "a kim" }
   })
 }

@@ -1,7 +1,7 @@
 // A slow, plain model of the rules, written from SPEC.md, and small random worlds to try it on. It
 // calls nothing of the planner's or of staffing's.
 import random
-import ./schedule { Name, Seat, SeatId, WeeklyLimit }
+import ./schedule { Name, Seat, SeatId, Slot, WeeklyLimit }
 import ./state { State }
 import ./worlds { hour, week }
 
@@ -37,6 +37,23 @@ pub fn is_proper(state: State, seats: Seats, now: Moment = hour(0)) -> Bool {
 pub fn set_holder(edit seats: Seats, id: SeatId, name: Str?) {
   edit seat = seats.get(id) else panic("no such seat")
   seat.holder = name.map(text => Name(text))
+}
+
+// The seats once an interview is with `candidate`, or none if that would break a rule.
+pub fn corrected(state: State, interview: Str, candidate: Name, now: Moment) -> Seats? {
+  before = seats_of(state)
+  var after = copy before
+  for id, seat in before {
+    if id.0 != interview or seat.slot.candidate == candidate { continue }
+    for _, other in before {
+      shares_time = max(other.slot.start, seat.slot.start) < min(other.slot.end, seat.slot.end)
+      if other.slot.candidate == candidate and shares_time { return none }
+    }
+
+    after[id] = Seat { ..seat, slot: Slot { ..seat.slot, candidate } }
+  }
+
+  if is_proper(state, after, now) { after } else { none }
 }
 
 // The fewest moves that fill `empty`, found by trying everyone in every way. Each move has to leave

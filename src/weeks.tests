@@ -1,5 +1,5 @@
-// Lives through random weeks of bookings, absences, asks, answers and commits, and compares the
-// schedule with the model's rules after each.
+// Lives through random weeks of bookings, absences, asks, corrections, answers and commits, and
+// compares the schedule with the model's rules after each.
 import random
 import server/saved_state
 import ./answers
@@ -7,6 +7,7 @@ import ./asking
 import ./booking
 import ./chain { Chain }
 import ./committing
+import ./correcting
 import ./model
 import ./options
 import ./replanning
@@ -178,6 +179,48 @@ test "asks and pins keep the schedule proper, and leave other seats' firm chains
         0 => answer_a_chain(edit state, edit rng, now)
         1 => end_a_chain(edit state, edit tx, edit rng)
         else => ask_around(edit state, edit tx, edit rng)
+      }
+    }
+
+    replanning.replan(edit state, edit tx)
+    expect model.is_proper(state, model.seats_of(state), now)
+    expect_a_complete_plan(state, now)
+  }
+}
+
+// It's refused just if the model says so, and leaves no offer under the old name.
+fn correct_a_candidate(edit state: State, edit tx: saved_state.Tx, edit rng: random.Rng) {
+  seats = state.seats.all().keys()
+  (id, _) = rng.choice(seats) else return
+  candidate = schedule.Name("c{rng.below(12)}")
+  expected = model.corrected(state, id, candidate, tx.now)
+  var after = copy state
+  _ = correcting.correct(edit after, id, candidate) catch _ {
+    expect expected is none
+    return
+  }
+
+  replanning.replan(edit after, edit tx)
+  expect expected == model.seats_of(after)
+  for (_, chain) in after.proposed_chains() {
+    expect chain.moves.all(move => move.seat.0 != id or move.slot.candidate == candidate)
+  }
+
+  state = after
+}
+
+test "corrections keep the schedule proper, and every chain ready to commit" (seed: u64) {
+  var state = model.random_world(seed, people: 6, filled: 10, empty: 4), rng = random.new(seed)
+  for step in 0..40 {
+    now = hour(step / 3) + 1ms * step
+    var tx = saved_state.fake_tx("", now)
+    if step % 3 == 0 {
+      change_schedule(edit state, edit rng, step, now)
+    } else {
+      match rng.below(4) {
+        0 => answer_a_chain(edit state, edit rng, now)
+        1 => ask_around(edit state, edit tx, edit rng)
+        else => correct_a_candidate(edit state, edit tx, edit rng)
       }
     }
 

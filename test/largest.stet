@@ -1,7 +1,7 @@
 // Runs the built server at its largest sizes: 1,000 interviewers, 10,000 seats and 10,000 absences.
-// Half of the interviewers then drop out at once, and a chain is taken through to its commit.
-// Other servers have all of those seats and absences for one person, or many pins that break at
-// once.
+// Half of the interviewers then drop out at once, a chain is taken through to its commit, and a
+// candidate is corrected. Other servers have all of those seats and absences for one person, or
+// many pins that break at once.
 import exec
 import io
 import json { Json }
@@ -21,6 +21,7 @@ data Profile is Json { skills: List<Text>, weekly_limit: Int }
 data Seat { skill: Text, interviewer: Text? }
 data Interview is Json { id: Text, candidate: Text, start: Moment, end: Moment, seats: List<Seat> }
 data Bookings is Json { interviews: List<Interview> }
+data Correction is Json { candidate: Text }
 data Absence { interviewer: Text, start: Moment, end: Moment }
 data Upload is Json { absences: List<Absence> }
 data Place { interview: Text, seat: Size }
@@ -212,6 +213,21 @@ fn ask_for(root: web.Client, person: Int, seat: Place) -> List<u8> {
   response.body
 }
 
+fn correct_an_offered_interview(root: web.Client) {
+  before = root.get_json<Plan>("/plan").chains
+  (id, candidate) = (before[0].moves[0].takes.interview, "k".repeat(64))
+  body = json.encode(Correction { candidate })
+  _ = root.request("/interviews/{id}/candidate", web.Request { method: "PUT", body: :json(body) })
+  if root.get_json<Interview>("/interviews/{id}").candidate != candidate {
+    panic("the correction is lost")
+  }
+
+  after = root.get_json<Plan>("/plan").chains
+  if after.size != before.size or after.any(chain => chain.id == before[0].id) {
+    panic("the chain wasn't worked out again")
+  }
+}
+
 fn main() {
   break_many_pins()
   for placing in Placing.all {
@@ -254,6 +270,7 @@ fn main() {
   panel = root.get_json<Interview>("/interviews/{takes.interview}").seats
   if panel[takes.seat].interviewer != interviewer { panic("the commit is lost") }
   if root.get_json<Plan>("/plan").chains.size != 3_999 { panic("the other chains are lost") }
+  correct_an_offered_interview(root)
 
   if exec.stop(server, :term, 10s) is not :exited(0) { panic("the server didn't stop cleanly") }
 }
