@@ -63,6 +63,10 @@ fn conflict(state: State, name: Text, skill: Name, slot: Slot) -> Conflict? {
 
 // Whether someone has a seat in any of a candidate's interviews.
 pub fn has_candidate(state: State, name: Text, candidate: Name) -> Bool {
+  claim result == any id: SeatId {
+    state.seats.row(id) is some(seat) and seat.holder == name and seat.slot.candidate == candidate
+  }
+
   state.seats.count_by(it => it.holder_candidate, (name, candidate)) > 0
 }
 

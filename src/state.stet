@@ -283,6 +283,7 @@ pub State is saved_state.Stored {
     if not tx.skips_proof {
       proved require if before.has_no_clashes() { after.has_no_clashes() }
       proved require if before.has_no_candidate_clashes() { after.has_no_candidate_clashes() }
+      proved require if before.has_one_candidate_each() { after.has_one_candidate_each() }
       proved require if before.has_right_weeks(time_zone, tx.now) {
         after.has_right_weeks(time_zone, tx.now)
       }

@@ -35,6 +35,17 @@ pub proof fn new_state_has_no_clashes() {
   claim State {}.has_no_clashes() and State {}.has_no_candidate_clashes()
 }
 
+// All of an interview's seats have the same candidate.
+pub spec fn State.has_one_candidate_each(self) -> Bool {
+  every a: SeatId, b: SeatId {
+    if a.0 == b.0 and @seats.row(a) is some(one) and @seats.row(b) is some(other) {
+      one.slot.candidate == other.slot.candidate
+    }
+  }
+}
+
+pub proof fn new_state_has_one_candidate_each() { claim State {}.has_one_candidate_each() }
+
 pub spec fn State.holds_upcoming(self, name: Str, id: SeatId, now: Moment) -> Bool {
   @seats.row(id) is some(seat) and seat.holder == name and now < seat.slot.start
 }
