@@ -71,6 +71,7 @@ Each role may also use the routes above its own.
 | Coordinator | `PUT /interviewers/:name` `{skills, weekly_limit}` | Makes an account an interviewer. `GET /interviewers` lists them |
 | | `POST /interviews` `{interviews}` | Books them all or none. A seat with no `interviewer` is planned for |
 | | `GET /interviews?since=&cursor=`, `GET /interviews/:id` | Shows them. `next` is the next page's cursor |
+| | `PUT /interviews/:id/candidate` `{candidate}` | Corrects a mistyped candidate, even in the past, and returns the interview |
 | | `DELETE /interviews/:id` | Cancels one |
 | | `POST /absences` `{absences}` | Saves them all or none, and returns the plan |
 | | `GET /absences?cursor=`, `DELETE /absences/:id` | Lists those that aren't over, or removes one |
@@ -106,6 +107,10 @@ out again, unless they're firm. It's refused with the first that applies of `not
 pinned chain stops working, or someone else in it declines or is withdrawn, the service asks for the
 named person again, or else plans the seat as usual.
 
+A correction outdates each proposed chain with a move into that interview, even a firm one, since
+people agreed to the old name. It gets 409 `double_booked` if the candidate has another interview at
+that time, or else 409 `same_candidate` if someone on the panel has another seat with them.
+
 It holds 1,000 interviewers, 10,000 upcoming seats and 10,000 absences that aren't over. An upload
 has up to 1,000 items, a panel up to 20 seats, and an interview lasts up to 24 hours. A write that
 needs over a second of work gets 422, saves nothing, and has to be split. That can happen if people
@@ -113,8 +118,10 @@ have many hundreds of absences that are each longer than three days.
 
 ## How it's checked
 **Proved for every route and job:**
-- An interview keeps its time, its candidate, its seats and their skills, until it's canceled whole.
-  Once it has begun, it also keeps the people on its panel.
+- An interview keeps its time, its seats and their skills, until it's canceled whole. Once it has
+  begun, it also keeps the people on its panel.
+- All of an interview's seats have the same candidate, and only a correction changes it. A correction
+  changes nothing else about any seat, so it moves nobody.
 - Nobody has two seats that overlap, or two with the same candidate, and no candidate has two
   interviews that overlap.
 - Nobody is given a seat that puts them over their weekly limit. Nobody is left over it, as by a
@@ -139,6 +146,9 @@ have many hundreds of absences that are each longer than three days.
   interview. The planning that follows it, or that asks again, changes none of those.
 - An interviewer's new skills and limit are turned down only if they'd leave someone over a limit.
 - A candidate is found to be busy only if they have an interview that overlaps.
+- A correction puts the name that it's given on that interview and no other, and leaves declines and
+  withdrawals alone. The name that's there already changes nothing. It's turned down only if there's
+  no such interview, or the candidate would be in two places at once or meet someone twice.
 - An absence is saved, unless its person isn't an interviewer.
 - A time zone is refused just when it would change the week of an interview that's to come, or that
   started in the last 14 days. Every change keeps those weeks right, and an older interview can't
@@ -173,6 +183,7 @@ candidate twice. src/state.tests breaks each checked rule on purpose, to see tha
   the most seats possible.
 - Finding pinned chains, against the same model, and that asking again gives what an ask would.
 - Which obstacles are listed, the order of the options, and why an ask is refused.
+- That a correction outdates the chains that it spoils, and that they're worked out again.
 - That someone who is back is offered their old seats.
 - That every empty seat has a chain or is listed, and that a proposed chain can be committed once
   it's confirmed.
@@ -183,6 +194,6 @@ candidate twice. src/state.tests breaks each checked rule on purpose, to see tha
 - Who may use each route, and that an interviewer can't learn of a colleague's absence, or of its
   chain, if that doesn't ask them.
 - A commit that races with a decline, a withdrawal, another commit, a booking, a cancellation, an
-  absence, a new profile or a dismissal, and an ask that races with another or with a confirmation.
-  Each race is tried in a sample of task orders.
+  absence, a new profile, a dismissal or a correction, an ask that races with another or with a
+  confirmation, and two corrections to one name. Each race is tried in a sample of task orders.
 - Crashes and disk faults during a commit, and the largest sizes on the built program.
