@@ -133,28 +133,29 @@ have many hundreds of absences that are each longer than three days.
 - A booked seat goes to someone else only by a commit. That makes all of its chain's moves, for the
   times and skills that were offered, and everyone who takes or leaves a seat has confirmed it.
 - A chain's moves never change, and one that has ended stays as it is.
-- Nobody confirms or declines for anyone but the interviewer whose account is signed in.
-- A decline is remembered until its interview is canceled. So is a withdrawal, unless a pinned chain
-  names that person for one of its seats. Until then, no commit moves them into it.
+- A chain is confirmed or declined in someone's name only from their own account.
+- Nobody is moved into an interview that they've declined or are withdrawn from. Both last until
+  it's canceled, except that a withdrawal may end when a pinned chain names them for one of its seats.
 
-**Proved of the functions that decide,** so that refusing everyone wouldn't pass:
-- Someone is turned down for an empty seat only if they aren't an interviewer with its skill, are
-  absent, have a clashing seat, or have reached their limit.
-- The options have everyone with the seat's skill. Someone has no obstacles exactly when they aren't
-  absent, have no clashing seat, are under their limit, and haven't declined or been withdrawn.
+**Proved of single steps.** The code that calls each step is only tested. It can refuse a request for
+other reasons, such as a full service, a dismissed account or another item in the same upload.
+- A booking or a commit finds someone unfit for a seat only if they aren't an interviewer with its
+  skill, are absent, have another seat at that time or with that candidate, or are at their limit.
+  That doesn't cover whom planning or an ask passes over.
+- A seat's options list everyone with its skill. Someone has no obstacles exactly when they're fit
+  for it in that sense, and haven't declined the interview or been withdrawn from it.
 - An ask changes no seat, undoes no decline, and lifts no withdrawal but the named person's from that
-  interview. The planning that follows it, or that asks again, changes none of those.
-- An interviewer's new skills and limit are turned down only if they'd leave someone over a limit.
+  interview. Planning changes no seat, decline or withdrawal, even when it asks again for a pin.
+- An interviewer's new skills and limit are saved, unless someone would be left over their limit.
 - A candidate is found to be busy only if they have an interview that overlaps.
 - A correction puts the name that it's given on that interview and no other, and leaves declines and
   withdrawals alone. The name that's there already changes nothing. It's turned down only if there's
   no such interview, or the candidate would be in two places at once or meet someone twice.
 - An absence is saved, unless its person isn't an interviewer.
-- A time zone is refused just when it would change the week of an interview that's to come, or that
-  started in the last 14 days. Every change keeps those weeks right, and an older interview can't
-  share a week with one that's to come, in any zones that are within a day of UTC.
-- The rank that's chosen for `ADMIN_NAME` is above an admin's, and above each account's that it's
-  compared with.
+- A time zone is refused exactly when it would change the week of an interview that's to come, or
+  that started in the last 14 days. That's enough to count every upcoming week right, in any real zone.
+- A new account from `ADMIN_NAME` gets a rank above an ordinary admin's, and above every account in
+  the list that this step is given. That the list is complete, and what a rank allows, is only tested.
 
 **Where the proofs stop:**
 - They take the libraries' word for how the store's tables work, who is signed in, and a time zone's
@@ -163,18 +164,23 @@ have many hundreds of absences that are each longer than three days.
   were saved before a rule was added.
 - "Begun" and "to come" go by the machine's clock. If that's set back, an interview can be to come
   again, with someone on it who has since become absent.
-- They're about what's stored. That a route saves what it was sent, and replies with what's stored,
-  is only tested.
+- A candidate is known only by the name that was typed. Someone can meet them twice if one interview
+  is under another spelling, or was canceled after it took place.
+- They're about what's stored. That a route saves what it was sent and nothing more, and replies with
+  what's stored, is only tested. For example, no proof stops a withdrawal from also being saved as a
+  decline.
 
 **Checked on every write,** which saves nothing if it breaks one. These aren't proved:
 - Only a lead or an admin commits a chain.
 - No proposed chain offers someone an interview that they declined or are withdrawn from.
-- An ask ends no other seat's firm chain, unless one of that chain's interviews has begun.
+- An ask ends no other seat's firm chain, unless one of that chain's interviews has begun. This check
+  would miss a pinned chain with no confirmations being replaced by a new pinned one.
 - The chain that an ask returns starts by giving that person that seat.
 - An interviewer stays with their own account.
 
-The proved rules are checked on every write too, apart from the one about overlaps and meeting a
-candidate twice. src/state.tests breaks each checked rule on purpose, to see that it's refused.
+The rules that are proved for every route are checked on every write too, apart from the one about
+overlaps and meeting a candidate twice. src/state.tests breaks rules on purpose, to see that they're
+refused.
 
 **Only tested:**
 - Finding chains. On small random schedules, the planner finds a shortest chain for a seat whenever
