@@ -115,3 +115,42 @@ test "a harder search is only made for an interview that exists" {
     }
   })
 }
+
+// Al has to leave a coding seat to take an ml one. The search reaches Zed, who can take it over,
+// only after it has been through a team of 60 whose weeks are full.
+test "lunch hours in later weeks don't cost a seat its chain of three moves" {
+  set_time_limit(120s)
+  with_server(() => {
+    root = log_in("root")
+    team = List.filled_by(60, i => "p{i.zero_pad(2)}")
+    for name in team { scenes.enroll(root, name, ["coding"], weekly_limit: 10) }
+    scenes.enroll(root, "zed", ["coding", "design"], weekly_limit: 1)
+    scenes.enroll(root, "al", ["coding", "ml"], weekly_limit: 1)
+    scenes.enroll(root, "zoe", ["design"], weekly_limit: 1)
+
+    monday = scenes.moment("2040-03-05T00:00")
+    seats = team.flat_map(name => List.filled_by(10, i => {
+      scenes.interview_at("{name}-{i}", "{name}-{i}", monday + 9h + 8h * i, "coding:{name}")
+    }))
+
+    expect book(
+      root,
+      seats + [
+        scenes.interview_at("zeds", "c1", monday + 12h, "design:zed"),
+        scenes.interview_at("als", "c2", monday + 14h, "coding:al"),
+      ],
+    ).status() == 201
+
+    lunches = team.flat_map(name => List.filled_by(160, day => {
+      noon = monday + 24h * (7 + day) + 12h
+      scenes.absence_at(name, noon, noon + 1h)
+    }))
+
+    for batch in lunches.chunks(1_000) { expect upload(root, copy batch).status() == 200 }
+    _ = book(root, [scenes.interview_at("ml", "c3", monday + 40h, "ml")])
+    expect plan_in(root.get("/plan")) == ["al>ml zed>als zoe>zeds"]
+
+    expect scenes.ask_for(root, "al", "ml").status() == 200
+    expect plan_in(root.get("/plan")) == ["al>ml zed>als zoe>zeds (pinned)"]
+  })
+}

@@ -35,6 +35,15 @@ pub fn hire(admin: TestClient, name: Str, skills: List<Text>, weekly_limit: Int 
   client
 }
 
+// Adds an interviewer who never logs in, which is much quicker.
+pub fn enroll(admin: TestClient, name: Str, skills: List<Text>, weekly_limit: Int) {
+  expect admin.post("/people", json.object().put("name", name).finish()).status() == 201
+  expect set_profile(admin, name, skills, weekly_limit).status() == 200
+}
+
+// Reads a time in UTC, such as "2040-03-06T10:00".
+pub fn moment(text: Str) -> Moment { time.parse("{text}:00Z") else panic("bad time") }
+
 // Turns "02T10:00" into that day and time of March 2027, in UTC.
 pub fn march(day_and_time: Str) -> Text { "2027-03-{day_and_time}:00Z" }
 
@@ -64,6 +73,10 @@ pub fn book(by: TestClient, interviews: List<Text>) -> Reply {
 
 pub fn absence(name: Str, start: Str, end: Str) -> Text {
   json.object().put("interviewer", name).put("start", march(start)).put("end", march(end)).finish()
+}
+
+pub fn absence_at(name: Str, start: Moment, end: Moment) -> Text {
+  json.object().put("interviewer", name).put("start", start).put("end", end).finish()
 }
 
 pub fn upload(by: TestClient, absences: List<Text>) -> Reply {
