@@ -117,3 +117,19 @@ fn fill_or_remove(edit state: State, id: SeatId, edit rng: random.Rng) {
 
   state.seats.remove(id)
 }
+
+// Gives people many absences that overlap no interview: before, between and after them, and often
+// right beside one.
+pub fn add_idle_absences(edit state: State, seed: u64) {
+  var rng = random.new(seed)
+  slots = state.seats.all().values().map(seat => seat.slot)
+  for name in state.interviewers.all().keys() {
+    for _ in 0..rng.below(60) {
+      start = rng.below(20) + week * rng.below(4)
+      end = start + [1, 2, 100][rng.below(3)]
+      if slots.all(slot => slot.end <= hour(start) or hour(end) <= slot.start) {
+        worlds.send_away(edit state, name, start, end)
+      }
+    }
+  }
+}

@@ -95,3 +95,15 @@ test "someone gets a chain exactly when the model has one for them, and it's as 
 
   expect with_swaps > 50  // The worlds are crowded enough to test something.
 }
+
+test "absences that overlap no interview change no ask, however little work there is" (seed: u64) {
+  state = model.random_world(seed, people: 6, filled: 9, empty: 3)
+  var with_idle = copy state
+  model.add_idle_absences(edit with_idle, seed)
+  for work in [0, 10, 30, 100, 300, usual_work] {
+    for person in 0..6 {
+      (ask, offer) = ("p{person}>i0", "p{(person + 1) % 6}>i1")
+      expect answers_to(state, ask, offer, work) == answers_to(with_idle, ask, offer, work)
+    }
+  }
+}

@@ -93,6 +93,19 @@ test "any of the chains can be committed without the others" (seed: u64) {
   }
 }
 
+test "absences that overlap no interview change no plan, however little work there is" (seed: u64) {
+  state = model.random_world(seed, people: 6, filled: 9, empty: 5)
+  var with_idle = copy state
+  model.add_idle_absences(edit with_idle, seed)
+  for work in [0, 10, 30, 100, 300, 1_000, usual_work] {
+    for focus in [none, some("i0")] {
+      var board = Board(state, hour(0)), other = Board(with_idle, hour(0))
+      expect plan(edit board, Set(), focus, work) == plan(edit other, Set(), focus, work)
+      expect chains_on(board) == chains_on(other)
+    }
+  }
+}
+
 // The most seats from `seat` on that can each get a different one of the people who are `able`.
 fn best_matching(able: [List<Int>], seat: Int = 0, busy: List<Int> = []) -> Int {
   if seat == able.size { return 0 }
