@@ -34,6 +34,8 @@ Each says what the service does until the owner decides otherwise.
 13. A correction never changes an interview's time, its seats, their skills, or who is on any panel.
 14. Nothing but a correction changes an interview's candidate, and all of its seats always show the
     same one.
+15. An absence that overlaps no interview never costs a seat its chain. Planning and asking give the
+    same answers with it as without it.
 
 ## Other rules
 - A period includes its start and not its end, so interviews may be back to back.

@@ -188,6 +188,7 @@ refused.
   filled as fully as direct replacements allow, even in a crowded week. It isn't guaranteed to fill
   the most seats possible.
 - Finding pinned chains, against the same model, and that asking again gives what an ask would.
+- That absences which overlap no interview change no plan and no ask, however little work there is.
 - Which obstacles are listed, the order of the options, and why an ask is refused.
 - That a correction outdates the chains that it spoils, and that they're worked out again.
 - That someone who is back is offered their old seats.

@@ -17,14 +17,15 @@ pub data Offer { chain: Size, seat: Size, adds_to_week: Bool }
 
 // One of someone's absences, which are sorted by their ends. `earliest_start` is the first start of
 // this one and all those after it.
-pub data Away { end: Moment, earliest_start: Moment }
+data Away { end: Moment, earliest_start: Moment }
 
-pub data Person {
-  name: Text,
-  weekly_limit: Int,
+// `absences` is private, so that planning depends only on who is available for which seat.
+pub type Person {
+  pub name: Text,
+  pub weekly_limit: Int,
   absences: List<Away> = [],
-  held: List<Size> = [],
-  offers: List<Offer> = [],
+  pub held: List<Size> = [],
+  pub offers: List<Offer> = [],
 }
 
 // A locked seat can't be given up, because its interview has begun or a chain is using it.

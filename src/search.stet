@@ -106,8 +106,8 @@ fn options_for(
 ) -> List<Option> {
   var options = List<Option>()
   for person in qualified {
-    Person { absences, held, offers, .. } = board.people[person]
-    budget.left -= (1 + absences.size + held.size + offers.size) * (1 + steps.size)
+    Person { held, offers, .. } = board.people[person]
+    budget.left -= (1 + held.size + offers.size) * (1 + steps.size)
     if board.is_available(person, seat) {
       options.push(Option { person, price: board.price(person, seat, steps) })
     }
