@@ -52,7 +52,7 @@ pub fn interview(id: Str, candidate: Str, day_and_time: Str, panel: Str) -> Text
   interview_at(id, candidate, time.parse(march(day_and_time)) else panic("bad time"), panel)
 }
 
-pub fn interview_at(id: Str, candidate: Str, start: Moment, panel: Str) -> Text {
+pub fn interview_at(id: Str, candidate: Str, start: Moment, panel: Str, length: Duration = 1h) -> Text {
   seats = panel.words().map(word => {
     (skill, name) = word.cut(':')
     json.object().put("skill", skill).put("interviewer", name).finish()
@@ -62,7 +62,7 @@ pub fn interview_at(id: Str, candidate: Str, start: Moment, panel: Str) -> Text 
     .put("id", id)
     .put("candidate", candidate)
     .put("start", start)
-    .put("end", start + 1h)
+    .put("end", start + length)
     .finish()
   head.trim_suffix("}") + `,"seats":[` + seats.join(",") + "]}"
 }
