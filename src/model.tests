@@ -1,6 +1,7 @@
 // A slow, plain model of the rules, written from SPEC.md, and small random worlds to try it on. It
 // calls nothing of the planner's or of staffing's.
 import random
+import ./chain { Move }
 import ./schedule { Name, Seat, SeatId, Slot, WeeklyLimit }
 import ./state { State }
 import ./worlds { hour, week }
@@ -83,6 +84,25 @@ pub fn fewest_moves(
   }
 
   lengths.min()
+}
+
+// Whether committing any of `chains`, and not the others, keeps every rule.
+pub fn is_proper_plan(state: State, chains: [List<Move>]) -> Bool {
+  before = seats_of(state)
+  for chosen in reverse 0..1 << chains.size {
+    var seats = copy before
+    for position, moves in chains {
+      if ((chosen >> position) & 1) == 0 { continue }
+      for move in moves {
+        if seats[move.seat] != before[move.seat] { return false }
+        set_holder(edit seats, move.seat, move.interviewer)
+      }
+    }
+
+    if not is_proper(state, seats) { return false }
+  }
+
+  true
 }
 
 // A crowded schedule, with `empty` seats to fill and at most `filled` others.
