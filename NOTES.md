@@ -36,6 +36,8 @@ Each says what the service does until the owner decides otherwise.
     same one.
 15. An absence that overlaps no interview never costs a seat its chain. Planning and asking give the
     same answers with it as without it.
+16. When planning reroutes offers to fill a seat, it ends no firm chain, and every seat that had a
+    chain still has one.
 
 ## Other rules
 - A period includes its start and not its end, so interviews may be back to back.
@@ -69,7 +71,7 @@ Each says what the service does until the owner decides otherwise.
   they're offered their old seat before any other, as soon as they have room for it, unless it has a
   firm chain.
 - A move frees its mover from one seat at most. A seat that could only be filled by freeing someone
-  from two is listed as unfilled.
+  from two that they hold is listed as unfilled.
 - Direct replacements are found first, soonest seat first, and go to whoever is least busy that week.
 - A proposed chain stays as it is, unless it stops working or one of its interviews begins. While
   it isn't firm, it may also be rerouted to fill another seat, or give way to a pinned chain or to

@@ -107,6 +107,18 @@ out again, unless they're firm. It's refused with the first that applies of `not
 pinned chain stops working, or someone else in it declines or is withdrawn, the service asks for the
 named person again, or else plans the seat as usual.
 
+To fill a seat, planning may reroute chains that aren't firm, which are then `outdated`. It moves one
+offer out of someone's way if it can. As a last resort it moves two, if that person has no obstacles,
+only those offers keep them from the seat, and both offered seats can go directly to others who have
+room beside their own offers. If such an offer is a later move of its chain, the moves before it are
+offered again. Nothing is ended unless all of those seats get chains. It doesn't move three offers
+from one person, or two if anyone would have to give up a seat or another offer to take them over.
+
+Each kind of rerouting has its own share of work in each write, and tries the soonest seats first.
+For two offers that's a few hundred tries in a team of 1,000, and far more in a small one. When it
+runs out, the offers stay as they are, and each seat that's left keeps the reason from its own
+search, which may be `no_chain`. `POST /plan?interview=` tries that interview's seats first.
+
 A correction outdates each proposed chain with a move into that interview, even a firm one, since
 people agreed to the old name. It gets 409 `double_booked` if the candidate has another interview at
 that time, or else 409 `same_candidate` if someone on the panel has another seat with them.
@@ -187,6 +199,8 @@ refused.
   a brute-force model does, and any subset of its chains keeps the rules. Seats at one time are
   filled as fully as direct replacements allow, even in a crowded week. It isn't guaranteed to fill
   the most seats possible.
+- That no seat is left which moving two offers would fill, against a brute-force model on small random
+  schedules. On those, rerouting also ends no firm chain, and takes no seat's chain without a new one.
 - Finding pinned chains, against the same model, and that asking again gives what an ask would.
 - That absences which overlap no interview change no plan and no ask, however little work there is.
 - Which obstacles are listed, the order of the options, and why an ask is refused.

@@ -14,6 +14,7 @@ pub data Step { person: Size, seat: Size }
 
 // A chain is known by its first seat, which is the empty one that it fills.
 pub data Offer { chain: Size, seat: Size, adds_to_week: Bool }
+pub type OfferPair = [Offer; 2]
 
 // One of someone's absences, which are sorted by their ends. `earliest_start` is the first start of
 // this one and all those after it.
@@ -177,6 +178,29 @@ pub fn Board.price(self, person: Size, seat: Size, steps: [Step]) -> Price {
   }
 }
 
+// Each two of someone's offers that are all that keeps them from `seat`, where giving up just one
+// wouldn't do. Either both clash with it, or one does and the other fills up their week.
+pub fn Board.pairs_in_the_way(self, person: Size, seat: Size) -> List<OfferPair> {
+  Person { weekly_limit, held, offers, .. } = @people[person]
+  span = @span(seat)
+  clashing = offers.filter(offer => clash(@span(offer.seat), span))
+  if clashing.is_empty() or not @is_available(person, seat) { return [] }
+  if held.any(other => clash(@span(other), span)) { return [] }
+
+  in_week = offers.filter(offer => {
+    offer.adds_to_week
+      and @span(offer.seat).week == span.week
+      and not clash(@span(offer.seat), span)
+  })
+
+  load = held.count(other => @span(other).week == span.week) + in_week.size
+  match clashing {
+    [first, second] if load < weekly_limit => [[first, second]]
+    [only] if load == weekly_limit => in_week.map(other => [only, other])
+    else => []
+  }
+}
+
 // Whether one person can't have both.
 fn clash(a: Span, b: Span) -> Bool {
   (a.start < b.end and b.start < a.end) or a.candidate == b.candidate
@@ -244,13 +268,16 @@ pub fn Board.steps_for(self, moves: [Move]) -> List<Step>? {
     holder = move.interviewer
   }
 
-  works = steps.all(step => {
+  if @fits(steps) { steps } else { none }
+}
+
+// Whether everyone in a chain can make their move, beside the chains that are held.
+pub fn Board.fits(self, steps: [Step]) -> Bool {
+  steps.all(step => {
     @qualified_for(step.seat).has(step.person)
       and @is_available(step.person, step.seat)
       and @price(step.person, step.seat, steps.filter(other => other != step)) is :nothing(_)
   })
-
-  if works { steps } else { none }
 }
 
 // The step in which `name` takes a seat that's waiting for a chain, if they have its skill.

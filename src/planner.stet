@@ -2,9 +2,11 @@
 import ./board { Board, Step }
 import ./chain { Reason }
 import ./search { Budget, Outcome }
+import ./two_offers
 
 // Planning runs inside a change, which other writers wait for, so its work is bounded. The search
-// for chains gets this much, and each `Reach` of rerouting gets as much again.
+// for chains gets this much. Each `Reach` of rerouting gets as much again, as does moving two
+// offers at once.
 pub const usual_work = 10_000_000
 
 // Holds a chain on the board for each seat that it can fill, and returns the others' reasons. It
@@ -116,7 +118,7 @@ fn reroute(
   in_focus: [Size],
   work: Int,
 ) {
-  var budgets = Reach.all.map(_ => Budget { left: work })
+  var budgets = Reach.all.map(_ => Budget { left: work }), for_two_offers = Budget { left: work }
   loop {
     count = unfilled.size
     seats = board.waiting_seats().sorted_by(seat => not in_focus.has(seat))
@@ -130,6 +132,13 @@ fn reroute(
       }
 
       if unfilled.size < count { break }
+    }
+
+    // This comes last, since it always ends two offers.
+    if unfilled.size == count {
+      seats_left = seats.filter(seat => is_worth_trying(:replacements, unfilled[seat]))
+      two_offers.fill_seats(edit board, seats_left, settled, edit for_two_offers)
+      unfilled.retain((seat, _) => not board.chains.has(seat))
     }
 
     if unfilled.size == count { return }

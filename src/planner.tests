@@ -1,5 +1,6 @@
 import random
 import ./model
+import ./schedule { Slot, WeeklyLimit }
 import ./state { State }
 import ./worlds { book, hire, hour, show_chain, slot }
 
@@ -203,4 +204,88 @@ test "if moving one offer fills a seat, the others stay as they are" {
   book(edit state, "a", slot("c0", 10), "coding")
   for i in 1..=4 { book(edit state, "i{i}", slot("c{i}", 10 + i), "design") }
   expect chains_on(planned(state)) == ["p1>i1", "p2>i2", "p3>i3", "p4>i4", "p5>a"]
+}
+
+// Plans with `offers` already made. Each is a chain that isn't firm, written as "ann>a bo>b".
+fn planned_after(state: State, offers: [Str], focus: Str? = none, work: Int = usual_work) -> Board {
+  var board = Board(state, hour(0))
+  for offer in offers {
+    steps = offer.words().map(move => {
+      (name, id) = move.cut('>')
+      Step {
+        person: board.people.find_where(person => person.name == name) else panic("no such person"),
+        seat: board.places.find_where(place => id == place.id.0) else panic("no such seat"),
+      }
+    })
+
+    expect board.fits(steps)
+    board.hold(steps)
+  }
+
+  _ = plan(edit board, Set(), focus, work)
+  board
+}
+
+// Only Ann can fill "long", which lasts from hour 130 to hour 133. Ann or Bo could take "a".
+fn with_a_long_seat(a: Slot = slot("c1", 130), anns_limit: WeeklyLimit = 5) -> State {
+  var state = State {}
+  hire(edit state, "ann", "coding design systems", anns_limit)
+  hire(edit state, "bo", "coding systems")
+  book(edit state, "long", slot("c0", 130, hours: 3), "design")
+  book(edit state, "a", a, "coding")
+  state
+}
+
+test "an offer is in the way by its time, by its candidate, or by filling up the week" {
+  (b, limit) = each((slot("c2", 131), 5), (slot("c2", 20), 1))
+  var state = with_a_long_seat(slot("c0", 300), WeeklyLimit(limit))
+  book(edit state, "b", b, "coding")
+  expect chains_on(planned_after(state, ["ann>a", "ann>b"])) == ["ann>long", "bo>a", "bo>b"]
+}
+
+test "one of two offers doesn't go to the only person who can take the other" {
+  var state = with_a_long_seat()
+  hire(edit state, "bo", "coding systems", weekly_limit: 1)
+  hire(edit state, "cy", "coding")
+  book(edit state, "b", slot("c2", 131), "systems")
+  offers = each(["ann>a", "ann>b"], ["ann>b", "ann>a"])
+  expect chains_on(planned_after(state, offers)) == ["ann>long", "bo>b", "cy>a"]
+}
+
+test "an offer that's a later move is handed over, and the earlier moves are offered again" {
+  var state = with_a_long_seat()
+  hire(edit state, "eve", "coding ml")
+  book(edit state, "eves", slot("c2", 131), "coding:eve")
+  book(edit state, "ml", slot("c3", 131), "ml")
+  expect chains_on(planned_after(state, ["ann>a", "eve>ml ann>eves"]))
+    == ["ann>long", "bo>a", "eve>ml bo>eves"]
+}
+
+test "three offers that are in the way stay as they are" {
+  var state = with_a_long_seat()
+  book(edit state, "b", slot("c2", 131), "coding")
+  book(edit state, "c", slot("c3", 132), "coding")
+  offers = ["ann>a", "ann>b", "ann>c"]
+  expect chains_on(planned_after(state, offers)).join(" ") == offers.join(" ")
+}
+
+test "two offers move together or not at all, wherever the work runs out" {
+  var state = with_a_long_seat()
+  book(edit state, "b", slot("c2", 131), "coding")
+  outcomes = List.filled_by(100, work => {
+    chains_on(planned_after(state, ["ann>a", "ann>b"], work: work)).join(" ")
+  })
+
+  expect Set.of(outcomes).keys() == ["ann>a ann>b", "ann>long bo>a bo>b"]
+}
+
+test "two offers move though many sooner seats can't be filled, or else once it's in focus" {
+  var state = with_a_long_seat()
+  book(edit state, "b", slot("c2", 131), "coding")
+  add_full_team(edit state, 100, "design")
+  send_a_dozen_away(edit state)
+  offers = ["ann>a", "ann>b"]
+  expect chains_on(planned_after(state, offers)).has("ann>long")
+  expect not chains_on(planned_after(state, offers, work: 1_000)).has("ann>long")
+  expect chains_on(planned_after(state, offers, focus: "long", work: 1_000)).has("ann>long")
 }

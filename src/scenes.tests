@@ -52,7 +52,13 @@ pub fn interview(id: Str, candidate: Str, day_and_time: Str, panel: Str) -> Text
   interview_at(id, candidate, time.parse(march(day_and_time)) else panic("bad time"), panel)
 }
 
-pub fn interview_at(id: Str, candidate: Str, start: Moment, panel: Str, length: Duration = 1h) -> Text {
+pub fn interview_at(
+  id: Str,
+  candidate: Str,
+  start: Moment,
+  panel: Str,
+  length: Duration = 1h,
+) -> Text {
   seats = panel.words().map(word => {
     (skill, name) = word.cut(':')
     json.object().put("skill", skill).put("interviewer", name).finish()

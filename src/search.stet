@@ -84,6 +84,29 @@ pub fn find_replacement(
   }
 }
 
+// Looks for a chain that follows `steps` until someone can take the next one's seat for nothing,
+// and ends there. Its last step isn't one of `rejected`.
+pub fn find_ending(
+  board: Board,
+  steps: [Step],
+  rejected: Set<Step>,
+  edit budget: Budget,
+) -> List<Step>? {
+  for done, Step { seat, .. } in steps {
+    if budget.left <= 0 { return none }
+    people = board.qualified_for(seat).filter(person => not rejected.has(Step { person, seat }))
+    options = options_for(board, seat, people, steps[..done], edit budget)
+    person = best_free(board, seat, options) else continue
+
+    // An earlier step may have relied on a later one, which frees the same person from another
+    // seat.
+    ending = steps[..done] + [Step { person, seat }]
+    if board.fits(ending) { return ending }
+  }
+
+  none
+}
+
 fn steps_of(routes: [Route], last: Size) -> List<Step> {
   var steps = List<Step>(), at = last
   while routes[at].link is some(link) {
