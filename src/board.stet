@@ -3,7 +3,7 @@
 // It also holds the chains that have been proposed. Any of them may be committed, in any order, or
 // never, so a person counts as having both the seats that they hold and those they've been offered.
 import ./chain { Move }
-import ./schedule { Name, Seat, SeatId, Slot }
+import ./schedule { Absence, Name, Seat, SeatId, Slot }
 import ./state { State }
 
 // Seats that started longer ago than this can't share a week with one that's to come.
@@ -18,15 +18,14 @@ pub type OfferPair = [Offer; 2]
 
 // One of someone's absences, which are sorted by their ends. `earliest_start` is the first start of
 // this one and all those after it.
-data Away { end: Moment, earliest_start: Moment }
+pub data Away { end: Moment, earliest_start: Moment }
 
-// `absences` is private, so that planning depends only on who is available for which seat.
-pub type Person {
-  pub name: Text,
-  pub weekly_limit: Int,
+pub data Person {
+  name: Text,
+  weekly_limit: Int,
   absences: List<Away> = [],
-  pub held: List<Size> = [],
-  pub offers: List<Offer> = [],
+  held: List<Size> = [],
+  offers: List<Offer> = [],
 }
 
 // A locked seat can't be given up, because its interview has begun or a chain is using it.
@@ -57,19 +56,6 @@ pub fn Board.new(state: State, now: Moment) -> Board {
     }
   }
 
-  for absence in state.absences.all_by(it => it.end).after(now).values() {
-    away = Away { end: absence.end, earliest_start: absence.start }
-    board.people[board.find_person(absence.interviewer)].absences.push(away)
-  }
-
-  for edit person in board.people {
-    edit absences = person.absences
-    for i in reverse 1..absences.size {
-      absences[i - 1].earliest_start =
-        min(absences[i - 1].earliest_start, absences[i].earliest_start)
-    }
-  }
-
   var candidate_numbers = Map<Text, Size>()
   for (id, seat) in relevant_seats(state, now) {
     Slot { candidate, start, end, week } = seat.slot
@@ -86,7 +72,36 @@ pub fn Board.new(state: State, now: Moment) -> Board {
     board.places.push(Place { id, seat, is_locked: seat.slot.start <= now, ruled_out })
   }
 
+  for absence in relevant_absences(state, board.spans.filter(span => now < span.start), now) {
+    away = Away { end: absence.end, earliest_start: absence.start }
+    board.people[board.find_person(absence.interviewer)].absences.push(away)
+  }
+
+  for edit person in board.people {
+    edit absences = person.absences
+    for i in reverse 1..absences.size {
+      absences[i - 1].earliest_start =
+        min(absences[i - 1].earliest_start, absences[i].earliest_start)
+    }
+  }
+
   board
+}
+
+// The absences that overlap any of `upcoming`, by their ends. Planning never sees the others, so
+// they can cost it neither work nor time. `upcoming` is sorted by start.
+fn relevant_absences(state: State, upcoming: [Span], now: Moment) -> List<Absence> {
+  var relevant = List<Absence>(), next = 0, latest_end: Moment? = none
+  for absence in state.absences.all_by(it => it.end).after(now).values() {
+    while upcoming.get(next) is some(span) and span.start < absence.end {
+      latest_end = max(latest_end else span.end, span.end)
+      next += 1
+    }
+
+    if latest_end is some(end) and absence.start < end { relevant.push(absence) }
+  }
+
+  relevant
 }
 
 // The recent and upcoming seats by their start, and then the older ones of upcoming candidates.
@@ -131,7 +146,7 @@ pub fn Board.qualified_for(self, seat: Size) -> [Size] {
 
 pub fn Board.span(self, seat: Size) -> Span { @spans[seat] }
 
-// Whether `person` could be asked to take `seat`, leaving aside their other interviews.
+// Whether `person` could be asked to take an upcoming `seat`, leaving aside their other interviews.
 pub fn Board.is_available(self, person: Size, seat: Size) -> Bool {
   slot = @places[seat].seat.slot
   absences = @people[person].absences

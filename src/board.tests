@@ -77,3 +77,22 @@ test "someone is available unless an absence overlaps the seat" (absences: List<
       == not periods.any(((start, end)) => start <= at < end)
   }
 }
+
+test "the board has just the absences that overlap an upcoming seat" (
+  seats: List<(u8, u8)>,
+  absences: List<(u8, u8)>,
+) {
+  var state = State {}
+  hire(edit state, "ann", "coding")
+  slots = seats.map(((start, hours)) => slot("c1", Int(start) - 20, 1 + hours % 24))
+  for i, at in slots { book(edit state, "i{i}", at, "coding") }
+  for (start, hours) in absences {
+    worlds.send_away(edit state, "ann", Int(start) - 20, Int(start) - 19 + hours % 30)
+  }
+
+  upcoming = slots.filter(at => hour(0) < at.start)
+  expected =
+    state.absences.all().values().filter(it => upcoming.any(at => at.overlaps(it.start, it.end)))
+  expect Board(state, hour(0)).people[0].absences.map(away => away.end)
+    == expected.map(it => it.end).sorted()
+}

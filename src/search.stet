@@ -129,8 +129,9 @@ fn options_for(
 ) -> List<Option> {
   var options = List<Option>()
   for person in qualified {
-    Person { held, offers, .. } = board.people[person]
-    budget.left -= (1 + held.size + offers.size) * (1 + steps.size)
+    // An absence is found by binary search.
+    Person { absences, held, offers, .. } = board.people[person]
+    budget.left -= absences.size.bit_width() + (1 + held.size + offers.size) * (1 + steps.size)
     if board.is_available(person, seat) {
       options.push(Option { person, price: board.price(person, seat, steps) })
     }
