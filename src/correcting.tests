@@ -184,6 +184,32 @@ test "a correction can't put a candidate in two places, or with someone twice, e
   })
 }
 
+test "a refusal names what clashes, and a past interview can be booked again to get around it" {
+  with_server(() => {
+    root = scenes.log_in("root")
+    for name in ["ann", "bo"] { _ = hire(root, name, ["coding"]) }
+    _ = book(root, [
+      interview("i1", "kmi", "10:00", "coding:ann coding:bo", "2020-03-03"),
+      interview("i2", "kim", "10:00", "coding:bo", "2020-03-04"),
+      interview("i5", "kmm", "10:00", "coding", "2020-03-04"),
+    ])
+
+    (met, busy) = (rename(root, "i1", "kim"), rename(root, "i5", "kim"))
+    expect refusal(met) == "409 same_candidate candidate"
+    expect met.text_at("message")
+      == "candidate: bo already has a seat with that candidate, in interview i2"
+    expect refusal(busy) == "409 double_booked candidate"
+    expect busy.text_at("message")
+      == "candidate: the candidate has another interview at that time, i2"
+
+    expect root.delete("/interviews/i1").status() == 204
+    expect book(root, [interview("i1", "kim", "10:00", "coding:ann coding", "2020-03-03")]).status()
+      == 201
+    _ = book(root, [interview("i6", "kim", "10:00", "coding")])
+    expect plan_in(root.get("/plan")) == ["i6: no_chain"]
+  })
+}
+
 test "a correction ends another interview's offer to someone who now has its candidate" {
   (day, plan) = each(("2040-03-07", "eve>i1 dee>i0"), ("2020-03-03", "i1: no_chain"))
   with_server(() => {
