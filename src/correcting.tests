@@ -1,3 +1,4 @@
+import random
 import tasks
 import time
 import server/scenarios { Reply, TestClient }
@@ -207,6 +208,52 @@ test "a refusal names what clashes, and a past interview can be booked again to 
       == 201
     _ = book(root, [interview("i6", "kim", "10:00", "coding")])
     expect plan_in(root.get("/plan")) == ["i6: no_chain"]
+  })
+}
+
+// An interview of an hour, which starts at `minute` past ten.
+data Booked { id: Text, candidate: Text, minute: Int, panel: List<Text> }
+
+// Each way in which `candidate` clashes with `one`, as its code and whom and what it involves.
+fn clashes(all: [Booked], one: Booked, candidate: Str) -> List<Text> {
+  others = all.filter(other => other.id != one.id and other.candidate == candidate)
+  at_once = others.filter(other => (other.minute - one.minute).abs() < 60)
+  if not at_once.is_empty() { return at_once.map(other => "double_booked {other.id}") }
+  others.flat_map(other => {
+    other.panel.filter(name => one.panel.has(name)).map(name => "same_candidate {other.id} {name}")
+  })
+}
+
+test "every refused correction names a real clash and nothing else, and changes nothing" (
+  seed: u64,
+) {
+  set_time_limit(120s)
+  with_server(() => {
+    (root, names) = (scenes.log_in("root"), List.filled_by(4, i => "p{i}"))
+    for name in names { scenes.enroll(root, name, ["coding"], 20) }
+    var rng = random.new(seed), all = List<Booked>()
+    ten = scenes.moment(["2020-03-03T10:00", "2040-03-06T10:00"][rng.below(2)])
+    for number in 0..12 {
+      (id, candidate, minute) = ("i{number}", "c{rng.below(4)}", 30 * rng.below(12))
+      panel = names.filter(_ => rng.below(3) == 0)
+      seats = "coding " + panel.map(name => "coding:{name}").join(" ")
+      reply = book(root, [scenes.interview_at(id, candidate, ten + 1m * minute, seats)])
+      if reply.status() == 201 { all.push(Booked { id, candidate, minute, panel }) }
+    }
+
+    rows = scenarios.stored_rows()
+    for one in all {
+      for candidate in ["c0", "c1", "c2", "c3"] {
+        real = clashes(all, one, candidate)
+        if real.is_empty() { continue }
+        reply = rename(root, one.id, candidate)
+        words = reply.text_at("message").replace(",", "").words().list()
+        named = (all.map(it => it.id) + names).filter(name => words.has(name))
+        expect real.has("{reply.text_at("error")} {named.join(" ")}")
+      }
+    }
+
+    expect scenarios.stored_rows() == rows
   })
 }
 
