@@ -38,6 +38,7 @@ Each says what the service does until the owner decides otherwise.
     same answers with it as without it.
 16. When planning reroutes offers to fill a seat, it ends no firm chain, and every seat that had a
     chain still has one.
+17. A refused correction changes nothing, and the clash that it names is real.
 
 ## Other rules
 - A period includes its start and not its end, so interviews may be back to back.

@@ -121,7 +121,11 @@ search, which may be `no_chain`. `POST /plan?interview=` tries that interview's 
 
 A correction outdates each proposed chain with a move into that interview, even a firm one, since
 people agreed to the old name. It gets 409 `double_booked` if the candidate has another interview at
-that time, or else 409 `same_candidate` if someone on the panel has another seat with them.
+that time, or else 409 `same_candidate` if someone on the panel has another seat with them. That holds
+even if the interviews are over. The `message` names the other interview, and for `same_candidate` the
+person. If there are several clashes, it names one. If that person really did meet the candidate twice,
+cancel the past interview, and book it again under the right name, with their seat empty. The rest of
+its panel then count as having met the candidate.
 
 It holds 1,000 interviewers, 10,000 upcoming seats and 10,000 absences that aren't over. An upload
 has up to 1,000 items, a panel up to 20 seats, and an interview lasts up to 24 hours. A write that
@@ -162,7 +166,9 @@ other reasons, such as a full service, a dismissed account or another item in th
 - A candidate is found to be busy only if they have an interview that overlaps.
 - A correction puts the name that it's given on that interview and no other, and leaves declines and
   withdrawals alone. The name that's there already changes nothing. It's turned down only if there's
-  no such interview, or the candidate would be in two places at once or meet someone twice.
+  no such interview, or the candidate would be in two places at once or meet someone twice. It then
+  changes nothing, and the other interview and the person that it finds really do clash. Putting them
+  in the `message` is only tested.
 - An absence is saved, unless its person isn't an interviewer.
 - A time zone is refused exactly when it would change the week of an interview that's to come, or
   that started in the last 14 days. That's enough to count every upcoming week right, in any real zone.

@@ -68,7 +68,10 @@ fn book(edit state: State, interview: NewInterview, time_zone: zone.Zone, path: 
   }
 
   slot = Slot { candidate, start, end, week: week_of(start, time_zone) }
-  check_candidate_is_free(state, slot, "{path}.candidate")
+  if candidate_seat_during(state, slot) is not none {
+    busy = error.conflict("the candidate has another interview at that time", code: "double_booked")
+    fail error.with_field(busy, "{path}.candidate")
+  }
 
   for number, seat in seats {
     invariant if (old state).has_no_candidate_clashes() { state.has_no_candidate_clashes() }
@@ -92,21 +95,19 @@ fn book(edit state: State, interview: NewInterview, time_zone: zone.Zone, path: 
   }
 }
 
-// Fails, and names `field`, if the slot's candidate has an interview that overlaps it.
-pub fn check_candidate_is_free(state: State, slot: Slot, field: Str) {
-  if is_candidate_booked(state, slot) {
-    busy = error.conflict("the candidate has another interview at that time", code: "double_booked")
-    fail error.with_field(busy, field)
-  }
-}
-
-fn is_candidate_booked(state: State, slot: Slot) -> Bool {
-  claim result == any id: SeatId {
-    state.seats.row(id) is some(seat) and not is_apart(seat.slot, slot)
+// A seat in an interview that the slot's candidate has, and that overlaps it.
+pub fn candidate_seat_during(state: State, slot: Slot) -> SeatId? {
+  claim match result {
+    some(id) => state.seats.row(id) is some(seat) and not is_apart(seat.slot, slot)
+    none => every id: SeatId {
+      if state.seats.row(id) is some(seat) { is_apart(seat.slot, slot) }
+    }
   }
 
-  candidate_seats(state, slot.candidate, slot.start - longest_interview, slot.end)
-    .any(id => state.seats.get(id) is some(seat) and seat.slot.overlaps(slot.start, slot.end))
+  nearby = candidate_seats(state, slot.candidate, slot.start - longest_interview, slot.end)
+  nearby.first_where(
+    id => state.seats.get(id) is some(seat) and seat.slot.overlaps(slot.start, slot.end)
+  )
 }
 
 spec fn is_apart(a: Slot, b: Slot) -> Bool {

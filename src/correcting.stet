@@ -3,7 +3,7 @@ import error
 import server/store
 import ./booking
 import ./schedule { Name, Seat, SeatId, Slot }
-import ./staffing { Conflict }
+import ./staffing
 import ./state { State, loads_follow_seat }
 
 // How often each interview has been corrected since the server started. `State.rules` can't see a
@@ -19,8 +19,11 @@ pub inline fn Corrections.has_none_since(self, before: Corrections) -> Bool {
   @counts.all_changes(before.counts, (_, _, _) => false)
 }
 
-// Gives an interview another candidate, or returns false if it has that one already. If it fails,
-// the caller has to discard `state`, as a change does.
+// Why an interview can't have a candidate. `other` is a seat in one of that candidate's interviews,
+// which is at the same time, or is held by `person`, who is on this panel too.
+pub type Clash = double_booked(other: SeatId) | same_candidate(person: Name, other: SeatId)
+
+// Gives an interview another candidate, or returns false if it has that one already.
 pub fn correct(edit state: State, id: Str, candidate: Name) -> Bool {
   claim if succeeds { only_renames(old state, state, id, candidate) }
   claim identical(state, State { ..old state, seats: state.seats, corrections: state.corrections })
@@ -41,9 +44,12 @@ pub fn correct(edit state: State, id: Str, candidate: Name) -> Bool {
       }
   }
 
-  // No name is turned down without cause.
-  claim if fails {
-    (old state).seats.row((id, 0)) is none or would_clash(old state, id, candidate)
+  // A refusal changes nothing, and no name is turned down without cause.
+  claim if fails { identical(state, old state) }
+  claim if fails Clash(clash) {
+    is_real(old state, id, candidate, clash)
+  } else if fails {
+    (old state).seats.row((id, 0)) is none
   }
 
   booked = error.found(state.seats.get((id, 0))).slot
@@ -55,7 +61,15 @@ pub fn correct(edit state: State, id: Str, candidate: Name) -> Bool {
   }
 
   slot = Slot { ..booked, candidate }
-  booking.check_candidate_is_free(state, slot, "candidate")
+  prove every seat_id: SeatId {
+    if seat_id.0 == id and state.seats.row(seat_id) is some(seat) { seat.slot == booked }
+  }
+
+  if booking.candidate_seat_during(state, slot) is some(other) { fail Clash.double_booked(other) }
+  if find_meeting(state, seats, candidate) is some((person, other)) {
+    fail Clash.same_candidate(person, other)
+  }
+
   for done, seat_id in seats {
     invariant only_renames(old state, state, id, candidate) and state.adds_no_load(old state)
     invariant if (old state).has_no_clashes() { state.has_no_clashes() }
@@ -64,8 +78,16 @@ pub fn correct(edit state: State, id: Str, candidate: Name) -> Bool {
     invariant every i in done..seats.size { state.seats.row(seats[i])?.slot == booked }
 
     seat = state.seats.get(seat_id) else panic("a correction removes no seat")
-    if seat.holder is some(name) and staffing.has_candidate(state, name, candidate) {
-      fail error.with_field(Conflict.same_candidate.to_error(), "candidate")
+
+    // Its holder has no other seat on this panel, and none with the candidate on another.
+    prove if (old state).has_no_clashes() and seat.holder is not none {
+      every other: SeatId {
+        if other != seat_id
+            and state.seats.row(other) is some(held)
+            and held.holder == seat.holder {
+          other.0 != id and held.slot.candidate != candidate
+        }
+      }
     }
 
     spec earlier = state
@@ -75,6 +97,32 @@ pub fn correct(edit state: State, id: Str, candidate: Name) -> Bool {
 
   state.corrections.counts.put(id, state.corrections.count(id) + 1)
   true
+}
+
+// Someone who holds one of `seats` and also has a seat with `candidate`, and that other seat.
+fn find_meeting(state: State, seats: [SeatId], candidate: Name) -> (Name, SeatId)? {
+  claim match result {
+    some((person, other)) => seats.any(id => state.seats.row(id)?.holder == person)
+      and state.seats.row(other) is some(seat)
+      and seat.holder == person
+      and seat.slot.candidate == candidate
+    none => every id in seats {
+      every other: SeatId {
+        if state.seats.row(id)?.holder is some(person) and state.seats.row(other) is some(seat) {
+          seat.holder != person or seat.slot.candidate != candidate
+        }
+      }
+    }
+  }
+
+  for id in seats {
+    person = state.seats.get(id)?.holder else continue
+    if staffing.seat_with_candidate(state, person, candidate) is some(other) {
+      return (person, other)
+    }
+  }
+
+  none
 }
 
 // Each seat is as it was, or is in that interview and differs only by having that candidate.
@@ -87,17 +135,22 @@ pub spec fn only_renames(before: State, after: State, interview: Str, candidate:
   }
 }
 
-// Whether, with that interview, the candidate would be in two places at once or meet someone twice.
-spec fn would_clash(state: State, interview: Str, candidate: Name) -> Bool {
-  any a: SeatId, b: SeatId {
-    a.0 == interview
-      and a != b
-      and state.seats.row(a) is some(one)
-      and state.seats.row(b) is some(other)
-      and (b.0 == interview or other.slot.candidate == candidate)
-      and ((one.holder is not none and one.holder == other.holder)
-        or (b.0 != interview
-          and one.slot.start < other.slot.end
-          and other.slot.start < one.slot.end))
+// Whether, with that interview, the candidate would be in two places at once or meet someone twice,
+// in just the way that `clash` says.
+spec fn is_real(state: State, interview: Str, candidate: Name, clash: Clash) -> Bool {
+  any id: SeatId {
+    id.0 == interview and state.seats.row(id) is some(own) and match clash {
+      :double_booked(other) => is_elsewhere_with(state, other, interview, candidate)
+        and state.seats.row(other) is some(seat)
+        and own.slot.start < seat.slot.end
+        and seat.slot.start < own.slot.end
+      :same_candidate(person, other) => is_elsewhere_with(state, other, interview, candidate)
+        and own.holder == person
+        and state.seats.row(other)?.holder == person
+    }
   }
+}
+
+spec fn is_elsewhere_with(state: State, id: SeatId, interview: Str, candidate: Name) -> Bool {
+  id.0 != interview and state.seats.row(id)?.slot.candidate == candidate
 }

@@ -70,6 +70,22 @@ pub fn has_candidate(state: State, name: Text, candidate: Name) -> Bool {
   state.seats.count_by(it => it.holder_candidate, (name, candidate)) > 0
 }
 
+// That seat, if they have one.
+pub fn seat_with_candidate(state: State, name: Text, candidate: Name) -> SeatId? {
+  claim match result {
+    some(id) =>
+      state.seats.row(id) is some(seat) and seat.holder == name and seat.slot.candidate == candidate
+    none => every id: SeatId {
+      if state.seats.row(id) is some(seat) {
+        seat.holder != name or seat.slot.candidate != candidate
+      }
+    }
+  }
+
+  ids = state.seats.all_with_key(it => it.holder_candidate, (name, candidate)).keys()
+  ids.first()
+}
+
 pub fn has_fit_holder(state: State, id: SeatId) -> Bool {
   claim result == if state.seats.row(id) is some(seat) { state.fits_holder(seat) } else { true }
 
