@@ -1,5 +1,5 @@
 import server/scenarios
-import ./scenes { absence, book, hire, interview, log_in, panel, set_profile, with_server }
+import ./scenes { absence, book, hire, interview, log_in, moment, panel, set_profile, with_server }
 
 with scenarios
 
@@ -36,6 +36,29 @@ test "nobody is booked during an absence, until it's removed" {
 
     listed = root.get("/absences")
     expect listed.int_at("absences.size") == 1
+    expect root.delete("/absences/{listed.text_at("absences.0.id")}").status() == 204
+    expect book(root, [booking]).status() == 201
+  })
+}
+
+test "an absence with a mistyped year can be found and removed" {
+  with_server(() => {
+    root = log_in("root")
+    _ = hire(root, "bo", ["coding"])
+    _ = scenes.upload(root, [
+      scenes.absence_at("bo", moment("2026-01-12T00:00"), moment("2026-01-14T00:00")),
+    ])
+    for query in ["", "?since=", "?since=2026-01-14T00:00:00Z"] {
+      expect root.get("/absences{query}").int_at("absences.size") == 0
+    }
+
+    listed = root.get("/absences?since=2026-01-13T00:00:00Z")
+    expect listed.int_at("absences.size") == 1 and listed.text_at("absences.0.interviewer") == "bo"
+    refused = root.get("/absences?since=junk")
+    expect refused.status() == 400 and refused.text_at("field") == "since"
+
+    booking = scenes.interview_at("a", "c1", moment("2026-01-13T10:00"), "coding:bo")
+    expect book(root, [booking]).text_at("error") == "absent"
     expect root.delete("/absences/{listed.text_at("absences.0.id")}").status() == 204
     expect book(root, [booking]).status() == 201
   })
