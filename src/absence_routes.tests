@@ -1,4 +1,6 @@
-import server/scenarios
+import json
+import random
+import server/scenarios { TestClient }
 import ./scenes { absence, book, hire, interview, log_in, moment, panel, set_profile, with_server }
 
 with scenarios
@@ -61,6 +63,57 @@ test "an absence with a mistyped year can be found and removed" {
     expect book(root, [booking]).text_at("error") == "absent"
     expect root.delete("/absences/{listed.text_at("absences.0.id")}").status() == 204
     expect book(root, [booking]).status() == 201
+  })
+}
+
+data Listed is json.Json { id: Text, interviewer: Text, start: Moment, end: Moment }
+data Page is json.Json { absences: List<Listed>, next: Text? = none }
+
+fn all_pages(by: TestClient, since: Moment) -> List<Listed> {
+  var listed = List<Listed>(), cursor = ""
+  loop {
+    page = json.decode<Page>(by.get("/absences?since={since}&cursor={cursor}").body)
+    expect page.next is none or page.absences.size == views.page_size
+    listed.append(page.absences)
+    cursor = page.next else return listed
+  }
+}
+
+test "every absence is listed from any time before its end, in order and once" (seed: u64) {
+  set_time_limit(120s)
+  with_server(() => {
+    root = log_in("root")
+    scenes.enroll(root, "ann", ["coding"], 5)
+
+    // Their ends are from about 1990 to 2060, and many are the same.
+    var rng = random.new(seed)
+    starts = List.filled_by(450, i => moment("1980-01-01T00:00") + 1h * i)
+    ends = starts.map(_ => moment("1990-01-01T00:00") + 24h * 365 * rng.below(70))
+    absences = List.filled_by(450, i => scenes.absence_at("ann", starts[i], ends[i]))
+    expect scenes.upload(root, absences).status() == 200
+
+    for since in [starts[0], ends[0] - 1ms, ends[0]] {
+      listed = all_pages(root, since)
+      expect listed.map(it => it.end) == ends.filter(end => since < end).sorted()
+      expect Set.of(listed.map(it => it.id)).size == listed.size
+    }
+  })
+}
+
+test "removing an absence that's over changes no panel" {
+  with_server(() => {
+    root = log_in("root")
+    _ = hire(root, "ann", ["coding"])
+    _ = book(root, [
+      interview("missed", "c1", "01T10:00", "coding:ann"),
+      interview("later", "c2", "03T10:00", "coding:ann coding"),
+    ])
+
+    _ = scenes.upload(root, [absence("ann", "01T10:00", "01T11:00")])
+    scenarios.move_clock(3h)
+    id = all_pages(root, moment("2027-01-01T00:00"))[0].id
+    expect root.delete("/absences/{id}").status() == 204
+    expect panel(root, "missed") == "-" and panel(root, "later") == "ann -"
   })
 }
 
