@@ -74,7 +74,8 @@ Each role may also use the routes above its own.
 | | `PUT /interviews/:id/candidate` `{candidate}` | Corrects a mistyped candidate, even in the past, and returns the interview |
 | | `DELETE /interviews/:id` | Cancels one |
 | | `POST /absences` `{absences}` | Saves them all or none, and returns the plan |
-| | `GET /absences?cursor=`, `DELETE /absences/:id` | Lists those that aren't over, or removes one |
+| | `GET /absences?since=&cursor=` | Lists those that end after `since`, which is now if it's left out |
+| | `DELETE /absences/:id` | Removes one, even if it's over. That changes no panel |
 | | `GET /plan`, `GET /chains/:id` | Previews the proposed `chains`, and lists the `unfilled` seats |
 | | `POST /plan?interview=` | Plans again, and searches harder for that interview. An unknown id gets 404 |
 | | `POST /chains/:id/withdraw` `{without}` | Works a chain out again without someone who doesn't answer |

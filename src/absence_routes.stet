@@ -45,15 +45,15 @@ fn add_all(edit state: State, edit tx: Tx, absences: [NewAbsence]) {
   }
 }
 
-data Wanted is http.Query { cursor: Text = "" }
+data Wanted is http.Query { since: Moment? = none, cursor: Text = "" }
 data AbsenceView is Json { id: Text, interviewer: Text, start: Moment, end: Moment }
 data AbsencePage is Json { absences: List<AbsenceView>, next: Text? }
 
-// Lists the absences that aren't over.
+// Lists the absences that end after `since`, which is now if it's left out.
 fn list(_: Coordinator, request: Request, wanted: Wanted) -> AbsencePage {
-  now = Clock.now()
+  since = wanted.since else Clock.now()
   database.read(request, state => {
-    rows = state.absences.all_by(it => it.end).after(now)
+    rows = state.absences.all_by(it => it.end).after(since)
     page = rows.page(wanted.cursor, views.page_size, (id, absence) => {
       AbsenceView { id, interviewer: absence.interviewer, start: absence.start, end: absence.end }
     })
