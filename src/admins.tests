@@ -43,6 +43,28 @@ test "the account from ADMIN_NAME can shut out the admins that it made, and they
   })
 }
 
+fn warns_on_restart_as(name: Str) -> Bool {
+  since = scenarios.checkpoint()
+  restart_as(name)
+  since.was_logged("WARNING: no working admin has the admin's name")
+}
+
+test "a restart warns about ADMIN_NAME only if that account doesn't have its power" {
+  with_server(() => {
+    root = log_in("root")
+    _ = join(root, "ann", "admin")
+    expect not warns_on_restart_as("root")
+    expect Action.reset.send(root, "ann").status() == 200
+    expect warns_on_restart_as("ann")
+
+    expect not warns_on_restart_as("root2")
+    expect Action.dismiss.send(log_in("root2"), "root").status() == 204
+    expect not warns_on_restart_as("root2")
+    expect warns_on_restart_as("root")
+    expect root.get("/people").status() == 401
+  })
+}
+
 // Earlier builds saved the account from ADMIN_NAME with an ordinary admin's rank.
 fn save_old_data() {
   with saved_state.Store = database.open() {
