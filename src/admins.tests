@@ -167,7 +167,10 @@ test "after any restarts and requests, each admin has just the power that they s
       }
 
       name = admin_names[rng.below(admin_names.size)]
-      restart_as(name)
+      has_lost_power = accounts.any(
+        it => it.name == name and (it.is_dismissed or it.standing is not :from_admin_name(_))
+      )
+      expect warns_on_restart_as(name) == has_lost_power
       if not accounts.any(it => it.name == name) {
         accounts.push(Account {
           name,
@@ -218,6 +221,18 @@ test "an account from ADMIN_NAME can be shut out, whatever it's called" {
     expect action.send(log_in("root2"), name).status() == if action is :reset { 200 } else { 204 }
     expect earlier.delete("/people/root").status()
       == if action is :dismiss | :reset { 401 } else { 403 }
+  })
+}
+
+test "an account from ADMIN_NAME gets no warning, whatever it's called, even while it's being reset" {
+  (name, spelling) =
+    each(("Boss", "boss"), ("René", "René"), ("Ops@example.com", "Ops@example.com"))
+  with_server(() => {
+    restart_as(name)
+    expect not warns_on_restart_as(spelling)
+    restart_as("root2")
+    expect Action.reset.send(log_in("root2"), name).status() == 200
+    expect not warns_on_restart_as(name)
   })
 }
 
