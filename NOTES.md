@@ -106,6 +106,8 @@ Each says what the service does until the owner decides otherwise.
 - An account from `ADMIN_NAME` keeps its power through a reset. It loses it for good once it's given
   a role through the service, even `admin`, and is then like any other account with that role.
 - An `ADMIN_NAME` that an account already has promotes nobody, and the service still starts. Accounts
-  from before `ADMIN_NAME` had this power are ordinary admins.
+  from before `ADMIN_NAME` had this power are ordinary admins. The log then has a warning, unless that
+  account came from `ADMIN_NAME`, still has that power, and isn't dismissed. It needn't be the latest
+  such account, and may be waiting to use a reset code.
 - `GET /people` spells an `ADMIN_NAME` as it was given. Names are sorted by their bytes, so capitals
   come first.

@@ -216,8 +216,8 @@ refused.
 - That every empty seat has a chain or is listed, and that a proposed chain can be committed once
   it's confirmed.
 - That each start checks its zone before it serves, over random runs of restarts and bookings.
-- Which admins may dismiss, demote and reset which, against a model, over random runs of restarts
-  and requests.
+- Which admins may dismiss, demote and reset which, and when a start warns about `ADMIN_NAME`, against
+  a model, over random runs of restarts and requests.
 - That an unknown id in a path, or in `POST /plan?interview=`, gets 404 and changes nothing.
 - Who may use each route, and that an interviewer can't learn of a colleague's absence, or of its
   chain, if that doesn't ask them.

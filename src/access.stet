@@ -17,6 +17,11 @@ pub fn role_of(account: Member) -> Role {
   Role.all.last_where(role => role.rank <= account.role) else panic("no rank is below 0")
 }
 
+// Whether an account came from ADMIN_NAME, still has that power, and isn't dismissed.
+pub fn is_working_top_admin(account: Member) -> Bool {
+  Role.admin.rank < account.role and not account.disabled
+}
+
 pub type Coordinator = verbs.HasRole<Text, 1>
 pub type Lead = verbs.HasRole<Text, 2>
 

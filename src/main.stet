@@ -48,6 +48,21 @@ fn sign_in(request: http.SignInRequest) -> auth.SignIn<Text> {
   members.identify_caller(request, database.members())
 }
 
+// Creates the account for ADMIN_NAME, or warns if that name is taken by one that lacks its power.
+fn add_top_admin() {
+  everyone = database.members()
+
+  // The library would warn about this account too, since it's below the rank that a new one gets.
+  if Env.get("ADMIN_NAME") is some(name)
+      and everyone.by_name(name) is some(account)
+      and access.is_working_top_admin(account) {
+    return
+  }
+
+  top_rank = access.rank_above(everyone.list().items)
+  members.add_admin_from_env("ADMIN_NAME", "ADMIN_PASSWORD", database, role: top_rank)
+}
+
 fn main() {
   system.private_file_modes()  // so that this machine's other users can't read what it saves
   host = settings.host("HOST") else "127.0.0.1"
@@ -60,8 +75,7 @@ fn main() {
   http_config.validate(host)
   with saved_state.Store = database.open(), settings.Given = settings.give(time_zone) {
     time_zones.check_weeks(database.state().value, time_zone, Clock.now())
-    top_rank = access.rank_above(database.members().list().items)
-    members.add_admin_from_env("ADMIN_NAME", "ADMIN_PASSWORD", database, role: top_rank)
+    add_top_admin()
     cores.each(config.core_count(port), _ => {
       http.serve(
         host,
