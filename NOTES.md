@@ -1,16 +1,7 @@
 # Notes
 
 ## Open questions
-Each says what the service does until the owner decides otherwise.
-
-- **Should a correction go through if it shows that a rule was already broken in real life?** Under
-  the right name, the candidate may have two interviews at once, or meet someone twice. Rules 2 and 4
-  outrank it, so it's refused with 409, even if the interviews are over. One of the two then has to
-  be canceled, or the wrong name stays.
-- **Which reason does a seat get if everyone with its skill is absent, declined or withdrawn?** It
-  gets `nobody_available`, as it always has, and a correction doesn't change that. Case 4 of the
-  ticket on corrections expects `no_chain` there. That's the answer if the scene also has Flo, from
-  the ticket before, who has the skill and a limit of 0.
+None.
 
 ## Rules that must always hold
 1. A candidate's interview time never changes, and nor do its seats or their skills.
@@ -69,8 +60,8 @@ Each says what the service does until the owner decides otherwise.
 - An absence empties its seats as soon as it's uploaded. Each stays empty until a chain fills it, and
   no longer counts toward that person's limit.
 - Uploading the same absence twice saves it once. Removing an absence doesn't put anyone back, but
-  they're offered their old seat before any other, as soon as they have room for it, unless it has a
-  firm chain.
+  they're offered their old seat as soon as they have room for it, unless it has a firm chain. They
+  may be offered another seat in its place, when that fills both.
 - A move frees its mover from one seat at most. A seat that could only be filled by freeing someone
   from two that they hold is listed as unfilled.
 - Direct replacements are found first, soonest seat first, and go to whoever is least busy that week.

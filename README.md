@@ -94,7 +94,8 @@ repeats an `idempotency-key` header isn't done twice. An unfilled seat has one o
 - `nobody_available`: all who do are absent, or have declined that interview or been withdrawn from it.
 - `no_chain`: no chain was found that fits beside the others.
 - `search_cut_short`: planning ran out of work. That's usual when many seats can't be filled, even
-  with 30 interviewers. `POST /plan?interview=` searches further.
+  with 30 interviewers. `POST /plan?interview=` searches further. In a full team of hundreds, even
+  that may miss a chain of two moves, which asking for the right person by name can find.
 
 Seats are numbered from 0. Both routes for a seat give 404, then 409 `begun`, then 409 `seat_filled`.
 An option has the person's `load` in that week and their `weekly_limit`. Its `obstacles` are any of
@@ -128,10 +129,11 @@ person. If there are several clashes, it names one. If that person really did me
 cancel the past interview, and book it again under the right name, with their seat empty. The rest of
 its panel then count as having met the candidate.
 
-It holds 1,000 interviewers, 10,000 upcoming seats and 10,000 absences that aren't over. An upload
-has up to 1,000 items, a panel up to 20 seats, and an interview lasts up to 24 hours. A write that
-needs over a second of work gets 422, saves nothing, and has to be split. That can happen if people
-have many hundreds of absences that are each longer than three days.
+It holds 1,000 interviewers, 10,000 upcoming seats and 10,000 absences that aren't over. Dismissed
+people still count toward the 1,000. An upload has up to 1,000 items, a panel up to 20 seats, and an
+interview lasts up to 24 hours. A write that needs over a second of work gets 422, saves nothing, and
+has to be split. That can happen if people have many hundreds of absences that are each longer than
+three days.
 
 ## How it's checked
 **Proved for every route and job:**
@@ -212,7 +214,7 @@ refused.
 - That absences which overlap no interview change no plan and no ask, however little work there is.
 - Which obstacles are listed, the order of the options, and why an ask is refused.
 - That a correction outdates the chains that it spoils, and that they're worked out again.
-- That someone who is back is offered their old seats.
+- That someone who is back is offered their old seats, unless they're needed for another.
 - That every empty seat has a chain or is listed, and that a proposed chain can be committed once
   it's confirmed.
 - That each start checks its zone before it serves, over random runs of restarts and bookings.

@@ -97,7 +97,6 @@ test "a pinned chain is asked for again when the interview of a later move is co
   })
 }
 
-// The ticket's case 4 has no Flo, and yet expects `no_chain`. See the open questions in NOTES.md.
 test "a corrected interview keeps its declines, its withdrawals and who dropped out" {
   (has_flo, reason) = each((false, "nobody_available"), (true, "no_chain"))
   with_server(() => {
