@@ -144,44 +144,48 @@ pub fn Board.qualified_for(self, seat: Size) -> [Size] {
   @with_skill.get(@places[seat].seat.skill) else return []
 }
 
-pub fn Board.span(self, seat: Size) -> Span { @spans[seat] }
+pub inline fn Board.span(self, seat: Size) -> Span { @spans[seat] }
 
 // Whether `person` could be asked to take an upcoming `seat`, leaving aside their other interviews.
-pub fn Board.is_available(self, person: Size, seat: Size) -> Bool {
-  slot = @places[seat].seat.slot
+pub inline fn Board.is_available(self, person: Size, seat: Size) -> Bool {
+  span = @spans[seat]
   absences = @people[person].absences
-  over = absences.partition_point(away => away.end <= slot.start)
-  is_absent = absences.get(over) is some(away) and away.earliest_start < slot.end
+  over = absences.partition_point(away => away.end <= span.start)
+  is_absent = absences.get(over) is some(away) and away.earliest_start < span.end
   not is_absent and not @places[seat].ruled_out.has(person)
 }
 
 // What someone would have to give up to take a seat. `load` is their count for its week.
 pub type Price = nothing(load: Int) | this_seat(Size) | any_seat_that_week | too_much
 
-// The price for `person` to take `seat`, once the other `steps` of the same chain are made.
+// The price for `person` to take `seat`, once the other `steps` of the same chain are made. This is
+// the search's inner loop, so it makes few calls.
 pub fn Board.price(self, person: Size, seat: Size, steps: [Step]) -> Price {
-  span = @span(seat)
+  (span, spans) = (@spans[seat], @spans[..])
   var load = 0, in_the_way: Size? = none
   for held in @people[person].held {
     if held == seat { return :too_much }
-    if steps.any(step => step.seat == held) { continue }
-    if clash(@span(held), span) {
+    if steps.size > 0 and steps.any(step => step.seat == held) { continue }
+    other = spans[held]
+    if clash(other, span) {
       if in_the_way is not none { return :too_much }
       in_the_way = held
-    } else if @span(held).week == span.week {
+    } else if other.week == span.week {
       load += 1
     }
   }
 
   for offer in @people[person].offers {
-    if clash(@span(offer.seat), span) { return :too_much }
-    if offer.adds_to_week and @span(offer.seat).week == span.week { load += 1 }
+    other = spans[offer.seat]
+    if clash(other, span) { return :too_much }
+    if offer.adds_to_week and other.week == span.week { load += 1 }
   }
 
   for step in steps {
     if step.person != person { continue }
-    if clash(@span(step.seat), span) { return :too_much }
-    if @span(step.seat).week == span.week { load += 1 }
+    other = spans[step.seat]
+    if clash(other, span) { return :too_much }
+    if other.week == span.week { load += 1 }
   }
 
   limit = @people[person].weekly_limit
@@ -217,7 +221,7 @@ pub fn Board.pairs_in_the_way(self, person: Size, seat: Size) -> List<OfferPair>
 }
 
 // Whether one person can't have both.
-fn clash(a: Span, b: Span) -> Bool {
+inline fn clash(a: Span, b: Span) -> Bool {
   (a.start < b.end and b.start < a.end) or a.candidate == b.candidate
 }
 
