@@ -1,7 +1,7 @@
 // Runs the built server at its largest sizes: 1,000 interviewers, 10,000 seats and 10,000 absences.
 // Half of the interviewers then drop out at once, a chain is taken through to its commit, and a
-// candidate is corrected. Other servers have all of those seats and absences for one person, or
-// many pins that break at once.
+// candidate is corrected. Other servers have all of those seats and absences for one person, many
+// pins that break at once, or many seats that everyone is kept from by two offers.
 import exec
 import io
 import json { Json }
@@ -69,10 +69,7 @@ fn post(body: Str) -> web.Request { web.Request { method: "POST", body: :json(bo
 
 fn set_limit(root: web.Client, person: Int, weekly_limit: Int) {
   profile = Profile { skills: ["s{person % skills}", "s{(person + 1) % skills}"], weekly_limit }
-  _ = root.request("/interviewers/p{person}", web.Request {
-    method: "PUT",
-    body: :json(json.encode(profile)),
-  })
+  put_profile(root, "p{person}", profile)
 }
 
 // Returns each person's invitation code.
@@ -138,8 +135,7 @@ table Placing | first_hour: Int {
 fn load_one_person(placing: Placing, books_first: Bool, leave_ends: Int) {
   server = start("one-person")
   root = log_in("root")
-  profile = json.encode(Profile { skills: ["s0"], weekly_limit: 1_000 })
-  _ = root.request("/interviewers/root", web.Request { method: "PUT", body: :json(profile) })
+  put_profile(root, "root", Profile { skills: ["s0"], weekly_limit: 1_000 })
 
   seats: List<Seat> = [Seat { skill: "s0", interviewer: "root" }]
   interviews = List.filled_by(10_000, i => Interview {
@@ -206,6 +202,63 @@ fn break_many_pins() {
   io.remove_tree("pins")
 }
 
+fn put_profile(root: web.Client, name: Str, profile: Profile) {
+  _ = root.request("/interviewers/{name}", web.Request {
+    method: "PUT",
+    body: :json(json.encode(profile)),
+  })
+}
+
+fn enroll(root: web.Client, name: Text, profile: Profile) {
+  _ = root.request("/people", post(json.encode(Named { name })))
+  put_profile(root, name, profile)
+}
+
+fn two_empty_hours(id: Text, start: Int, skill: Text) -> Interview {
+  seats: List<Seat> = [Seat { skill, interviewer: none }]
+  Interview { id, candidate: id, start: hour(start), end: hour(start + 2), seats }
+}
+
+// All but one are offered ten coding seats in a row. Each design seat straddles two of those, and
+// the last person can take over only one pair for each time. Everyone has lunch hours in later
+// weeks.
+fn move_two_offers() {
+  server = start("pairs")
+  root = log_in("root")
+  busy = people - 1
+  for person in 0..busy {
+    enroll(root, "p{person}", Profile { skills: ["coding", "design"], weekly_limit: 20 })
+  }
+
+  for later in 1_000..1_010 {
+    _ = root.request("/absences", post(away(busy, later, later + 1)))
+  }
+
+  book_all(root, List.filled_by(10 * busy, i => two_empty_hours("i{i}", i / busy * 2, "coding")))
+  enroll(root, "spare", Profile { skills: ["coding"], weekly_limit: 20 })
+
+  // Sooner seats that can't be filled use up the work before the last is tried.
+  book_all(
+    root,
+    List.filled_by(
+      10,
+      i => two_empty_hours("d{i}", if i < 9 { 1 + i / 3 * 4 } else { 17 }, "design"),
+    ),
+  )
+  if not root.get_json<Plan>("/plan").unfilled.any(row => row.seat.interview == "d9") {
+    panic("the work didn't run out")
+  }
+
+  plan = root.post_json<Plan>("/plan?interview=d9", "\{}")
+  if plan.unfilled.any(row => row.seat.interview == "d9") { panic("two offers didn't move") }
+  if not plan.unfilled.all(row => row.seat.interview.starts_with("d")) {
+    panic("a seat lost its chain")
+  }
+
+  if exec.stop(server, :term, 10s) is not :exited(0) { panic("the server didn't stop cleanly") }
+  io.remove_tree("pairs")
+}
+
 fn ask_for(root: web.Client, person: Int, seat: Place) -> List<u8> {
   wanted = json.encode(Option { interviewer: "p{person}" })
   sent = root.send("/interviews/{seat.interview}/seats/{seat.seat}/ask", post(wanted))
@@ -230,6 +283,7 @@ fn correct_an_offered_interview(root: web.Client) {
 
 fn main() {
   break_many_pins()
+  move_two_offers()
   for placing in Placing.all {
     for books_first in [true, false] {
       for leave_ends in [20_000, 50_000] { load_one_person(placing, books_first, leave_ends) }
