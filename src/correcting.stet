@@ -72,10 +72,14 @@ pub fn correct(edit state: State, id: Str, candidate: Name) -> Bool {
 
   for done, seat_id in seats {
     invariant only_renames(old state, state, id, candidate) and state.adds_no_load(old state)
-    invariant if (old state).has_no_clashes() { state.has_no_clashes() }
-    invariant if (old state).has_no_candidate_clashes() { state.has_no_candidate_clashes() }
     invariant every i in 0..done { state.seats.row(seats[i])?.slot == slot }
     invariant every i in done..seats.size { state.seats.row(seats[i])?.slot == booked }
+
+    // The checks above cover the whole panel, so renaming one seat makes no clash for anyone,
+    invariant if (old state).has_no_clashes() { state.has_no_clashes() }
+
+    // or for the candidate.
+    invariant if (old state).has_no_candidate_clashes() { state.has_no_candidate_clashes() }
 
     seat = state.seats.get(seat_id) else panic("a correction removes no seat")
 
