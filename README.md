@@ -125,9 +125,9 @@ A correction outdates each proposed chain with a move into that interview, even 
 people agreed to the old name. It gets 409 `double_booked` if the candidate has another interview at
 that time, or else 409 `same_candidate` if someone on the panel has another seat with them. That holds
 even if the interviews are over. The `message` names the other interview, and for `same_candidate` the
-person. If there are several clashes, it names one. If that person really did meet the candidate twice,
-cancel the past interview, and book it again under the right name, with their seat empty. The rest of
-its panel then count as having met the candidate.
+person. If there are several clashes, it names one. The way out for a past interview is to cancel it,
+and book it again under the right name, with that person's seat empty. The rest of its panel then
+count as having met the candidate.
 
 It holds 1,000 interviewers, 10,000 upcoming seats and 10,000 absences that aren't over. Dismissed
 people still count toward the 1,000. An upload has up to 1,000 items, a panel up to 20 seats, and an
@@ -208,8 +208,9 @@ refused.
   a brute-force model does, and any subset of its chains keeps the rules. Seats at one time are
   filled as fully as direct replacements allow, even in a crowded week. It isn't guaranteed to fill
   the most seats possible.
-- That no seat is left which moving two offers would fill, against a brute-force model on small random
-  schedules. On those, rerouting also ends no firm chain, and takes no seat's chain without a new one.
+- That no seat is left which handing two offers directly to others would fill, against a brute-force
+  model on small random schedules. On those, rerouting also ends no firm chain, and every seat that
+  had a chain still has one.
 - Finding pinned chains, against the same model, and that asking again gives what an ask would.
 - That absences which overlap no interview change no plan and no ask, however little work there is.
 - Which obstacles are listed, the order of the options, and why an ask is refused.
