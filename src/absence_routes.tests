@@ -11,14 +11,17 @@ test "an absence empties the seats that it touches, unless their interviews have
     _ = hire(root, "ann", ["coding"])
     _ = hire(root, "bo", ["design"])
     _ = book(root, [
-      interview("begun", "c1", "01T08:30", "coding:ann"),
-      interview("during", "c2", "02T10:00", "coding:ann design:bo"),
-      interview("partly", "c3", "02T16:30", "coding:ann"),
-      interview("just-before", "c4", "04T08:00", "coding:ann"),
-      interview("just-after", "c5", "04T10:00", "coding:ann"),
+      interview("begun", "c1", "2027-03-01T08:30", "coding:ann"),
+      interview("during", "c2", "2027-03-02T10:00", "coding:ann design:bo"),
+      interview("partly", "c3", "2027-03-02T16:30", "coding:ann"),
+      interview("just-before", "c4", "2027-03-04T08:00", "coding:ann"),
+      interview("just-after", "c5", "2027-03-04T10:00", "coding:ann"),
     ])
 
-    absences = [absence("ann", "01T00:00", "02T16:31"), absence("ann", "04T09:00", "04T10:00")]
+    absences = [
+      absence("ann", "2027-03-01T00:00", "2027-03-02T16:31"),
+      absence("ann", "2027-03-04T09:00", "2027-03-04T10:00"),
+    ]
     expect scenes.upload(root, absences).status() == 200
     panels = ["begun", "during", "partly", "just-before", "just-after"].map(id => panel(root, id))
     expect panels == ["ann", "- bo", "-", "ann", "ann"]
@@ -30,10 +33,10 @@ test "nobody is booked during an absence, until it's removed" {
     root = log_in("root")
     _ = hire(root, "ann", ["coding"])
     for _ in 0..2 {
-      _ = scenes.upload(root, [absence("ann", "02T10:59", "03T00:00")])
+      _ = scenes.upload(root, [absence("ann", "2027-03-02T10:59", "2027-03-03T00:00")])
     }
 
-    booking = interview("a", "c1", "02T10:00", "coding:ann")
+    booking = interview("a", "c1", "2027-03-02T10:00", "coding:ann")
     expect book(root, [booking]).text_at("error") == "absent"
 
     listed = root.get("/absences")
@@ -105,11 +108,11 @@ test "removing an absence that's over changes no panel" {
     root = log_in("root")
     _ = hire(root, "ann", ["coding"])
     _ = book(root, [
-      interview("missed", "c1", "01T10:00", "coding:ann"),
-      interview("later", "c2", "03T10:00", "coding:ann coding"),
+      interview("missed", "c1", "2027-03-01T10:00", "coding:ann"),
+      interview("later", "c2", "2027-03-03T10:00", "coding:ann coding"),
     ])
 
-    _ = scenes.upload(root, [absence("ann", "01T10:00", "01T11:00")])
+    _ = scenes.upload(root, [absence("ann", "2027-03-01T10:00", "2027-03-01T11:00")])
     scenarios.move_clock(3h)
     id = all_pages(root, moment("2027-01-01T00:00"))[0].id
     expect root.delete("/absences/{id}").status() == 204
@@ -121,11 +124,13 @@ test "an upload with one bad absence saves none" {
   with_server(() => {
     root = log_in("root")
     _ = hire(root, "ann", ["coding"])
-    _ = book(root, [interview("a", "c1", "02T10:00", "coding:ann")])
-    good = absence("ann", "02T00:00", "03T00:00")
-    unknown = scenes.upload(root, [good, absence("anne", "02T00:00", "03T00:00")])
+    _ = book(root, [interview("a", "c1", "2027-03-02T10:00", "coding:ann")])
+    good = absence("ann", "2027-03-02T00:00", "2027-03-03T00:00")
+    unknown = scenes.upload(root, [good, absence("anne", "2027-03-02T00:00", "2027-03-03T00:00")])
     expect unknown.status() == 409 and unknown.text_at("field") == "absences[1].interviewer"
-    expect scenes.upload(root, [good, absence("ann", "03T00:00", "03T00:00")]).status() == 400
+    expect scenes.upload(root, [good, absence("ann", "2027-03-03T00:00", "2027-03-03T00:00")])
+        .status()
+      == 400
     expect panel(root, "a") == "ann" and root.get("/absences").int_at("absences.size") == 0
   })
 }
@@ -135,8 +140,8 @@ test "losing a skill empties the seats that need it" {
     root = log_in("root")
     _ = hire(root, "ann", ["coding", "design"])
     _ = book(root, [
-      interview("a", "c1", "02T10:00", "coding:ann"),
-      interview("b", "c2", "03T10:00", "design:ann"),
+      interview("a", "c1", "2027-03-02T10:00", "coding:ann"),
+      interview("b", "c2", "2027-03-03T10:00", "design:ann"),
     ])
 
     expect set_profile(root, "ann", ["design"], 1).status() == 200

@@ -243,7 +243,7 @@ test "a dismissed admin loses their seats, by either spelling of their name" {
     restart_as("root2")
     root2 = log_in("root2")
     _ = scenes.set_profile(root2, "boss", ["coding"], 5)
-    _ = scenes.book(root2, [scenes.interview("i1", "c1", "02T10:00", "coding:boss")])
+    _ = scenes.book(root2, [scenes.interview("i1", "c1", "2027-03-02T10:00", "coding:boss")])
     expect Action.dismiss.send(root2, spelling).status() == 204
     expect scenes.panel(root2, "i1") == "-"
   })

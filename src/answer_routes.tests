@@ -59,12 +59,12 @@ test "a chain is rerouted to fill another seat only while nobody has confirmed i
     root = log_in("root")
     ann = hire(root, "ann", ["coding", "design"])
     _ = hire(root, "bo", ["coding"])
-    _ = book(root, [interview("a", "c1", "02T10:00", "coding")])
+    _ = book(root, [interview("a", "c1", "2027-03-02T10:00", "coding")])
     if is_confirmed {
       _ = act(ann, "confirm", root.get("/plan").text_at("chains.0.id"))
     }
 
-    _ = book(root, [interview("b", "c2", "02T10:00", "design")])
+    _ = book(root, [interview("b", "c2", "2027-03-02T10:00", "design")])
     expect plan_in(root.get("/plan")).sorted().join(", ")
       == if is_confirmed { "ann>a, b: no_chain" } else { "ann>b, bo>a" }
   })
@@ -75,8 +75,8 @@ test "when only one of two chains still fits, the confirmed one is kept" {
     root = log_in("root")
     ann = hire(root, "ann", ["coding"])
     _ = book(root, [
-      interview("a", "c1", "02T10:00", "coding"),
-      interview("b", "c2", "03T10:00", "coding"),
+      interview("a", "c1", "2027-03-02T10:00", "coding"),
+      interview("b", "c2", "2027-03-03T10:00", "coding"),
     ])
     _ = act(ann, "confirm", root.get("/plan").text_at("chains.1.id"))
     _ = set_profile(root, "ann", ["coding"], 1)
@@ -90,9 +90,9 @@ test "someone who moves twice gets one offer" {
     ann = hire(root, "ann", ["coding", "design", "systems"])
     _ = hire(root, "bo", ["coding", "systems"])
     _ = book(root, [
-      interview("empty", "c1", "02T10:00", "design"),
-      interview("a", "c1", "02T12:00", "coding:ann"),
-      interview("b", "c2", "02T12:00", "systems:bo"),
+      interview("empty", "c1", "2027-03-02T10:00", "design"),
+      interview("a", "c1", "2027-03-02T12:00", "coding:ann"),
+      interview("b", "c2", "2027-03-02T12:00", "systems:bo"),
     ])
 
     offers = ann.get("/me/offers")

@@ -46,7 +46,7 @@ test "a confirmed chain can't be committed once someone in it is absent, or its 
     if is_late {
       move_clock(25h)
     } else {
-      _ = upload(scene.root, [absence("bo", "02T00:00", "03T00:00")])
+      _ = upload(scene.root, [absence("bo", "2027-03-02T00:00", "2027-03-03T00:00")])
     }
 
     expect act(scene.root, "commit", scene.chain).text_at("error") == "outdated"
@@ -67,8 +67,8 @@ fn confirmed_swap() -> Swap {
   _ = set_profile(root, "root", ["coding", "design"], 5)
   _ = set_profile(root, "bo", ["coding"], 5)
   _ = scenes.book(root, [
-    interview("design", "c1", "02T10:00", "design"),
-    interview("coding", "c2", "02T10:00", "coding:root"),
+    interview("design", "c1", "2027-03-02T10:00", "design"),
+    interview("coding", "c2", "2027-03-02T10:00", "coding:root"),
   ])
 
   chain = bo.get("/me/offers").text_at("offers.0.chain")
@@ -94,7 +94,8 @@ test "when a commit races with a booking, nobody is double-booked" {
       only: [],
       () => tasks.all(
         () => act(root, "commit", chain).status(),
-        () => scenes.book(root, [interview("extra", "c3", "02T10:00", "coding:bo")]).status(),
+        () => scenes.book(root, [interview("extra", "c3", "2027-03-02T10:00", "coding:bo")])
+          .status(),
       ),
     )
 
@@ -118,7 +119,7 @@ fn send(rival: Rival, swap: Swap) -> Int {
   root = swap.root
   reply = match rival {
     :withdrawal => root.post("/chains/{swap.chain}/withdraw", `{"without":"bo"}`)
-    :absence => upload(root, [absence("bo", "02T00:00", "03T00:00")])
+    :absence => upload(root, [absence("bo", "2027-03-02T00:00", "2027-03-03T00:00")])
     :lower_limit => set_profile(root, "bo", ["coding"], 0)
     :lost_skill => set_profile(root, "bo", [], 5)
     :dismissal => root.delete("/people/bo")

@@ -1,16 +1,12 @@
 import random
 import tasks
-import time
 import server/scenarios { Reply, TestClient }
 import ./scenes {
-  Team, act, ask_for, book, hire, options_of, panel, plan_in, rename, with_server, withdraw,
+  Team, act, ask_for, book, hire, interview, options_of, panel, plan_in, rename, with_server,
+  withdraw,
 }
 
 with scenarios
-
-fn interview(id: Str, candidate: Str, start: Str, seats: Str, day: Str = "2040-03-06") -> Text {
-  scenes.interview_at(id, candidate, time.parse("{day}T{start}:00Z") else panic("bad time"), seats)
-}
 
 // Dee is away for "i1", which `chain` offers to Eve. Unlike `scenes.team`, it has no Flo.
 fn team() -> Team {
@@ -20,9 +16,9 @@ fn team() -> Team {
   _ = hire(root, "dee", ["design"])
   eve = hire(root, "eve", ["design"])
   _ = book(root, [
-    interview("i1", "c1", "10:00", "design:dee"),
-    interview("i2", "c2", "10:00", "coding:ann"),
-    interview("i3", "c3", "14:00", "coding:cy"),
+    interview("i1", "c1", "2040-03-06T10:00", "design:dee"),
+    interview("i2", "c2", "2040-03-06T10:00", "coding:ann"),
+    interview("i3", "c3", "2040-03-06T14:00", "coding:cy"),
   ])
 
   plan = scenes.upload(root, [
@@ -39,7 +35,7 @@ test "a correction renames one interview wherever it's shown, and outlasts a res
   with_server(() => {
     Team { root, ann, bo, eve, chain, .. } = team()
     expect act(eve, "confirm", chain).status() == 204
-    _ = book(root, [interview("i4", "c3", "16:00", "coding:bo design:ann")])
+    _ = book(root, [interview("i4", "c3", "2040-03-06T16:00", "coding:bo design:ann")])
     (booked, plan) = (root.get("/interviews/i4").body, root.get("/plan").body)
 
     reply = rename(root, "i4", "kim")
@@ -134,10 +130,10 @@ test "the name that an interview already has changes nothing" {
 }
 
 test "an interview that's over or has begun can be corrected" {
-  (day, start) = each(("2020-03-03", "10:00"), ("2027-03-01", "08:30"))
+  start = each("2020-03-03T10:00", "2027-03-01T08:30")
   with_server(() => {
     Team { root, .. } = team()
-    _ = book(root, [interview("i0", "c0", start, "coding:bo", day)])
+    _ = book(root, [interview("i0", "c0", start, "coding:bo")])
     expect rename(root, "i0", "kim").status() == 200
     expect candidate_of(root, "i0") == "kim" and panel(root, "i0") == "bo"
   })
@@ -167,9 +163,9 @@ test "a correction can't put a candidate in two places, or with someone twice, e
   with_server(() => {
     Team { root, .. } = team()
     _ = book(root, [
-      interview("typo", "kin", "10:00", "coding:bo coding:cy", day),
-      interview("overlaps", "kim", "10:59", "coding", day),
-      interview("follows", "lee", "11:00", "coding:ann", day),
+      interview("typo", "kin", "{day}T10:00", "coding:bo coding:cy"),
+      interview("overlaps", "kim", "{day}T10:59", "coding"),
+      interview("follows", "lee", "{day}T11:00", "coding:ann"),
     ])
 
     rows = scenarios.stored_rows()
@@ -189,9 +185,9 @@ test "a refusal names what clashes, and a past interview can be booked again to 
     root = scenes.log_in("root")
     for name in ["ann", "bo"] { _ = hire(root, name, ["coding"]) }
     _ = book(root, [
-      interview("i1", "kmi", "10:00", "coding:ann coding:bo", "2020-03-03"),
-      interview("i2", "kim", "10:00", "coding:bo", "2020-03-04"),
-      interview("i5", "kmm", "10:00", "coding", "2020-03-04"),
+      interview("i1", "kmi", "2020-03-03T10:00", "coding:ann coding:bo"),
+      interview("i2", "kim", "2020-03-04T10:00", "coding:bo"),
+      interview("i5", "kmm", "2020-03-04T10:00", "coding"),
     ])
 
     (met, busy) = (rename(root, "i1", "kim"), rename(root, "i5", "kim"))
@@ -203,9 +199,9 @@ test "a refusal names what clashes, and a past interview can be booked again to 
       == "candidate: the candidate has another interview at that time, i2"
 
     expect root.delete("/interviews/i1").status() == 204
-    expect book(root, [interview("i1", "kim", "10:00", "coding:ann coding", "2020-03-03")]).status()
+    expect book(root, [interview("i1", "kim", "2020-03-03T10:00", "coding:ann coding")]).status()
       == 201
-    _ = book(root, [interview("i6", "kim", "10:00", "coding")])
+    _ = book(root, [interview("i6", "kim", "2040-03-06T10:00", "coding")])
     expect plan_in(root.get("/plan")) == ["i6: no_chain"]
   })
 }
@@ -260,7 +256,7 @@ test "a correction ends another interview's offer to someone who now has its can
   (day, plan) = each(("2040-03-07", "eve>i1 dee>i0"), ("2020-03-03", "i1: no_chain"))
   with_server(() => {
     Team { root, eve, chain, .. } = team()
-    _ = book(root, [interview("i0", "c0", "10:00", "design:eve", day)])
+    _ = book(root, [interview("i0", "c0", "{day}T10:00", "design:eve")])
     _ = scenes.set_profile(root, "ann", ["coding"], 5)
     expect act(eve, "confirm", chain).status() == 204
 
@@ -277,7 +273,7 @@ test "when two interviews at one time race for a name, exactly one gets it" {
   with_server(() => {
     root = scenes.log_in("root")
     ids = ["a", "b"]
-    _ = book(root, ids.map(id => interview(id, id, "10:00", "coding design")))
+    _ = book(root, ids.map(id => interview(id, id, "2040-03-06T10:00", "coding design")))
     statuses =
       simulate(only: [], () => tasks.map_index(2, i => rename(root, ids[i], "kim").status()))
     expect statuses.sorted() == [200, 409]

@@ -1,5 +1,5 @@
 import server/scenarios
-import ./scenes { hire, interview, log_in, march, with_server }
+import ./scenes { hire, interview, log_in, moment, with_server }
 
 with scenarios
 
@@ -8,14 +8,14 @@ test "interviews are listed by their start, and each interviewer sees only their
     root = log_in("root")
     (ann, bo) = (hire(root, "ann", ["coding"]), hire(root, "bo", ["design"]))
     _ = scenes.book(root, [
-      interview("a", "c1", "03T10:00", "coding:ann design"),
-      interview("b", "c2", "02T10:00", "design:bo"),
-      interview("over", "c3", "01T07:00", "coding:ann"),
+      interview("a", "c1", "2027-03-03T10:00", "coding:ann design"),
+      interview("b", "c2", "2027-03-02T10:00", "design:bo"),
+      interview("over", "c3", "2027-03-01T07:00", "coding:ann"),
     ])
 
     listed = root.get("/interviews")
     expect listed.int_at("interviews.size") == 2 and listed.text_at("interviews.0.id") == "b"
-    expect root.get("/interviews?since={march("01T00:00")}").int_at("interviews.size") == 3
+    expect root.get("/interviews?since={moment("2027-03-01T00:00")}").int_at("interviews.size") == 3
     expect root.get("/interviews/a").json_at("seats")
       == `[{"skill":"coding","interviewer":"ann"},{"skill":"design","interviewer":null}]`
 
@@ -28,7 +28,10 @@ test "interviews are listed by their start, and each interviewer sees only their
 test "the pages of a long list have each interview once" {
   with_server(() => {
     root = log_in("root")
-    _ = scenes.book(root, List.filled_by(250, i => interview("i{i}", "c{i}", "02T10:00", "a b c")))
+    _ = scenes.book(
+      root,
+      List.filled_by(250, i => interview("i{i}", "c{i}", "2027-03-02T10:00", "a b c")),
+    )
 
     var ids = List<Text>(), cursor = ""
     loop {
@@ -45,9 +48,10 @@ test "canceling an interview frees its panel" {
   with_server(() => {
     root = log_in("root")
     _ = hire(root, "ann", ["coding"], weekly_limit: 1)
-    _ = scenes.book(root, [interview("a", "c1", "02T10:00", "coding:ann")])
+    _ = scenes.book(root, [interview("a", "c1", "2027-03-02T10:00", "coding:ann")])
     expect root.delete("/interviews/a").status() == 204
     expect root.delete("/interviews/a").status() == 404
-    expect scenes.book(root, [interview("b", "c1", "02T10:00", "coding:ann")]).status() == 201
+    expect scenes.book(root, [interview("b", "c1", "2027-03-02T10:00", "coding:ann")]).status()
+      == 201
   })
 }

@@ -18,13 +18,14 @@ fn set_up_team(name: Str) -> Customer {
   bo = hire(root, "{name}-bo", [Text(name)], weekly_limit: 3)
   _ = hire(root, "{name}-dee", ["{name}-rare"], weekly_limit: 3)
   for day in ["02", "03", "04"] {
+    start = "2027-03-{day}T10:00"
     _ = book(coordinator, [
-      interview("{name}-a{day}", "{name}-x{day}", "{day}T10:00", "{name}-rare:{name}-dee"),
-      interview("{name}-b{day}", "{name}-y{day}", "{day}T10:00", "{name}:{name}-ann"),
+      interview("{name}-a{day}", "{name}-x{day}", start, "{name}-rare:{name}-dee"),
+      interview("{name}-b{day}", "{name}-y{day}", start, "{name}:{name}-ann"),
     ])
   }
 
-  _ = upload(coordinator, [absence("{name}-dee", "02T00:00", "05T00:00")])
+  _ = upload(coordinator, [absence("{name}-dee", "2027-03-02T00:00", "2027-03-05T00:00")])
   offers = bo.get("/me/offers")
   (first, second) = (offers.text_at("offers.0.chain"), offers.text_at("offers.1.chain"))
   for chain in [first, second] {
@@ -70,13 +71,13 @@ test "an interviewer can't tell that a colleague is away, or what the others are
     root = log_in("root")
     cy = hire(root, "cy", ["coding"])
     for name in ["ann", "dee"] { _ = hire(root, name, ["design"]) }
-    _ = book(root, [interview("a", "c1", "02T10:00", "design:dee coding")])
+    _ = book(root, [interview("a", "c1", "2027-03-02T10:00", "design:dee coding")])
     earlier = cy.get("/me/offers").text_at("offers.0.chain")
     expect act(cy, "confirm", earlier).status() == 204
     expect act(root, "commit", earlier).status() == 200
 
     plan = worlds.secretly(owner: root, outsiders: [cy, anonymous()], () => upload(root, [
-      absence("dee", "02T00:00", "03T00:00"),
+      absence("dee", "2027-03-02T00:00", "2027-03-03T00:00"),
     ]))
 
     chain = plan.text_at("chains.0.id")
@@ -99,8 +100,8 @@ test "weeks are counted in the service's time zone" {
 
     // The second is on Sunday night in UTC, which is Monday morning in Sydney.
     interviews = [
-      interview("a", "c1", "02T01:00", "coding:ann"),
-      interview("b", "c2", "07T23:00", "coding:ann"),
+      interview("a", "c1", "2027-03-02T01:00", "coding:ann"),
+      interview("b", "c2", "2027-03-07T23:00", "coding:ann"),
     ]
     expect book(root, interviews).status() == status
   })
@@ -118,7 +119,7 @@ table body_for(route: Str) -> Str {
 test "every route that's given an unknown id says so, and changes nothing" {
   with_server(() => {
     root = scenes.offsite().root
-    _ = book(root, [interview("canceled", "c3", "03T10:00", "coding")])
+    _ = book(root, [interview("canceled", "c3", "2027-03-03T10:00", "coding")])
     _ = root.delete("/interviews/canceled")
     rows = scenarios.stored_rows()
 

@@ -22,7 +22,7 @@ test "a chain is only a preview, which shows what each person takes and leaves" 
 test "the plan follows bookings, skills, cancellations and absences" {
   with_server(() => {
     Offsite { root, chain, .. } = offsite()
-    _ = book(root, [interview("extra", "c3", "02T10:30", "coding:bo")])
+    _ = book(root, [interview("extra", "c3", "2027-03-02T10:30", "coding:bo")])
     expect plan_in(root.get("/plan")) == ["ann>design cy>coding"]
     expect root.get("/chains/{chain}").text_at("status") == "outdated"
 
@@ -63,13 +63,13 @@ test "someone who is back is offered their own seat, and not another that nobody
     root = log_in("root")
     for name in ["dee", "eve"] { _ = hire(root, name, ["design"], weekly_limit: 1) }
     _ = book(root, [
-      interview("eves", "c1", "02T10:00", "design:eve"),
-      interview("dees", "c2", "03T10:00", "design:dee"),
+      interview("eves", "c1", "2027-03-02T10:00", "design:eve"),
+      interview("dees", "c2", "2027-03-03T10:00", "design:dee"),
     ])
 
     _ = upload(root, [
-      absence("dee", "02T00:00", "04T00:00"),
-      absence("eve", "02T00:00", "05T00:00"),
+      absence("dee", "2027-03-02T00:00", "2027-03-04T00:00"),
+      absence("eve", "2027-03-02T00:00", "2027-03-05T00:00"),
     ])
     _ = root.delete("/absences/{root.get("/absences").text_at("absences.0.id")}")
     expect plan_in(root.get("/plan")) == ["dee>dees", "eves: no_chain"]
@@ -83,13 +83,13 @@ test "someone who is back gets their seat as soon as they aren't needed for a co
     _ = hire(root, "dee", ["coding", "design"], weekly_limit: 1)
     _ = hire(root, "eve", ["design"])
     _ = book(root, [
-      interview("dees", "c1", "02T10:00", "coding:dee"),
-      interview("eves", "c2", "03T10:00", "design:eve"),
+      interview("dees", "c1", "2027-03-02T10:00", "coding:dee"),
+      interview("eves", "c2", "2027-03-03T10:00", "design:eve"),
     ])
 
     _ = upload(root, [
-      absence("dee", "02T00:00", "03T00:00"),
-      absence("eve", "03T00:00", "04T00:00"),
+      absence("dee", "2027-03-02T00:00", "2027-03-03T00:00"),
+      absence("eve", "2027-03-03T00:00", "2027-03-04T00:00"),
     ])
     for expected in ["bo>dees, dee>eves", "dee>dees, eve>eves"] {
       _ = root.delete("/absences/{root.get("/absences").text_at("absences.0.id")}")
@@ -102,8 +102,8 @@ test "a harder search is only made for an interview that exists" {
   with_server(() => {
     root = log_in("root")
     _ = book(root, [
-      interview("i1", "c1", "02T10:00", "coding"),
-      interview("over", "c2", "01T07:00", "coding"),
+      interview("i1", "c1", "2027-03-02T10:00", "coding"),
+      interview("over", "c2", "2027-03-01T07:00", "coding"),
     ])
     plan = root.get("/plan").body
 

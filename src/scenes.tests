@@ -41,15 +41,12 @@ pub fn enroll(admin: TestClient, name: Str, skills: List<Text>, weekly_limit: In
   expect set_profile(admin, name, skills, weekly_limit).status() == 200
 }
 
-// Reads a time in UTC, such as "2040-03-06T10:00".
+// Reads a time in UTC, such as "2027-03-02T10:00". The other helpers read theirs by this.
 pub fn moment(text: Str) -> Moment { time.parse("{text}:00Z") else panic("bad time") }
 
-// Turns "02T10:00" into that day and time of March 2027, in UTC.
-pub fn march(day_and_time: Str) -> Text { "2027-03-{day_and_time}:00Z" }
-
 // The JSON for an interview of an hour. Its panel is written as "coding:ann design:bo coding".
-pub fn interview(id: Str, candidate: Str, day_and_time: Str, panel: Str) -> Text {
-  interview_at(id, candidate, time.parse(march(day_and_time)) else panic("bad time"), panel)
+pub fn interview(id: Str, candidate: Str, start: Str, panel: Str) -> Text {
+  interview_at(id, candidate, moment(start), panel)
 }
 
 pub fn interview_at(
@@ -78,7 +75,7 @@ pub fn book(by: TestClient, interviews: List<Text>) -> Reply {
 }
 
 pub fn absence(name: Str, start: Str, end: Str) -> Text {
-  json.object().put("interviewer", name).put("start", march(start)).put("end", march(end)).finish()
+  absence_at(name, moment(start), moment(end))
 }
 
 pub fn absence_at(name: Str, start: Moment, end: Moment) -> Text {
@@ -142,11 +139,11 @@ pub fn offsite() -> Offsite {
   (bo, cy) = (hire(root, "bo", ["coding"]), hire(root, "cy", ["coding"]))
   _ = hire(root, "dee", ["design"])
   _ = book(root, [
-    interview("design", "c1", "02T10:00", "design:dee"),
-    interview("coding", "c2", "02T10:00", "coding:ann"),
+    interview("design", "c1", "2027-03-02T10:00", "design:dee"),
+    interview("coding", "c2", "2027-03-02T10:00", "coding:ann"),
   ])
 
-  plan = upload(root, [absence("dee", "02T00:00", "04T00:00")])
+  plan = upload(root, [absence("dee", "2027-03-02T00:00", "2027-03-04T00:00")])
   expect plan_in(plan) == ["ann>design bo>coding"]
   Offsite { root, ann, bo, cy, chain: plan.text_at("chains.0.id") }
 }
@@ -170,12 +167,12 @@ pub fn team() -> Team {
   eve = hire(root, "eve", ["design"])
   _ = hire(root, "flo", ["design"], weekly_limit: 0)
   _ = book(root, [
-    interview("i1", "c1", "02T10:00", "design:dee"),
-    interview("i2", "c2", "02T10:00", "coding:ann"),
-    interview("i3", "c3", "02T14:00", "coding:cy"),
+    interview("i1", "c1", "2027-03-02T10:00", "design:dee"),
+    interview("i2", "c2", "2027-03-02T10:00", "coding:ann"),
+    interview("i3", "c3", "2027-03-02T14:00", "coding:cy"),
   ])
 
-  plan = upload(root, [absence("dee", "02T00:00", "03T00:00")])
+  plan = upload(root, [absence("dee", "2027-03-02T00:00", "2027-03-03T00:00")])
   expect plan_in(plan) == ["eve>i1"]
   Team { root, ann, bo, cy, eve, chain: plan.text_at("chains.0.id") }
 }

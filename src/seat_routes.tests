@@ -13,7 +13,7 @@ test "the options are everyone with the skill, and all that stops each of them" 
     expect options_of(root, "i1")
       == ["eve 0/5", "dee 0/5 absent", "flo 0/0 over_limit", "ann 1/5 double_booked"]
 
-    _ = book(root, [interview("later", "c1", "02T16:00", "coding:ann")])
+    _ = book(root, [interview("later", "c1", "2027-03-02T16:00", "coding:ann")])
     _ = set_profile(root, "ann", ["coding", "design"], 2)
     expect options_of(root, "i1")[3] == "ann 2/2 same_candidate double_booked over_limit"
   })
@@ -23,9 +23,9 @@ test "the options go by the seats that are held in that week, and not by offers"
   with_server(() => {
     Team { root, .. } = team()
     _ = book(root, [
-      interview("i4", "c4", "02T10:00", "coding:bo design"),
-      interview("next-week", "c5", "08T00:00", "design:eve"),
-      interview("sunday", "c6", "07T23:00", "design:eve"),
+      interview("i4", "c4", "2027-03-02T10:00", "coding:bo design"),
+      interview("next-week", "c5", "2027-03-08T00:00", "design:eve"),
+      interview("sunday", "c6", "2027-03-07T23:00", "design:eve"),
     ])
 
     expect options_of(root, "i4", seat: 1).first_items(2) == ["eve 1/5", "dee 0/5 absent"]
@@ -91,7 +91,7 @@ test "asking lifts a withdrawal, but not a decline" {
 test "another seat's chain gives way, unless it's firm" {
   with_server(() => {
     Team { root, bo, .. } = team()
-    _ = book(root, [interview("i4", "c4", "02T10:00", "design")])
+    _ = book(root, [interview("i4", "c4", "2027-03-02T10:00", "design")])
     expect plan_in(root.get("/plan")).sorted() == ["ann>i4 bo>i2", "eve>i1"]
     expect ask_for(root, "eve", "i4").status() == 200
     expect plan_in(root.get("/plan")).sorted() == ["ann>i1 bo>i2", "eve>i4 (pinned)"]
@@ -144,7 +144,7 @@ test "a refusal is the first that applies, and lifts no withdrawal" {
     expect options_of(root, "i1").has("eve 0/0 withdrawn over_limit")
 
     _ = act(ann, "decline", next)
-    _ = scenes.upload(root, [scenes.absence("ann", "02T00:00", "03T00:00")])
+    _ = scenes.upload(root, [scenes.absence("ann", "2027-03-02T00:00", "2027-03-03T00:00")])
     expect refusal(ask_for(root, "ann", "i1")) == "409 declined"
     _ = root.delete("/people/ann")
     expect refusal(ask_for(root, "ann", "i1")) == "409 not_qualified"
@@ -156,7 +156,7 @@ test "when only one of two chains still fits, a firm one beats a shorter one" {
     Team { root, .. } = team()
     _ = set_profile(root, "ann", ["coding", "design"], 1)
     pinned = ask_for(root, "ann", "i1").text_at("id")
-    _ = book(root, [interview("i5", "c5", "02T14:00", "coding")])
+    _ = book(root, [interview("i5", "c5", "2027-03-02T14:00", "coding")])
     expect plan_in(root.get("/plan")) == ["ann>i1 bo>i2 (pinned)", "bo>i5"]
 
     _ = set_profile(root, "bo", ["coding"], 1)
@@ -211,13 +211,15 @@ test "when a pinned chain ends, the named person is asked for again if they can 
     pinned = ask_for(root, "ann", "i1").text_at("id")
     _ = match mishap {
       :bo_withdrawn => withdraw(root, "bo", pinned)
-      :bo_absent => scenes.upload(root, [scenes.absence("bo", "02T00:00", "03T00:00")])
-      :bo_booked => book(root, [interview("i4", "c4", "02T10:00", "coding:bo")])
+      :bo_absent =>
+        scenes.upload(root, [scenes.absence("bo", "2027-03-02T00:00", "2027-03-03T00:00")])
+      :bo_booked => book(root, [interview("i4", "c4", "2027-03-02T10:00", "coding:bo")])
       :bo_dismissed => root.delete("/people/bo")
       :i2_canceled => root.delete("/interviews/i2")
       :ann_withdrawn => withdraw(root, "ann", pinned)
       :ann_unqualified => set_profile(root, "ann", ["coding"], 5)
-      :ann_absent => scenes.upload(root, [scenes.absence("ann", "02T00:00", "03T00:00")])
+      :ann_absent =>
+        scenes.upload(root, [scenes.absence("ann", "2027-03-02T00:00", "2027-03-03T00:00")])
       :i1_canceled => root.delete("/interviews/i1")
     }
 
@@ -230,7 +232,7 @@ test "asking again displaces a chain unless it's firm, and a pin that's refused 
   with_server(() => {
     Team { root, bo, cy, .. } = team()
     pinned = ask_for(root, "ann", "i1").text_at("id")
-    _ = book(root, [interview("i4", "c4", "02T10:00", "coding")])
+    _ = book(root, [interview("i4", "c4", "2027-03-02T10:00", "coding")])
     if is_firm {
       _ = act(cy, "confirm", cy.get("/me/offers").text_at("offers.0.chain"))
     }
@@ -249,8 +251,8 @@ test "a pinned chain that lapses is asked for again, if its own seat is still to
     Team { root, .. } = team()
     _ = set_profile(root, "ann", ["coding", "design"], 2)
     _ = book(root, [
-      interview("i4", "c4", "04T10:00", "coding:ann"),
-      interview("i5", "c5", "05T10:00", "design"),
+      interview("i4", "c4", "2027-03-04T10:00", "coding:ann"),
+      interview("i5", "c5", "2027-03-05T10:00", "design"),
     ])
 
     expect ask_for(root, "ann", "i5").text_at("moves.1.takes.interview") == "i2"
@@ -267,7 +269,10 @@ fn with_two_offers() -> TestClient {
   root = scenes.log_in("root")
   _ = root.post("/people", `{"name":"bo"}`)
   for name in ["root", "bo"] { _ = set_profile(root, name, ["coding"], 5) }
-  for id in ["b", "a"] { _ = book(root, [interview(id, id, "02T10:00", "coding")]) }
+  for id in ["b", "a"] {
+    _ = book(root, [interview(id, id, "2027-03-02T10:00", "coding")])
+  }
+
   root
 }
 

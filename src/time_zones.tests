@@ -1,19 +1,16 @@
 // Restarts the server in another time zone. An empty name leaves TIME_ZONE unset.
 import random
-import time
 import tzdata
 import server/scenarios {
   HostProcess, Reply, TestClient, checkpoint, day, move_clock, kill, start_command,
 }
-import ./scenes { log_in, set_profile, with_server }
+import ./scenes { log_in, moment, set_profile, with_server }
 
 with scenarios
 
 // Both are the next morning in Sydney.
-const sunday = "2040-03-04T22:00:00Z"
-const tuesday = "2040-03-06T22:00:00Z"
-
-fn at(text: Str) -> Moment { time.parse(text) else panic("bad time") }
+const sunday = "2040-03-04T22:00"
+const tuesday = "2040-03-06T22:00"
 
 // Ann has a limit of 1. Returns the admin's client.
 fn hire_ann() -> TestClient {
@@ -46,7 +43,7 @@ test "the server doesn't start in a zone that would change an interview's week" 
     var server = Server {}
     expect server.restart_in(first) is none
     root = hire_ann()
-    expect book_ann(root, "i1", at(sunday)).status() == 201
+    expect book_ann(root, "i1", moment(sunday)).status() == 201
     booked = root.get("/interviews/i1").body
 
     expect server.restart_in(second) is some(message)
@@ -58,7 +55,7 @@ test "the server doesn't start in a zone that would change an interview's week" 
     // This is the way out that README.md gives.
     expect root.delete("/interviews/i1").status() == 204
     expect server.restart_in(second) is none
-    expect book_ann(root, "i1", at(sunday)).status() == 201
+    expect book_ann(root, "i1", moment(sunday)).status() == 201
   })
 }
 
@@ -66,21 +63,21 @@ test "the server takes up a zone that changes the week of no recent or upcoming 
   with_server(() => {
     var server = Server {}
     root = hire_ann()
-    expect book_ann(root, "i2", at(tuesday)).status() == 201
-    expect book_ann(root, "past", at("2020-03-01T22:00:00Z")).status() == 201
+    expect book_ann(root, "i2", moment(tuesday)).status() == 201
+    expect book_ann(root, "past", moment("2020-03-01T22:00")).status() == 201
 
     expect server.restart_in("Australia/Sydney") is none
-    refused = book_ann(root, "i3", at(sunday))
+    refused = book_ann(root, "i3", moment(sunday))
     expect refused.status() == 409 and refused.text_at("error") == "over_limit"
-    expect book_ann(root, "i4", at("2040-03-11T22:00:00Z")).status() == 201
+    expect book_ann(root, "i4", moment("2040-03-11T22:00")).status() == 201
   })
 }
 
 fn now() -> Moment { Moment.from_ms(checkpoint().at) }
 
 // The Monday of a moment's week, by the calendar and not by `week_of`.
-fn monday_in(time_zone: Str, moment: Moment) -> Text {
-  "{(tzdata.load(time_zone) else panic("bad zone")).to_local(moment).date.monday()}"
+fn monday_in(time_zone: Str, at: Moment) -> Text {
+  "{(tzdata.load(time_zone) else panic("bad zone")).to_local(at).date.monday()}"
 }
 
 // `monday` is by the zone that it was booked in.
@@ -100,7 +97,7 @@ test "no run of restarts and bookings puts someone over their limit" (seed: u64)
     for step in 0..12 {
       if step % 3 < 2 {
         // It's within 18 hours of a Monday's midnight, from two weeks ago to two weeks ahead.
-        begins = at("2027-02-14T06:00:00Z") + day * 7 * rng.below(5) + 1h * rng.below(36)
+        begins = moment("2027-02-14T06:00") + day * 7 * rng.below(5) + 1h * rng.below(36)
         if book_ann(root, "i{step}", begins).status() == 201 {
           held.push(Held { id: "i{step}", begins, monday: monday_in(time_zone, begins) })
         }
@@ -133,9 +130,9 @@ test "an interview holds up a new zone for 14 days after it starts, even with no
   (age, is_refused) = each((day * 14 - 1m, true), (day * 14 + 1m, false))
   with_server(() => {
     var server = Server {}
-    booking = scenes.interview_at("i1", "c1", at(sunday), "coding")
+    booking = scenes.interview("i1", "c1", sunday, "coding")
     expect scenes.book(log_in("root"), [booking]).status() == 201
-    move_clock(at(sunday) + age - now())
+    move_clock(moment(sunday) + age - now())
     expect (server.restart_in("Australia/Sydney") is not none) == is_refused
   })
 }
