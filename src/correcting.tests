@@ -2,32 +2,11 @@ import random
 import tasks
 import server/scenarios { Reply, TestClient }
 import ./scenes {
-  Team, act, ask_for, book, hire, interview, options_of, panel, plan_in, rename, with_server,
-  withdraw,
+  Team, act, ask_for, book, hire, interview, options_of, panel, plan_in, refusal, rename, team,
+  with_server, withdraw,
 }
 
 with scenarios
-
-// Dee is away for "i1", which `chain` offers to Eve. Unlike `scenes.team`, it has no Flo.
-fn team() -> Team {
-  root = scenes.log_in("root")
-  ann = hire(root, "ann", ["coding", "design"])
-  (bo, cy) = (hire(root, "bo", ["coding"]), hire(root, "cy", ["coding"]))
-  _ = hire(root, "dee", ["design"])
-  eve = hire(root, "eve", ["design"])
-  _ = book(root, [
-    interview("i1", "c1", "2040-03-06T10:00", "design:dee"),
-    interview("i2", "c2", "2040-03-06T10:00", "coding:ann"),
-    interview("i3", "c3", "2040-03-06T14:00", "coding:cy"),
-  ])
-
-  plan = scenes.upload(root, [
-    `{"interviewer":"dee","start":"2040-03-06T00:00:00Z","end":"2040-03-07T00:00:00Z"}`,
-  ])
-
-  expect plan_in(plan) == ["eve>i1"]
-  Team { root, ann, bo, cy, eve, chain: plan.text_at("chains.0.id") }
-}
 
 fn candidate_of(by: TestClient, id: Str) -> Text { by.get("/interviews/{id}").text_at("candidate") }
 
@@ -35,7 +14,7 @@ test "a correction renames one interview wherever it's shown, and outlasts a res
   with_server(() => {
     Team { root, ann, bo, eve, chain, .. } = team()
     expect act(eve, "confirm", chain).status() == 204
-    _ = book(root, [interview("i4", "c3", "2040-03-06T16:00", "coding:bo design:ann")])
+    _ = book(root, [interview("i4", "c3", "2027-03-02T16:00", "coding:bo design:ann")])
     (booked, plan) = (root.get("/interviews/i4").body, root.get("/plan").body)
 
     reply = rename(root, "i4", "kim")
@@ -96,8 +75,7 @@ test "a pinned chain is asked for again when the interview of a later move is co
 test "a corrected interview keeps its declines, its withdrawals and who dropped out" {
   (has_flo, reason) = each((false, "nobody_available"), (true, "no_chain"))
   with_server(() => {
-    Team { root, eve, chain, .. } = team()
-    if has_flo { _ = hire(root, "flo", ["design"], weekly_limit: 0) }
+    Team { root, eve, chain, .. } = team(has_flo)
     _ = act(eve, "decline", chain)
     next = root.get("/plan").text_at("chains.0.id")
     expect plan_in(withdraw(root, "ann", next)) == ["i1: {reason}"]
@@ -154,12 +132,8 @@ test "a correction needs a known interview, a valid name and a coordinator" {
   })
 }
 
-fn refusal(reply: Reply) -> Text {
-  "{reply.status()} {reply.text_at("error")} {reply.text_at("field")}"
-}
-
 test "a correction can't put a candidate in two places, or with someone twice, even in the past" {
-  day = each("2040-03-07", "2020-03-03")
+  day = each("2027-03-03", "2020-03-03")
   with_server(() => {
     Team { root, .. } = team()
     _ = book(root, [
@@ -253,9 +227,9 @@ test "every refused correction names a real clash and nothing else, and changes 
 }
 
 test "a correction ends another interview's offer to someone who now has its candidate" {
-  (day, plan) = each(("2040-03-07", "eve>i1 dee>i0"), ("2020-03-03", "i1: no_chain"))
+  (day, plan) = each(("2027-03-03", "eve>i1 dee>i0"), ("2020-03-03", "i1: no_chain"))
   with_server(() => {
-    Team { root, eve, chain, .. } = team()
+    Team { root, eve, chain, .. } = team(has_flo: false)
     _ = book(root, [interview("i0", "c0", "{day}T10:00", "design:eve")])
     _ = scenes.set_profile(root, "ann", ["coding"], 5)
     expect act(eve, "confirm", chain).status() == 204

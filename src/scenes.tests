@@ -129,6 +129,13 @@ pub fn options_of(by: TestClient, id: Str, seat: Int = 0) -> List<Text> {
   lines
 }
 
+// A refusal's status, its code and any field, as in "409 double_booked candidate".
+pub fn refusal(reply: Reply) -> Text {
+  var line = "{reply.status()} {reply.text_at("error")}"
+  if json.parse(reply.body).at("field").opt_text() is some(field) { line.add(" {field}") }
+  line
+}
+
 pub data Offsite { root: TestClient, ann: TestClient, bo: TestClient, cy: TestClient, chain: Text }
 
 // Dee is away for "design". Only Ann can stand in, and then Bo or Cy has to take her "coding",
@@ -158,14 +165,14 @@ pub data Team {
 }
 
 // Dee is away for "i1", which `chain` offers to Eve. Ann could take it too, if Bo or Cy took her
-// "i2". Flo has the skill, but a limit of 0.
-pub fn team() -> Team {
+// "i2". Flo has the skill, but a limit of 0, so with her it's never `nobody_available`.
+pub fn team(has_flo: Bool = true) -> Team {
   root = log_in("root")
   ann = hire(root, "ann", ["coding", "design"])
   (bo, cy) = (hire(root, "bo", ["coding"]), hire(root, "cy", ["coding"]))
   _ = hire(root, "dee", ["design"])
   eve = hire(root, "eve", ["design"])
-  _ = hire(root, "flo", ["design"], weekly_limit: 0)
+  if has_flo { _ = hire(root, "flo", ["design"], weekly_limit: 0) }
   _ = book(root, [
     interview("i1", "c1", "2027-03-02T10:00", "design:dee"),
     interview("i2", "c2", "2027-03-02T10:00", "coding:ann"),

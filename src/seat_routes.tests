@@ -1,8 +1,8 @@
 import tasks
 import server/scenarios { TestClient }
 import ./scenes {
-  Team, act, ask_for, book, interview, options_of, panel, plan_in, set_profile, team, with_server,
-  withdraw,
+  Team, act, ask_for, book, interview, options_of, panel, plan_in, refusal, set_profile, team,
+  with_server, withdraw,
 }
 
 with scenarios
@@ -64,9 +64,6 @@ test "a chain that the plan made can be pinned, and then replaced by another ask
   })
 }
 
-// The status and the code of a refusal.
-fn refusal(reply: scenarios.Reply) -> Text { "{reply.status()} {reply.text_at("error")}" }
-
 test "asking lifts a withdrawal, but not a decline" {
   says_yes = each(true, false)
   with_server(() => {
@@ -121,7 +118,7 @@ test "an ask that's refused says why, and changes nothing" {
       (root, "nope", "0", "404 not_found"),
       (root, "i1", "1", "404 not_found"),
       (root, "i1", "-1", "404 not_found"),
-      (root, "i1", "x", "404 not_found"),
+      (root, "i1", "x", "404 not_found seat"),
       (eve, "i1", "0", "403 forbidden"),
     ] {
       expect refusal(by.get("/interviews/{id}/seats/{seat}/options")) == expected

@@ -10,10 +10,10 @@ import ./schedule { Name, Seat, SeatId, WeeklyLimit }
 import ./state { State }
 import ./worlds { hour }
 
-data Team { root: TestClient, ann: TestClient, bo: TestClient }
+data LongSeat { root: TestClient, ann: TestClient, bo: TestClient }
 
 // Only Ann can stand in for Dee's "i3". It lasts through Cy's "i1" and "i2", which Bo could take.
-fn team(bos_limit: Int = 5) -> Team {
+fn long_seat(bos_limit: Int = 5) -> LongSeat {
   root = scenes.log_in("root")
   (ann, bo) = (hire(root, "ann", ["coding", "design"]), hire(root, "bo", ["coding"], bos_limit))
   scenes.enroll(root, "cy", ["coding"], 5)
@@ -26,7 +26,7 @@ fn team(bos_limit: Int = 5) -> Team {
     scenes.interview_at("i4", "c4", ten + 4h, "coding:bo"),
   ])
 
-  Team { root, ann, bo }
+  LongSeat { root, ann, bo }
 }
 
 fn take_the_day_off(root: TestClient, names: [Str]) -> Reply {
@@ -37,7 +37,7 @@ fn take_the_day_off(root: TestClient, names: [Str]) -> Reply {
 test "two offers go to someone else, so that the only stand-in can take a third seat"
     with scenarios {
   with_server(() => {
-    Team { root, ann, bo } = team()
+    LongSeat { root, ann, bo } = long_seat()
     plan = take_the_day_off(root, ["cy", "dee"])
     expect plan_in(plan).sorted() == ["ann>i3", "bo>i1", "bo>i2"]
     for number in 0..3 {
@@ -53,7 +53,7 @@ test "two offers go to someone else, so that the only stand-in can take a third 
 
 test "two earlier offers that give way are outdated" with scenarios {
   with_server(() => {
-    Team { root, .. } = team()
+    LongSeat { root, .. } = long_seat()
     earlier = take_the_day_off(root, ["cy"])
     expect plan_in(earlier) == ["ann>i1", "ann>i2"]
     expect plan_in(take_the_day_off(root, ["dee"])).sorted() == ["ann>i3", "bo>i1", "bo>i2"]
@@ -69,7 +69,7 @@ type Hindrance = confirmed | pinned | no_room
 test "both offers stay if either is firm, or only one can go to someone else" with scenarios {
   (hindrance, number) = (each(Hindrance.all), each(0..2))
   with_server(() => {
-    Team { root, ann, .. } = team(bos_limit: if hindrance is :no_room { 2 } else { 5 })
+    LongSeat { root, ann, .. } = long_seat(bos_limit: if hindrance is :no_room { 2 } else { 5 })
     chain = take_the_day_off(root, ["cy"]).text_at("chains.{number}.id")
     match hindrance {
       :confirmed => expect act(ann, "confirm", chain).status() == 204
