@@ -39,9 +39,8 @@ test "nobody is booked during an absence, until it's removed" {
     booking = interview("a", "c1", "2027-03-02T10:00", "coding:ann")
     expect book(root, [booking]).text_at("error") == "absent"
 
-    listed = root.get("/absences")
-    expect listed.int_at("absences.size") == 1
-    expect root.delete("/absences/{listed.text_at("absences.0.id")}").status() == 204
+    expect root.get("/absences").int_at("absences.size") == 1
+    scenes.remove_absence(root)
     expect book(root, [booking]).status() == 201
   })
 }
@@ -86,7 +85,7 @@ test "every absence is listed from any time before its end, in order and once" (
   set_time_limit(120s)
   with_server(() => {
     root = log_in("root")
-    scenes.enroll(root, "ann", ["coding"], 5)
+    scenes.enroll(root, "ann", ["coding"])
 
     // Their ends are from about 1990 to 2060, and many are the same.
     var rng = random.new(seed)

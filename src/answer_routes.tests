@@ -45,10 +45,9 @@ test "a declined chain is worked out again without whoever declined" {
 test "a coordinator can go on without someone who doesn't answer" {
   with_server(() => {
     Offsite { root, ann, chain, .. } = offsite()
-    path = "/chains/{chain}/withdraw"
-    expect ann.post(path, `{"without":"bo"}`).status() == 403
-    expect root.post(path, `{"without":"cy"}`).text_at("error") == "not_asked"
-    expect plan_in(root.post(path, `{"without":"bo"}`)) == ["ann>design cy>coding"]
+    expect scenes.withdraw(ann, "bo", chain).status() == 403
+    expect scenes.withdraw(root, "cy", chain).text_at("error") == "not_asked"
+    expect plan_in(scenes.withdraw(root, "bo", chain)) == ["ann>design cy>coding"]
     expect root.get("/chains/{chain}").text_at("status") == "withdrawn"
   })
 }

@@ -118,7 +118,7 @@ table Rival    | commit_first: Str | commit_second: Str {
 fn send(rival: Rival, swap: Swap) -> Int {
   root = swap.root
   reply = match rival {
-    :withdrawal => root.post("/chains/{swap.chain}/withdraw", `{"without":"bo"}`)
+    :withdrawal => scenes.withdraw(root, "bo", swap.chain)
     :absence => upload(root, [absence("bo", "2027-03-02T00:00", "2027-03-03T00:00")])
     :lower_limit => set_profile(root, "bo", ["coding"], 0)
     :lost_skill => set_profile(root, "bo", [], 5)

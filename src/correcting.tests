@@ -88,7 +88,7 @@ test "a corrected interview keeps its declines, its withdrawals and who dropped 
     options = options_of(root, "i1")
     expect options.has("eve 0/5 declined") and options.has("ann 1/5 withdrawn double_booked")
 
-    _ = root.delete("/absences/{root.get("/absences").text_at("absences.0.id")}")
+    scenes.remove_absence(root)
     expect plan_in(root.get("/plan")) == ["dee>i1"]
   })
 }

@@ -1,5 +1,4 @@
 // Tests of the whole server, which find each route by themselves.
-import json
 import server/access_test { Customer }
 import server/request_search
 import server/scenarios { anonymous }
@@ -34,8 +33,7 @@ fn set_up_team(name: Str) -> Customer {
 
   expect act(lead, "commit", first).status() == 200
   third = offers.text_at("offers.2.chain")
-  without_bo = json.object().put("without", "{name}-bo").finish()
-  expect coordinator.post("/chains/{third}/withdraw", without_bo).status() == 200
+  expect scenes.withdraw(coordinator, "{name}-bo", third).status() == 200
   expect coordinator.post("/plan?interview={name}-a04", "").status() == 200
   expect coordinator.get("/interviews/{name}-a04/seats/0/options").status() == 200
   expect scenes.ask_for(coordinator, "{name}-ann", "{name}-a03").text_at("id") == second
@@ -83,7 +81,7 @@ test "an interviewer can't tell that a colleague is away, or what the others are
     chain = plan.text_at("chains.0.id")
     for outsider in [cy, anonymous()] {
       for action in ["confirm", "decline", "commit"] { _ = act(outsider, action, chain) }
-      _ = outsider.post("/chains/{chain}/withdraw", `{"without":"ann"}`)
+      _ = scenes.withdraw(outsider, "ann", chain)
       _ = outsider.get("/interviews/a/seats/0/options")
       _ = scenes.ask_for(outsider, "dee", "a")
       _ = scenes.rename(outsider, "a", "kim")

@@ -1,7 +1,7 @@
 import server/scenarios { becomes_true, move_clock }
 import ./scenes {
-  Offsite, absence, book, hire, interview, log_in, offsite, panel, plan_in, set_profile, upload,
-  with_server,
+  Offsite, absence, book, hire, interview, log_in, offsite, panel, plan_in, remove_absence,
+  set_profile, upload, with_server,
 }
 
 with scenarios
@@ -30,7 +30,7 @@ test "the plan follows bookings, skills, cancellations and absences" {
     expect plan_in(root.get("/plan")) == ["design: no_chain"]
     expect root.get("/plan").text_at("unfilled.0.dropped_out") == "dee"
 
-    _ = root.delete("/absences/{root.get("/absences").text_at("absences.0.id")}")
+    remove_absence(root)
     expect plan_in(root.get("/plan")) == ["dee>design"]
 
     _ = root.delete("/interviews/design")
@@ -52,7 +52,7 @@ test "an absence that was a mistake is undone, unless someone has confirmed its 
   with_server(() => {
     Offsite { root, ann, chain, .. } = offsite()
     if is_confirmed { _ = scenes.act(ann, "confirm", chain) }
-    _ = root.delete("/absences/{root.get("/absences").text_at("absences.0.id")}")
+    remove_absence(root)
     expected = if is_confirmed { "ann>design bo>coding" } else { "dee>design" }
     expect plan_in(root.get("/plan")) == [expected]
   })
@@ -71,7 +71,7 @@ test "someone who is back is offered their own seat, and not another that nobody
       absence("dee", "2027-03-02T00:00", "2027-03-04T00:00"),
       absence("eve", "2027-03-02T00:00", "2027-03-05T00:00"),
     ])
-    _ = root.delete("/absences/{root.get("/absences").text_at("absences.0.id")}")
+    remove_absence(root)
     expect plan_in(root.get("/plan")) == ["dee>dees", "eves: no_chain"]
   })
 }
@@ -92,7 +92,7 @@ test "someone who is back gets their seat as soon as they aren't needed for a co
       absence("eve", "2027-03-03T00:00", "2027-03-04T00:00"),
     ])
     for expected in ["bo>dees, dee>eves", "dee>dees, eve>eves"] {
-      _ = root.delete("/absences/{root.get("/absences").text_at("absences.0.id")}")
+      remove_absence(root)
       expect plan_in(root.get("/plan")).join(", ") == expected
     }
   })

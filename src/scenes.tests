@@ -36,7 +36,7 @@ pub fn hire(admin: TestClient, name: Str, skills: List<Text>, weekly_limit: Int 
 }
 
 // Adds an interviewer who never logs in, which is much quicker.
-pub fn enroll(admin: TestClient, name: Str, skills: List<Text>, weekly_limit: Int) {
+pub fn enroll(admin: TestClient, name: Str, skills: List<Text>, weekly_limit: Int = 5) {
   expect admin.post("/people", json.object().put("name", name).finish()).status() == 201
   expect set_profile(admin, name, skills, weekly_limit).status() == 200
 }
@@ -84,6 +84,12 @@ pub fn absence_at(name: Str, start: Moment, end: Moment) -> Text {
 
 pub fn upload(by: TestClient, absences: List<Text>) -> Reply {
   by.post("/absences", `{"absences":[` + absences.join(",") + "]}")
+}
+
+// Removes the absence that ends next.
+pub fn remove_absence(by: TestClient) {
+  id = by.get("/absences").text_at("absences.0.id")
+  expect by.delete("/absences/{id}").status() == 204
 }
 
 // Who is on an interview's panel, as in "ann - bo", where a dash is an empty seat.

@@ -163,16 +163,12 @@ test "when only one of two chains still fits, a firm one beats a shorter one" {
   })
 }
 
-fn remove_absence(root: TestClient) {
-  expect root.delete("/absences/{root.get("/absences").text_at("absences.0.id")}").status() == 204
-}
-
 test "a pin outlasts a return, a restart and others' declines, until no chain is left for it" {
   with_server(() => {
     Team { root, ann, bo, cy, .. } = team()
     pinned = ask_for(root, "ann", "i1").text_at("id")
     before = root.get("/plan").body
-    remove_absence(root)
+    scenes.remove_absence(root)
     expect root.post("/plan", "").body == before
     scenarios.kill()
     scenarios.start([])
@@ -264,8 +260,8 @@ test "a pinned chain that lapses is asked for again, if its own seat is still to
 // Root is offered "a", Bo is offered "b", and they're at the same time.
 fn with_two_offers() -> TestClient {
   root = scenes.log_in("root")
-  _ = root.post("/people", `{"name":"bo"}`)
-  for name in ["root", "bo"] { _ = set_profile(root, name, ["coding"], 5) }
+  _ = set_profile(root, "root", ["coding"], 5)
+  scenes.enroll(root, "bo", ["coding"])
   for id in ["b", "a"] {
     _ = book(root, [interview(id, id, "2027-03-02T10:00", "coding")])
   }

@@ -15,8 +15,7 @@ const tuesday = "2040-03-06T22:00"
 // Ann has a limit of 1. Returns the admin's client.
 fn hire_ann() -> TestClient {
   root = log_in("root")
-  expect root.post("/people", `{"name":"ann"}`).status() == 201
-  expect set_profile(root, "ann", ["coding"], 1).status() == 200
+  scenes.enroll(root, "ann", ["coding"], weekly_limit: 1)
   root
 }
 

@@ -16,8 +16,8 @@ data LongSeat { root: TestClient, ann: TestClient, bo: TestClient }
 fn long_seat(bos_limit: Int = 5) -> LongSeat {
   root = scenes.log_in("root")
   (ann, bo) = (hire(root, "ann", ["coding", "design"]), hire(root, "bo", ["coding"], bos_limit))
-  scenes.enroll(root, "cy", ["coding"], 5)
-  scenes.enroll(root, "dee", ["design"], 5)
+  scenes.enroll(root, "cy", ["coding"])
+  scenes.enroll(root, "dee", ["design"])
   ten = moment("2040-03-06T10:00")
   _ = scenes.book(root, [
     scenes.interview_at("i1", "c1", ten, "coding:cy"),
