@@ -1,8 +1,4 @@
-import ./worlds { book, hire, hour, slot, week }
-
-fn Board.seat_of(self, interview: Str) -> Size {
-  @places.find_where(place => place.id.0 == interview) else panic("it isn't on the board")
-}
+import ./worlds { book, hire, hour, seat_of, slot, week }
 
 // Ann has a limit of two, and holds "a" and "b".
 fn with_ann() -> State {
@@ -17,7 +13,7 @@ fn price_for_ann(at: Slot) -> Price {
   var state = with_ann()
   book(edit state, "new", at, "coding")
   board = Board(state, hour(0))
-  board.price(0, board.seat_of("new"), [])
+  board.price(0, seat_of(board, "new"), [])
 }
 
 test "a seat costs whatever is in its way" {
@@ -35,8 +31,8 @@ test "a candidate who was met long ago is remembered, and that seat is locked" {
   book(edit state, "unrelated", slot("c8", -51 * week), "coding:ann")
   book(edit state, "new", slot("c9", week), "coding")
   board = Board(state, hour(0))
-  expect board.price(0, board.seat_of("new"), []) == :this_seat(board.seat_of("old"))
-  expect board.places[board.seat_of("old")].is_locked and board.places.size == 4
+  expect board.price(0, seat_of(board, "new"), []) == :this_seat(seat_of(board, "old"))
+  expect board.places[seat_of(board, "old")].is_locked and board.places.size == 4
 }
 
 test "an offer takes up its time and a place in its week" {
@@ -44,10 +40,10 @@ test "an offer takes up its time and a place in its week" {
   for id in ["x", "y"] { book(edit state, id, slot(id, week + 10), "coding") }
   book(edit state, "z", slot("z", week + 20), "coding")
   var board = Board(state, hour(0))
-  board.hold([Step { person: 0, seat: board.seat_of("x") }])
-  expect board.price(0, board.seat_of("y"), []) == :too_much
-  expect board.price(0, board.seat_of("z"), []) == :nothing(1)
-  expect board.waiting_seats() == [board.seat_of("y"), board.seat_of("z")]
+  board.hold([Step { person: 0, seat: seat_of(board, "x") }])
+  expect board.price(0, seat_of(board, "y"), []) == :too_much
+  expect board.price(0, seat_of(board, "z"), []) == :nothing(1)
+  expect board.waiting_seats() == [seat_of(board, "y"), seat_of(board, "z")]
 }
 
 test "a swap within a week takes up no more of it" {
@@ -58,10 +54,10 @@ test "a swap within a week takes up no more of it" {
   book(edit state, "y", slot("c3", 20), "coding")
   var board = Board(state, hour(0))
   board.hold([
-    Step { person: 0, seat: board.seat_of("x") },
-    Step { person: 1, seat: board.seat_of("a") },
+    Step { person: 0, seat: seat_of(board, "x") },
+    Step { person: 1, seat: seat_of(board, "a") },
   ])
-  expect board.price(0, board.seat_of("y"), []) == :nothing(1)
+  expect board.price(0, seat_of(board, "y"), []) == :nothing(1)
 }
 
 test "someone is available unless an absence overlaps the seat" (absences: List<(u8, u8)>) {
@@ -73,7 +69,7 @@ test "someone is available unless an absence overlaps the seat" (absences: List<
 
   board = Board(state, hour(0))
   for at in 1..100 {
-    expect board.is_available(0, board.seat_of("i{at}"))
+    expect board.is_available(0, seat_of(board, "i{at}"))
       == not periods.any(((start, end)) => start <= at < end)
   }
 }

@@ -2,19 +2,18 @@ import ./model
 import ./state { State }
 import ./worlds { book, hire, hour, show_chain, slot }
 
-// Reads moves that are written as "ann>a bo>b".
-fn steps_in(board: Board, moves: Str) -> List<Step> {
-  moves.words().filter_map(move => {
-    (name, id) = move.cut('>')
-    board.first_step((id else panic("bad move"), 0), name)
+// Those of `moves` that could start a chain.
+fn first_steps(board: Board, moves: Str) -> List<Step> {
+  worlds.steps_in(board, moves).filter_map(step => {
+    board.first_step(board.places[step.seat].id, board.people[step.person].name)
   })
 }
 
 // The chain or the refusal for each of `asks`. Each of `offers` is a loose chain of one move.
 fn answers_to(state: State, asks: Str, offers: Str = "", work: Int = usual_work) -> List<Text> {
   var board = Board(state, hour(0))
-  loose = steps_in(board, offers).map(step => Chain { moves: board.moves_for([step]) })
-  firsts = steps_in(board, asks)
+  loose = first_steps(board, offers).map(step => Chain { moves: board.moves_for([step]) })
+  firsts = first_steps(board, asks)
   refused = hold_chains(edit board, firsts, loose, work)
   firsts.map(first => match board.chains.get(first.seat) {
     some(steps) => show_chain(board, steps)

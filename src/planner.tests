@@ -210,14 +210,7 @@ test "if moving one offer fills a seat, the others stay as they are" {
 fn planned_after(state: State, offers: [Str], focus: Str? = none, work: Int = usual_work) -> Board {
   var board = Board(state, hour(0))
   for offer in offers {
-    steps = offer.words().map(move => {
-      (name, id) = move.cut('>')
-      Step {
-        person: board.people.find_where(person => person.name == name) else panic("no such person"),
-        seat: board.places.find_where(place => id == place.id.0) else panic("no such seat"),
-      }
-    })
-
+    steps = worlds.steps_in(board, offer)
     expect board.fits(steps)
     board.hold(steps)
   }

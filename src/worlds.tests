@@ -45,3 +45,19 @@ pub fn send_away(edit state: State, name: Str, start: Int, end: Int) {
 pub fn show_chain(board: Board, steps: [Step]) -> Text {
   steps.map(step => "{board.people[step.person].name}>{board.places[step.seat].id.0}").join(" ")
 }
+
+// Reads moves as `show_chain` writes them, whether or not they could be made.
+pub fn steps_in(board: Board, moves: Str) -> List<Step> {
+  moves.words().map(move => {
+    (name, interview) = move.cut('>')
+    Step {
+      person: board.people.find_where(person => person.name == name) else panic("no such person"),
+      seat: seat_of(board, interview else panic("bad move")),
+    }
+  })
+}
+
+// An interview's first seat.
+pub fn seat_of(board: Board, interview: Str) -> Size {
+  board.places.find_where(place => place.id.0 == interview) else panic("it isn't on the board")
+}
