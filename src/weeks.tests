@@ -87,23 +87,6 @@ fn expect_a_complete_plan(state: State, now: Moment) {
   expect listed.sorted() == empty.map(row => row.0)
 }
 
-test "the schedule stays proper, and every empty seat has a chain or is listed" (seed: u64) {
-  var state = model.random_world(seed, people: 6, filled: 10, empty: 4), rng = random.new(seed)
-  for step in 0..40 {
-    now = hour(step / 3) + 1ms * step
-    var tx = saved_state.fake_tx("", now)
-    if step % 3 != 0 and rng.below(2) == 0 {
-      answer_a_chain(edit state, edit rng, now)
-    } else {
-      change_schedule(edit state, edit rng, step, now)
-    }
-
-    replanning.replan(edit state, edit tx)
-    expect model.is_proper(state, model.seats_of(state), now)
-    expect_a_complete_plan(state, now)
-  }
-}
-
 // Asks for everyone in turn for one empty seat, and keeps one of the outcomes.
 fn ask_around(edit state: State, edit tx: saved_state.Tx, edit rng: random.Rng) {
   (before, now) = (copy state, tx.now)
@@ -165,29 +148,6 @@ fn end_a_chain(edit state: State, edit tx: saved_state.Tx, edit rng: random.Rng)
   expect rules.keeps_firm_chains(before, state, tx.now)
 }
 
-test "asks and pins keep the schedule proper, and leave other seats' firm chains alone" (
-  seed: u64,
-) {
-  var state = model.random_world(seed, people: 6, filled: 10, empty: 4), rng = random.new(seed)
-  for step in 0..40 {
-    now = hour(step / 3) + 1ms * step
-    var tx = saved_state.fake_tx("", now)
-    if step % 3 == 0 {
-      change_schedule(edit state, edit rng, step, now)
-    } else {
-      match rng.below(4) {
-        0 => answer_a_chain(edit state, edit rng, now)
-        1 => end_a_chain(edit state, edit tx, edit rng)
-        else => ask_around(edit state, edit tx, edit rng)
-      }
-    }
-
-    replanning.replan(edit state, edit tx)
-    expect model.is_proper(state, model.seats_of(state), now)
-    expect_a_complete_plan(state, now)
-  }
-}
-
 // It's refused just if the model says so, and leaves no offer under the old name.
 fn correct_a_candidate(edit state: State, edit tx: saved_state.Tx, edit rng: random.Rng) {
   seats = state.seats.all().keys()
@@ -209,23 +169,39 @@ fn correct_a_candidate(edit state: State, edit tx: saved_state.Tx, edit rng: ran
   state = after
 }
 
-test "corrections keep the schedule proper, and every chain ready to commit" (seed: u64) {
+type Event = schedule_change | answer | ask | ending | correction
+
+// Every third step changes the schedule, and each of the others is drawn from `events`.
+fn live_through(seed: u64, events: [Event]) {
   var state = model.random_world(seed, people: 6, filled: 10, empty: 4), rng = random.new(seed)
   for step in 0..40 {
     now = hour(step / 3) + 1ms * step
     var tx = saved_state.fake_tx("", now)
-    if step % 3 == 0 {
-      change_schedule(edit state, edit rng, step, now)
-    } else {
-      match rng.below(4) {
-        0 => answer_a_chain(edit state, edit rng, now)
-        1 => ask_around(edit state, edit tx, edit rng)
-        else => correct_a_candidate(edit state, edit tx, edit rng)
-      }
+    event = if step % 3 == 0 { Event.schedule_change } else { events[rng.below(events.size)] }
+    match event {
+      :schedule_change => change_schedule(edit state, edit rng, step, now)
+      :answer => answer_a_chain(edit state, edit rng, now)
+      :ask => ask_around(edit state, edit tx, edit rng)
+      :ending => end_a_chain(edit state, edit tx, edit rng)
+      :correction => correct_a_candidate(edit state, edit tx, edit rng)
     }
 
     replanning.replan(edit state, edit tx)
     expect model.is_proper(state, model.seats_of(state), now)
     expect_a_complete_plan(state, now)
   }
+}
+
+test "the schedule stays proper, and every empty seat has a chain or is listed" (seed: u64) {
+  live_through(seed, [:answer, :schedule_change])
+}
+
+test "asks and pins keep the schedule proper, and leave other seats' firm chains alone" (
+  seed: u64,
+) {
+  live_through(seed, [:answer, :ending, :ask, :ask])
+}
+
+test "corrections keep the schedule proper, and every chain ready to commit" (seed: u64) {
+  live_through(seed, [:answer, :ask, :correction, :correction])
 }
