@@ -134,6 +134,15 @@ test "an upload with one bad absence saves none" {
   })
 }
 
+test "an upload can't have more than 1,000 absences" {
+  with_server(() => {
+    (root, ten) = (log_in("root"), moment("2040-03-06T10:00"))
+    scenes.enroll(root, "ann", ["coding"])
+    absences = List.filled_by(1_001, i => scenes.absence_at("ann", ten, ten + 1h * (i + 1)))
+    expect scenes.upload(root, absences).status() == 400
+  })
+}
+
 test "losing a skill empties the seats that need it" {
   with_server(() => {
     root = log_in("root")

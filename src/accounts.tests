@@ -26,6 +26,19 @@ test "a code ends when its account is dismissed or given another" {
   })
 }
 
+test "the code of an invitation or a reset expires after 7 days" {
+  is_reset = each(false, true)
+  (age, status) = each((7 * 24h - 1m, 204), (7 * 24h + 1m, 403))
+  with_server(() => {
+    root = scenes.log_in("root")
+    invited = root.post("/people", `{"name":"ann"}`)
+    reply = if is_reset { root.post("/people/ann/reset", "") } else { invited }
+    scenarios.move_clock(age)
+    form = json.object().put("code", reply.text_at("code")).put("password", "ann password").finish()
+    expect anonymous().post("/join", form).status() == status
+  })
+}
+
 test "a role applies at once, and only an admin gives one" {
   with_server(() => {
     root = scenes.log_in("root")

@@ -1,5 +1,5 @@
 import server/scenarios { TestClient }
-import ./scenes { hire, interview, log_in, moment, set_profile, with_server }
+import ./scenes { hire, interview, log_in, moment, refusal, set_profile, with_server }
 
 with scenarios
 
@@ -74,5 +74,45 @@ test "a limit can't go below what's booked" {
     expect try_booking(root, "i2", "c2", "2027-03-02T10:00", "coding:ann") == "booked"
     expect set_profile(root, "ann", ["coding"], 1).text_at("error") == "over_limit"
     expect set_profile(root, "ann", ["coding"], 2).status() == 200
+  })
+}
+
+test "a booking that repeats its idempotency key is made once" {
+  with_server(() => {
+    root = log_in("root")
+    booking = interview("i1", "c1", "2040-03-06T10:00", "coding")
+    for _ in 0..2 {
+      reply = scenes.book(root.with_header("idempotency-key", "booking-number-one"), [booking])
+      expect reply.status() == 201 and reply.body == `{"booked":1}`
+    }
+
+    expect refusal(scenes.book(root, [booking])) == "409 already_booked interviews[0].id"
+  })
+}
+
+test "a double booking says whether it's the candidate or the interviewer who is busy" {
+  with_server(() => {
+    (root, ten) = (log_in("root"), "2040-03-06T10:00")
+    scenes.enroll(root, "ann", ["coding"])
+    expect try_booking(root, "i1", "kim", ten, "coding:ann") == "booked"
+
+    for_kim = scenes.book(root, [interview("i2", "kim", ten, "coding")])
+    expect refusal(for_kim) == "409 double_booked interviews[0].candidate"
+    expect for_kim.text_at("message")
+      == "interviews[0].candidate: the candidate has another interview at that time"
+
+    with_ann = scenes.book(root, [interview("i2", "lee", ten, "coding:ann")])
+    expect refusal(with_ann) == "409 double_booked interviews[0].seats[0]"
+    expect with_ann.text_at("message")
+      == "interviews[0].seats[0]: the interviewer has another interview at that time"
+  })
+}
+
+test "an interview has 1 to 20 seats, and lasts up to 24 hours" {
+  (seats, length, status) = each((20, 24h, 201), (0, 1h, 400), (21, 1h, 400), (1, 24h + 1m, 400))
+  with_server(() => {
+    panel = "coding ".repeat(seats)
+    booking = scenes.interview_at("i1", "c1", moment("2040-03-06T10:00"), panel, length)
+    expect scenes.book(log_in("root"), [booking]).status() == status
   })
 }

@@ -55,3 +55,10 @@ test "canceling an interview frees its panel" {
       == 201
   })
 }
+
+test "an upload can't have more than 1,000 interviews" {
+  with_server(() => {
+    interviews = List.filled_by(1_001, i => interview("i{i}", "c{i}", "2040-03-06T10:00", "coding"))
+    expect scenes.book(log_in("root"), interviews).status() == 400
+  })
+}

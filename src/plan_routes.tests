@@ -98,6 +98,24 @@ test "someone who is back gets their seat as soon as they aren't needed for a co
   })
 }
 
+test "someone who is back is offered another seat in place of their own, if that fills both" {
+  with_server(() => {
+    root = log_in("root")
+    scenes.enroll(root, "bo", ["coding"])
+    scenes.enroll(root, "dee", ["coding", "design"], weekly_limit: 1)
+    _ = book(root, [interview("i1", "c1", "2040-03-06T10:00", "coding:dee")])
+    earlier = upload(root, [absence("dee", "2040-03-05T00:00", "2040-03-12T00:00")])
+    expect plan_in(earlier) == ["bo>i1"]
+    _ = book(root, [interview("i2", "c2", "2040-03-07T10:00", "design")])
+    expect plan_in(root.get("/plan")) == ["bo>i1", "i2: nobody_available"]
+
+    remove_absence(root)
+    plan = root.get("/plan")
+    expect plan_in(plan) == ["bo>i1", "dee>i2"]
+    expect plan.text_at("chains.0.id") == earlier.text_at("chains.0.id")
+  })
+}
+
 test "a harder search is only made for an interview that exists" {
   with_server(() => {
     root = log_in("root")

@@ -85,6 +85,27 @@ test "asking lifts a withdrawal, but not a decline" {
   })
 }
 
+test "a withdrawal stays lifted once its pinned chain has ended, and an offer shows no pin" {
+  with_server(() => {
+    root = scenes.log_in("root")
+    ann = scenes.hire(root, "ann", ["coding"])
+    scenes.enroll(root, "bo", ["coding"])
+    _ = book(root, [interview("i1", "c1", "2040-03-06T10:00", "coding")])
+    plan = root.get("/plan")
+    expect plan_in(plan) == ["ann>i1"]
+    expect withdraw(root, "ann", plan.text_at("chains.0.id")).status() == 200
+
+    pinned = ask_for(root, "ann", "i1").text_at("id")
+    offers = ann.get("/me/offers")
+    expect offers.text_at("offers.0.chain") == pinned and not offers.contains("is_pinned")
+
+    expect ask_for(root, "bo", "i1").status() == 200
+    ended = root.get("/chains/{pinned}")
+    expect ended.text_at("status") == "outdated" and ended.json_at("is_pinned") == "true"
+    expect options_of(root, "i1") == ["ann 0/5", "bo 0/5"]
+  })
+}
+
 test "another seat's chain gives way, unless it's firm" {
   with_server(() => {
     Team { root, bo, .. } = team()
