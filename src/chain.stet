@@ -4,7 +4,8 @@ import ./schedule { Name, SeatId, Slot }
 // `interviewer` takes `seat`. The slot and the skill are what they're being asked to agree to.
 pub data Move { seat: SeatId, slot: Slot, skill: Name, interviewer: Name }
 
-// A chain is `outdated` when the schedule has changed under it, or it was rerouted.
+// A chain is `outdated` when the schedule has changed under it, its deadline has come, planning has
+// replaced it, or it has given way to an ask.
 pub type Status = proposed | committed | declined | withdrawn | outdated
 
 // The first move fills an empty seat. Each later one fills the seat that the interviewer of the
@@ -17,7 +18,8 @@ pub data Chain {
   is_pinned: Bool = false,  // whether a coordinator asked for its first interviewer by name
 } where not moves.is_empty()
 
-// A firm chain isn't rerouted, and gives way to nobody while it still works.
+// A firm chain isn't rerouted, and doesn't give way to an ask for another seat. Until someone has
+// confirmed it, an ask for its own seat can still replace it.
 pub fn Chain.is_firm(self) -> Bool { @is_pinned or not @confirmed_by.is_empty() }
 
 pub fn Chain.asks(self, name: Str) -> Bool { @moves.any(move => move.interviewer == name) }

@@ -10,15 +10,15 @@ import ./two_offers
 pub const usual_work = 10_000_000
 
 // Holds a chain on the board for each seat that it can fill, and returns the others' reasons. It
-// may reroute the chains that are already held, apart from those that are `settled`. The seats of
+// may reroute the chains that are already held, apart from those that are `firm`. The seats of
 // the interview `focus` get a whole search budget to themselves, and are rerouted first.
 pub fn plan(
   edit board: Board,
-  settled: Set<Size>,
+  firm: Set<Size>,
   focus: Str? = none,
   work: Int = usual_work,
 ) -> Map<Size, Reason> {
-  returns = possible_returns(board, settled)
+  returns = possible_returns(board, firm)
   offer_seats_back(edit board, returns)
 
   // Direct replacements go first, since they disturb the fewest people and need no budget.
@@ -28,14 +28,14 @@ pub fn plan(
   in_focus = board.waiting_seats().filter(seat => focus == board.places[seat].id.0)
   search_on(edit board, in_focus, edit unfilled, work)
   search_on(edit board, board.waiting_seats(), edit unfilled, work)
-  reroute(edit board, edit unfilled, settled, returns, in_focus, work)
+  reroute(edit board, edit unfilled, firm, returns, in_focus, work)
   unfilled
 }
 
 // A step for each empty seat whose former holder is qualified and available for it again.
-fn possible_returns(board: Board, settled: Set<Size>) -> List<Step> {
+fn possible_returns(board: Board, firm: Set<Size>) -> List<Step> {
   var returns = List<Step>()
-  for seat in board.waiting_seats() + board.chains.keys().filter(seat => not settled.has(seat)) {
+  for seat in board.waiting_seats() + board.chains.keys().filter(seat => not firm.has(seat)) {
     person = board.former_holder(seat) else continue
     if board.is_available(person, seat) and board.qualified_for(seat).has(person) {
       returns.push(Step { person, seat })
@@ -113,7 +113,7 @@ table is_worth_trying(reach: Reach, reason: Reason) -> Bool {
 fn reroute(
   edit board: Board,
   edit unfilled: Map<Size, Reason>,
-  settled: Set<Size>,
+  firm: Set<Size>,
   returns: [Step],
   in_focus: [Size],
   work: Int,
@@ -124,7 +124,7 @@ fn reroute(
     seats = board.waiting_seats().sorted_by(seat => not in_focus.has(seat))
     for reach in Reach.all {
       // A chain that couldn't move for one seat isn't tried for the next, until the next pass.
-      var tried = copy settled
+      var tried = copy firm
       for seat in seats.filter(seat => is_worth_trying(reach, unfilled[seat])) {
         if fill_by_rerouting(edit board, seat, reach, edit tried, edit budgets[Int(reach)]) {
           _ = unfilled.swap_remove(seat)
@@ -137,7 +137,7 @@ fn reroute(
     // This comes last, since it always ends two offers.
     if unfilled.size == count {
       seats_left = seats.filter(seat => is_worth_trying(:replacements, unfilled[seat]))
-      two_offers.fill_seats(edit board, seats_left, settled, edit for_two_offers)
+      two_offers.fill_seats(edit board, seats_left, firm, edit for_two_offers)
       unfilled.retain((seat, _) => not board.chains.has(seat))
     }
 

@@ -28,7 +28,7 @@ test "an early seat doesn't keep the only person who can fill a later one" {
   expect chains_on(planned(with_two_seats_for_ann())) == ["ann>b", "bo>a"]
 }
 
-test "a settled chain isn't rerouted" {
+test "a firm chain isn't rerouted" {
   var board = Board(with_two_seats_for_ann(), hour(0))
   board.hold([Step { person: 0, seat: 0 }])
   expect plan(edit board, Set.of([0])).entry_list().map(it => (it.key, it.value))

@@ -33,18 +33,18 @@ pub fn replan(edit state: State, edit tx: Tx, focus: Str? = none, ended: Str? = 
   // If two chains no longer fit together, a firm one is kept, or else the one that's closer to
   // being committed.
   proposed = state.proposed_chains().sorted_by(row => row.1.unconfirmed_moves())
-  firm = proposed.filter(row => row.1.is_firm())
-  loose = proposed.filter(row => not row.1.is_firm())
-  var lost = keep_working(edit state, edit board, edit kept, firm)
+  firm_chains = proposed.filter(row => row.1.is_firm())
+  loose_chains = proposed.filter(row => not row.1.is_firm())
+  var lost = keep_working(edit state, edit board, edit kept, firm_chains)
   if ended is some(id) {
     lost.push(state.chains.get(id) else panic("chains are never removed"))
   }
 
-  ask_again(edit board, lost, loose)
-  settled = Set.of(board.chains.keys())
-  _ = keep_working(edit state, edit board, edit kept, loose)
+  pinned_again = ask_again(edit board, lost, loose_chains)
+  firm = Set.of(board.chains.keys())
+  _ = keep_working(edit state, edit board, edit kept, loose_chains)
 
-  unfilled = planner.plan(edit board, settled, focus)
+  unfilled = planner.plan(edit board, firm, focus)
   for seat, steps in board.chains {
     invariant only_proposes(old state, state)
 
@@ -53,8 +53,7 @@ pub fn replan(edit state: State, edit tx: Tx, focus: Str? = none, ended: Str? = 
       mark_outdated(edit state, earlier.id)
     }
 
-    // A new chain can only be settled by asking again.
-    is_pinned = settled.has(seat)
+    is_pinned = pinned_again.has(seat)
     state.chains.insert(tx.new_id(), Chain { moves: board.moves_for(steps), is_pinned })
   }
 
@@ -87,14 +86,15 @@ fn keep_working(
 }
 
 // Holds a new chain for each of the `lost` ones that was pinned, if its named person can still have
-// the seat. They can't if they're the one who declined or was withdrawn.
-fn ask_again(edit board: Board, lost: [Chain], loose: [(Text, Chain)]) {
+// the seat. They can't if they're the one who declined or was withdrawn. Returns those seats.
+fn ask_again(edit board: Board, lost: [Chain], loose: [(Text, Chain)]) -> Set<Size> {
   asks = lost
     .filter(chain => chain.is_pinned)
     .filter_map(chain => board.first_step(chain.moves[0].seat, chain.moves[0].interviewer))
-  if not asks.is_empty() {
-    _ = pins.hold_chains(edit board, asks, loose.map(row => row.1))
-  }
+  if asks.is_empty() { return Set() }
+
+  _ = pins.hold_chains(edit board, asks, loose.map(row => row.1))
+  Set.of(asks.map(ask => ask.seat).filter(seat => board.chains.has(seat)))
 }
 
 // Each chain is as it was, or was proposed and is outdated, or is new and has no answers.

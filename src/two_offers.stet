@@ -6,20 +6,20 @@ import ./search { Budget }
 const work_per_pair = 20
 
 // Holds a chain for each of `seats` that it can fill before the budget is spent, in that order. The
-// chains that are `settled` stay as they are.
-pub fn fill_seats(edit board: Board, seats: [Size], settled: Set<Size>, edit budget: Budget) {
+// chains that are `firm` stay as they are.
+pub fn fill_seats(edit board: Board, seats: [Size], firm: Set<Size>, edit budget: Budget) {
   // These chains had nobody else to go to, so they aren't tried again for the next seat.
   var stuck = Set<Size>()
   for seat in seats {
     if budget.left <= 0 { return }
-    fill(edit board, seat, settled, edit stuck, edit budget)
+    fill(edit board, seat, firm, edit stuck, edit budget)
   }
 }
 
 fn fill(
   edit board: Board,
   seat: Size,
-  settled: Set<Size>,
+  firm: Set<Size>,
   edit stuck: Set<Size>,
   edit budget: Budget,
 ) {
@@ -32,7 +32,7 @@ fn fill(
     for pair in board.pairs_in_the_way(person, seat) {
       budget.left -= work_per_pair
       if budget.left <= 0 { return }
-      if pair.any(offer => settled.has(offer.chain)) { continue }
+      if pair.any(offer => firm.has(offer.chain)) { continue }
       if make_way(edit board, Step { person, seat }, pair, edit stuck, edit budget) { return }
     }
   }
