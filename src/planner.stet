@@ -1,12 +1,12 @@
 // Finds chains for all of the empty seats together.
 import ./board { Board, Step }
 import ./chain { Reason }
-import ./search { Budget, Outcome }
+import ./one_offer { Reach }
+import ./search { Budget }
 import ./two_offers
 
 // Planning runs inside a change, which other writers wait for, so its work is bounded. The search
-// for chains gets this much. Each `Reach` of rerouting gets as much again, as does moving two
-// offers at once.
+// for chains gets this much, and each of the `stages` of rerouting gets as much again.
 pub const usual_work = 10_000_000
 
 // Holds a chain on the board for each seat that it can fill, and returns the others' reasons. It
@@ -28,7 +28,8 @@ pub fn plan(
   in_focus = board.waiting_seats().filter(seat => focus == board.places[seat].id.0)
   search_on(edit board, in_focus, edit unfilled, work)
   search_on(edit board, board.waiting_seats(), edit unfilled, work)
-  reroute(edit board, edit unfilled, firm, returns, in_focus, work)
+  reroute(edit board, unfilled, firm, returns, in_focus, work)
+  unfilled.retain((seat, _) => not board.chains.has(seat))
   unfilled
 }
 
@@ -97,109 +98,52 @@ fn fill(edit board: Board, seat: Size, edit unfilled: Map<Size, Reason>, work: I
   work - budget.left
 }
 
-// How far rerouting goes, cheapest first. The first two use only direct replacements, and the very
-// first disturbs only one other chain.
-type Reach = one_replacement | replacements | chains
+// How many of someone's offers are moved out of their way.
+type Stage = one_offer(Reach) | two_offers
+
+// Rerouting tries these in order, so that it disturbs as little as it can.
+const stages: List<Stage> = [
+  :one_offer(:one_replacement),
+  :one_offer(:replacements),
+  :one_offer(:chains),
+  :two_offers,
+]
 
 // A search that was cut short by itself would only use up the budget for chains.
-table is_worth_trying(reach: Reach, reason: Reason) -> Bool {
-  _       | :nobody_qualified or :nobody_available => false
-  :chains | :search_cut_short                      => false
-  _       | _                                      => true
+table is_worth_trying(stage: Stage, reason: Reason) -> Bool {
+  _                   | :nobody_qualified or :nobody_available => false
+  :one_offer(:chains) | :search_cut_short                      => false
+  _                   | _                                      => true
 }
 
 // An early chain may have taken the only person who can fill a later seat, though it had another
-// choice. This undoes such choices, as the augmenting paths of a bipartite matching do.
+// choice. This undoes such choices. Once a stage has filled any seats, it starts again from the
+// first. Each stage has `work` to itself, which has to last through all of those passes.
 fn reroute(
   edit board: Board,
-  edit unfilled: Map<Size, Reason>,
+  reasons: Map<Size, Reason>,
   firm: Set<Size>,
   returns: [Step],
   in_focus: [Size],
   work: Int,
 ) {
-  var budgets = Reach.all.map(_ => Budget { left: work }), for_two_offers = Budget { left: work }
+  var budgets = stages.map(_ => Budget { left: work })
   loop {
-    count = unfilled.size
-    seats = board.waiting_seats().sorted_by(seat => not in_focus.has(seat))
-    for reach in Reach.all {
-      // A chain that couldn't move for one seat isn't tried for the next, until the next pass.
-      var tried = copy firm
-      for seat in seats.filter(seat => is_worth_trying(reach, unfilled[seat])) {
-        if fill_by_rerouting(edit board, seat, reach, edit tried, edit budgets[Int(reach)]) {
-          _ = unfilled.swap_remove(seat)
-        }
+    filled = board.chains.size
+    waiting = board.waiting_seats().sorted_by(seat => not in_focus.has(seat))
+    for i, stage in stages {
+      seats = waiting.filter(seat => is_worth_trying(stage, reasons[seat]))
+      match stage {
+        :one_offer(reach) => one_offer.fill_seats(edit board, seats, firm, reach, edit budgets[i])
+        :two_offers => two_offers.fill_seats(edit board, seats, firm, edit budgets[i])
       }
 
-      if unfilled.size < count { break }
+      if board.chains.size > filled { break }
     }
 
-    // This comes last, since it always ends two offers.
-    if unfilled.size == count {
-      seats_left = seats.filter(seat => is_worth_trying(:replacements, unfilled[seat]))
-      two_offers.fill_seats(edit board, seats_left, firm, edit for_two_offers)
-      unfilled.retain((seat, _) => not board.chains.has(seat))
-    }
-
-    if unfilled.size == count { return }
+    if board.chains.size == filled { return }
 
     // A chain that has moved may have been in the way of someone's old seat.
     offer_seats_back(edit board, returns)
-    unfilled.retain((seat, _) => not board.chains.has(seat))
-  }
-}
-
-// Finds `seat` a chain, even if another seat then has to find a new one in the same way. If that
-// doesn't work out for them all, every chain is left as it was.
-// allow(may-not-terminate): each call adds a seat to `tried`, and recurses only on one that isn't.
-fn fill_by_rerouting(
-  edit board: Board,
-  seat: Size,
-  reach: Reach,
-  edit tried: Set<Size>,
-  edit budget: Budget,
-  is_rival: Bool = false,
-) -> Bool {
-  if budget.left <= 0 { return false }
-  tried.add(seat)
-  asked = match find(board, seat, reach, board.qualified_for(seat), edit budget) {
-    :found(steps) => {
-      board.hold(steps)
-      return true
-    }
-    :failed(_, people) => people
-  }
-
-  if is_rival and reach is :one_replacement { return false }
-  var searched = Set<Size>()
-  for person in asked {
-    for rival in board.people[person].offers.map(offer => offer.chain) {
-      if budget.left <= 0 { return false }
-      if tried.has(rival) or searched.has(rival) { continue }
-
-      // A search for a chain covers everyone whom the rival frees, and not just this person.
-      if reach is :chains { searched.add(rival) }
-      rival_steps = board.release(rival)
-      if find(board, seat, reach, [person], edit budget) is :found(steps) {
-        board.hold(steps)
-        if fill_by_rerouting(edit board, rival, reach, edit tried, edit budget, is_rival: true) {
-          return true
-        }
-
-        _ = board.release(seat)
-      }
-
-      board.hold(rival_steps)
-    }
-  }
-
-  false
-}
-
-// A direct replacement has to be one of `people`.
-fn find(board: Board, seat: Size, reach: Reach, people: [Size], edit budget: Budget) -> Outcome {
-  match reach {
-    :one_replacement | :replacements => search.find_replacement(board, seat, people, edit budget)
-    :chains => search.find_chain(board, seat, edit budget)
   }
 }
