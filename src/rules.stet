@@ -11,8 +11,10 @@ import ./state { State }
 // Interviews
 
 pub inline fn keeps_times(before: State, after: State) -> Bool {
-  after.seats.all_changes(before.seats, (_, was, now) => {
-    was is not some(earlier) or now is not some(seat) or is_same_time(earlier.slot, seat.slot)
+  after.seats.all_changes(before.seats, (_, old_row, new_row) => {
+    old_row is not some(earlier)
+      or new_row is not some(seat)
+      or is_same_time(earlier.slot, seat.slot)
   })
 }
 
@@ -21,9 +23,9 @@ fn is_same_time(a: Slot, b: Slot) -> Bool {
 }
 
 pub inline fn keeps_candidates(before: State, after: State) -> Bool {
-  after.seats.all_changes(before.seats, (id, was, now) => {
-    was is not some(earlier)
-      or now is not some(seat)
+  after.seats.all_changes(before.seats, (id, old_row, new_row) => {
+    old_row is not some(earlier)
+      or new_row is not some(seat)
       or seat.slot.candidate == earlier.slot.candidate
       or (after.corrections.count(id.0) > before.corrections.count(id.0)
         and is_all_with(after, id.0, seat.slot.candidate))
@@ -36,8 +38,8 @@ fn is_all_with(state: State, interview: Str, candidate: Str) -> Bool {
 
 pub inline fn corrects_only_names(before: State, after: State) -> Bool {
   corrects_nothing = after.corrections.has_none_since(before.corrections)
-  corrects_nothing or after.seats.all_changes(before.seats, (_, was, now) => {
-    was is some(earlier) and now is some(seat) and is_same_but_for_candidate(earlier, seat)
+  corrects_nothing or after.seats.all_changes(before.seats, (_, old_row, new_row) => {
+    old_row is some(earlier) and new_row is some(seat) and is_same_but_for_candidate(earlier, seat)
   })
 }
 
@@ -48,7 +50,7 @@ fn is_same_but_for_candidate(a: Seat, b: Seat) -> Bool {
 // A seat is only added with a new interview, at the time of its first seat, and only removed with
 // all of the others. In between it keeps its skill.
 pub inline fn keeps_panels_whole(before: State, after: State) -> Bool {
-  after.seats.all_changes(before.seats, (id, was, now) => match (was, now) {
+  after.seats.all_changes(before.seats, (id, old_row, new_row) => match (old_row, new_row) {
     (none, some(seat)) =>
       before.seats.count_under(id.0) == 0 and after.seats.get((id.0, 0))?.slot == seat.slot
     (some(earlier), some(seat)) => seat.skill == earlier.skill
@@ -58,29 +60,29 @@ pub inline fn keeps_panels_whole(before: State, after: State) -> Bool {
 
 // A seat keeps the week that it's booked with, which time_zones.stet checks again at each start.
 pub inline fn books_right_weeks(before: State, after: State, time_zone: zone.Zone) -> Bool {
-  after.seats.all_changes(before.seats, (_, was, now) => {
-    was is not none
-      or now is not some(seat)
+  after.seats.all_changes(before.seats, (_, old_row, new_row) => {
+    old_row is not none
+      or new_row is not some(seat)
       or seat.slot.week == week_of(seat.slot.start, time_zone)
   })
 }
 
 // An interview that has begun may still be booked or canceled, which `keeps_panels_whole` covers.
 // It may also be corrected, which `keeps_candidates` does.
-pub inline fn keeps_begun_panels(before: State, after: State, time: Moment) -> Bool {
-  after.seats.all_changes(before.seats, (_, was, now) => {
-    was is not some(earlier)
-      or now is not some(seat)
-      or time < earlier.slot.start
+pub inline fn keeps_begun_panels(before: State, after: State, now: Moment) -> Bool {
+  after.seats.all_changes(before.seats, (_, old_row, new_row) => {
+    old_row is not some(earlier)
+      or new_row is not some(seat)
+      or now < earlier.slot.start
       or is_same_but_for_candidate(earlier, seat)
   })
 }
 
 pub inline fn keeps_seats_filled(before: State, after: State) -> Bool {
-  after.seats.all_changes(before.seats, (_, was, now) => {
-    now is not some(seat)
+  after.seats.all_changes(before.seats, (_, old_row, new_row) => {
+    new_row is not some(seat)
       or seat.holder is not none
-      or was?.holder is not some(name)
+      or old_row?.holder is not some(name)
       or has_dropped_out(after, name, seat)
   })
 }
@@ -95,94 +97,98 @@ inline fn has_dropped_out(state: State, name: Str, seat: Seat) -> Bool {
 
 // A limit can be broken by giving someone a seat, or by lowering it. A week in which they have no
 // interview to come doesn't hold it up.
-pub inline fn keeps_limits(before: State, after: State, time: Moment) -> Bool {
-  given_seats_fit = after.seats.all_changes(before.seats, (id, was, now) => {
-    was?.holder == now?.holder or is_within_limit(after, id)
+pub inline fn keeps_limits(before: State, after: State, now: Moment) -> Bool {
+  given_seats_fit = after.seats.all_changes(before.seats, (id, old_row, new_row) => {
+    old_row?.holder == new_row?.holder or is_within_limit(after, id)
   })
 
   given_seats_fit and after.interviewers.all_changes(before.interviewers, (name, _, _) => {
-    upcoming_seats(after, name, time).all(id => is_within_limit(after, id))
+    upcoming_seats(after, name, now).all(id => is_within_limit(after, id))
   })
 }
 
 // This can be broken by giving someone a seat, by taking a skill away, or by saving an absence.
 // The last two don't reach an interview that has begun.
-pub inline fn keeps_holders_fit(before: State, after: State, time: Moment) -> Bool {
-  given_seats_fit = after.seats.all_changes(before.seats, (id, was, now) => {
-    was?.holder == now?.holder or has_fit_holder(after, id)
+pub inline fn keeps_holders_fit(before: State, after: State, now: Moment) -> Bool {
+  given_seats_fit = after.seats.all_changes(before.seats, (id, old_row, new_row) => {
+    old_row?.holder == new_row?.holder or has_fit_holder(after, id)
   })
 
-  skills_fit = after.interviewers.all_changes(before.interviewers, (name, _, now) => {
-    upcoming_seats(after, name, time).all(id => {
-      now is some(interviewer)
+  skills_fit = after.interviewers.all_changes(before.interviewers, (name, _, new_row) => {
+    upcoming_seats(after, name, now).all(id => {
+      new_row is some(interviewer)
         and after.seats.get(id) is some(seat)
         and interviewer.skills.has(seat.skill)
     })
   })
 
-  absences_fit = after.absences.all_changes(before.absences, (_, _, now) => {
-    now is not some(absence)
+  absences_fit = after.absences.all_changes(before.absences, (_, _, new_row) => {
+    new_row is not some(absence)
       or seats_during(after, absence.interviewer, absence.start, absence.end)
-        .all(id => after.seats.get(id) is some(seat) and seat.slot.start <= time)
+        .all(id => after.seats.get(id) is some(seat) and seat.slot.start <= now)
   })
 
   given_seats_fit and skills_fit and absences_fit
 }
 
 pub inline fn keeps_accounts(before: State, after: State) -> Bool {
-  after.interviewers.all_changes(before.interviewers, (_, was, now) => {
-    was is none or was?.account == now?.account
+  after.interviewers.all_changes(before.interviewers, (_, old_row, new_row) => {
+    old_row is none or old_row?.account == new_row?.account
   })
 }
 
 // Chains
 
 pub inline fn keeps_terms(before: State, after: State) -> Bool {
-  after.chains.all_changes(before.chains, (_, was, now) => {
-    was is not some(earlier) or (earlier.status is :proposed and now?.moves == earlier.moves)
+  after.chains.all_changes(before.chains, (_, old_row, new_row) => {
+    old_row is not some(earlier)
+      or (earlier.status is :proposed and new_row?.moves == earlier.moves)
   })
 }
 
 // Unless the schedule changes, a firm chain is outdated only at its deadline, or by an ask for its
 // own seat before anyone has confirmed it.
-pub inline fn keeps_firm_chains(before: State, after: State, time: Moment) -> Bool {
+pub inline fn keeps_firm_chains(before: State, after: State, now: Moment) -> Bool {
   has_same_schedule = after.seats.all_changes(before.seats, (_, _, _) => false)
     and after.interviewers.all_changes(before.interviewers, (_, _, _) => false)
     and after.absences.all_changes(before.absences, (_, _, _) => false)
 
-  not has_same_schedule or after.chains.all_changes(before.chains, (_, was, now) => {
-    was is not some(chain)
+  not has_same_schedule or after.chains.all_changes(before.chains, (_, old_row, new_row) => {
+    old_row is not some(chain)
       or not chain.is_firm()
-      or now?.status != :outdated
-      or chain.deadline() <= time
+      or new_row?.status != :outdated
+      or chain.deadline() <= now
       or (chain.confirmed_by.is_empty() and adds_pinned_chain(before, after, chain.moves[0].seat))
   })
 }
 
 inline fn adds_pinned_chain(before: State, after: State, seat: SeatId) -> Bool {
-  not after.chains.all_changes(before.chains, (_, was, now) => {
-    not (was is none and now is some(chain) and chain.is_pinned and chain.moves[0].seat == seat)
+  not after.chains.all_changes(before.chains, (_, old_row, new_row) => {
+    not (old_row is none
+      and new_row is some(chain)
+      and chain.is_pinned
+      and chain.moves[0].seat == seat)
   })
 }
 
 pub inline fn confirms_only_for(account: Str, before: State, after: State) -> Bool {
-  after.chains.all_changes(before.chains, (_, was, now) => {
-    now is not some(chain) or chain.confirmed_by.all(name => {
-      (was is some(earlier) and earlier.confirmed_by.has(name))
+  after.chains.all_changes(before.chains, (_, old_row, new_row) => {
+    new_row is not some(chain) or chain.confirmed_by.all(name => {
+      (old_row is some(earlier) and earlier.confirmed_by.has(name))
         or before.interviewers.get(name)?.account == account
     })
   })
 }
 
 pub inline fn commits_nothing(before: State, after: State) -> Bool {
-  after.chains.all_changes(before.chains, (_, _, now) => now?.status != :committed)
+  after.chains.all_changes(before.chains, (_, _, new_row) => new_row?.status != :committed)
 }
 
 pub inline fn commits_whole(before: State, after: State) -> Bool {
-  after.chains.all_changes(before.chains, (_, was, now) => {
-    now is not some(chain)
+  after.chains.all_changes(before.chains, (_, old_row, new_row) => {
+    new_row is not some(chain)
       or chain.status is not :committed
-      or (was?.confirmed_by == chain.confirmed_by
+      or (old_row?.confirmed_by == chain.confirmed_by
         and chain.moves.all(move => chain.confirmed_by.has(move.interviewer))
         and chain.moves.all(move => after.seats.get(move.seat)?.holder == move.interviewer))
   })
@@ -191,8 +197,8 @@ pub inline fn commits_whole(before: State, after: State) -> Bool {
 // Each seat has the time and the skill that its taker agreed to. The first was empty, and each
 // other was held by the interviewer of the move before, so nobody is moved without being asked.
 pub inline fn commits_as_offered(before: State, after: State) -> Bool {
-  after.chains.all_changes(before.chains, (_, _, now) => {
-    now is not some(chain) or chain.status is not :committed or finds_its_seats(before, chain)
+  after.chains.all_changes(before.chains, (_, _, new_row) => {
+    new_row is not some(chain) or chain.status is not :committed or finds_its_seats(before, chain)
   })
 }
 
@@ -206,10 +212,10 @@ fn finds_its_seats(state: State, chain: Chain) -> Bool {
 }
 
 pub inline fn moves_by_chain(before: State, after: State) -> Bool {
-  after.seats.all_changes(before.seats, (id, was, now) => {
-    was is none
-      or now?.holder is not some(name)
-      or was?.holder == name
+  after.seats.all_changes(before.seats, (id, old_row, new_row) => {
+    old_row is none
+      or new_row?.holder is not some(name)
+      or old_row?.holder == name
       or commits_move(before, after, id, name)
   })
 }
@@ -230,11 +236,11 @@ fn commits_move(before: State, after: State, seat: SeatId, name: Text) -> Bool {
   })
 }
 
-// Declines
+// Declines and withdrawals
 
 pub inline fn declines_only_for(account: Str, before: State, after: State) -> Bool {
-  after.chains.all_changes(before.chains, (_, _, now) => {
-    now is not some(chain)
+  after.chains.all_changes(before.chains, (_, _, new_row) => {
+    new_row is not some(chain)
       or chain.status is not :declined
       or (chain.ruled_out is some(name) and before.interviewers.get(name)?.account == account)
   })
@@ -242,31 +248,31 @@ pub inline fn declines_only_for(account: Str, before: State, after: State) -> Bo
 
 // Whoever declines a chain is out of each interview that it offered them, until that's canceled.
 pub inline fn remembers_declines(before: State, after: State) -> Bool {
-  records_them = after.chains.all_changes(before.chains, (_, _, now) => {
-    now is not some(chain)
+  records_them = after.chains.all_changes(before.chains, (_, _, new_row) => {
+    new_row is not some(chain)
       or chain.status is not :declined
       or (chain.ruled_out is some(name) and chain.moves.all(move => {
         move.interviewer != name or after.declines.has((move.seat.0, name))
       }))
   })
 
-  records_them and after.declines.all_changes(before.declines, (key, _, now) => {
-    now is not none or after.seats.count_under(key.0) == 0
+  records_them and after.declines.all_changes(before.declines, (key, _, new_row) => {
+    new_row is not none or after.seats.count_under(key.0) == 0
   })
 }
 
 // The same goes for a withdrawal, which also ends if they're asked for by name.
 pub inline fn remembers_withdrawals(before: State, after: State) -> Bool {
-  records_them = after.chains.all_changes(before.chains, (_, _, now) => {
-    now is not some(chain)
+  records_them = after.chains.all_changes(before.chains, (_, _, new_row) => {
+    new_row is not some(chain)
       or chain.status is not :withdrawn
       or (chain.ruled_out is some(name) and chain.moves.all(move => {
         move.interviewer != name or after.withdrawals.has((move.seat.0, name))
       }))
   })
 
-  records_them and after.withdrawals.all_changes(before.withdrawals, (key, _, now) => {
-    now is not none or after.seats.count_under(key.0) == 0 or is_asked_for(after, key.0, key.1)
+  records_them and after.withdrawals.all_changes(before.withdrawals, (key, _, new_row) => {
+    new_row is not none or after.seats.count_under(key.0) == 0 or is_asked_for(after, key.0, key.1)
   })
 }
 
@@ -289,17 +295,19 @@ fn is_asked_for(state: State, interview: Text, name: Text) -> Bool {
 }
 
 // This can be broken by proposing a chain, or by ruling someone out while another still asks them.
-pub inline fn offers_nothing_declined(before: State, after: State) -> Bool {
-  new_offers_fit = after.chains.all_changes(before.chains, (_, _, now) => {
-    now is not some(chain) or chain.status is not :proposed or asks_nobody_ruled_out(after, chain)
+pub inline fn offers_nothing_ruled_out(before: State, after: State) -> Bool {
+  new_offers_fit = after.chains.all_changes(before.chains, (_, _, new_row) => {
+    new_row is not some(chain)
+      or chain.status is not :proposed
+      or asks_nobody_ruled_out(after, chain)
   })
 
-  declines_fit = after.declines.all_changes(before.declines, (key, _, now) => {
-    now is none or has_only_allowed_offers(after, key.1)
+  declines_fit = after.declines.all_changes(before.declines, (key, _, new_row) => {
+    new_row is none or has_only_allowed_offers(after, key.1)
   })
 
-  withdrawals_fit = after.withdrawals.all_changes(before.withdrawals, (key, _, now) => {
-    now is none or has_only_allowed_offers(after, key.1)
+  withdrawals_fit = after.withdrawals.all_changes(before.withdrawals, (key, _, new_row) => {
+    new_row is none or has_only_allowed_offers(after, key.1)
   })
 
   new_offers_fit and declines_fit and withdrawals_fit
@@ -317,10 +325,10 @@ fn asks_nobody_ruled_out(state: State, chain: Chain) -> Bool {
 }
 
 pub inline fn seats_nobody_ruled_out(before: State, after: State) -> Bool {
-  after.seats.all_changes(before.seats, (id, was, now) => {
-    was is none
-      or now?.holder is not some(name)
-      or was?.holder == name
+  after.seats.all_changes(before.seats, (id, old_row, new_row) => {
+    old_row is none
+      or new_row?.holder is not some(name)
+      or old_row?.holder == name
       or not (after.declines.has((id.0, name)) or after.withdrawals.has((id.0, name)))
   })
 }

@@ -229,14 +229,14 @@ pub State is saved_state.Stored {
     proved require kept_withdrawals
 
     kept_out = tx.keeps_rule(
-      "nobody is moved into an interview that they declined",
+      "nobody is moved into an interview that they're ruled out of",
       rules.seats_nobody_ruled_out(before, after),
     )
     proved require kept_out
 
     tx.guard_rule(
-      "nobody is offered an interview that they declined",
-      rules.offers_nothing_declined(before, after),
+      "nobody is offered an interview that they're ruled out of",
+      rules.offers_nothing_ruled_out(before, after),
     )
 
     tx.guard_rule(

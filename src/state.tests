@@ -380,15 +380,17 @@ test "nobody has an offer, new or old, for an interview that they're ruled out o
   var ended = with_a_chain([])
   expect broken_rule(ended, propose_again) is none
   answers.rule_out(edit ended, "swap", "bo", ending, hour(0))
-  expect broken_rule(ended, propose_again) == "nobody is offered an interview that they declined"
+  expect broken_rule(ended, propose_again)
+    == "nobody is offered an interview that they're ruled out of"
   expect broken_rule(with_a_chain([]), state => rule_out_bo(edit state, ending))
-    == "nobody is offered an interview that they declined"
+    == "nobody is offered an interview that they're ruled out of"
 }
 
 test "a confirmed chain doesn't move someone into an interview that they're ruled out of" {
   var before = with_a_chain(["ann", "bo"])
   rule_out_bo(edit before, each(answers.Ending.all))
-  expect broken_rule(before, commit_swap) == "nobody is moved into an interview that they declined"
+  expect broken_rule(before, commit_swap)
+    == "nobody is moved into an interview that they're ruled out of"
   expect committing.commit(edit before, "swap", hour(0)) fails error.Error { status: 409, .. }
 }
 

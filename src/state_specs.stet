@@ -207,9 +207,9 @@ pub proof fn loads_follow_seat(before: State, after: State, id: SeatId) {
     after.load(name, week) - share_of_load(after.seats.row(id), name, week)
       == before.load(name, week) - share_of_load(before.seats.row(id), name, week)
   } by {
-    spec (was, now) = (before.seats_in_week(name, week), after.seats_in_week(name, week))
+    spec (earlier, later) = (before.seats_in_week(name, week), after.seats_in_week(name, week))
 
-    prove was.without(id) == now.without(id)
-    prove was.without(id).size() == now.without(id).size()
+    prove earlier.without(id) == later.without(id)
+    prove earlier.without(id).size() == later.without(id).size()
   }
 }
