@@ -132,7 +132,6 @@ pub const database = saved_state.Database<State>.new()
 pub State is saved_state.Stored {
   keeps_members = true
 
-  // `keeps_rule` tests a rule on every write and is also proved. `guard_rule` only tests it.
   fn rules(before: State, after: State, edit tx: Tx) {
     // A new table won't compile until it's listed here. Give it a rule in rules.stet.
     State {
@@ -146,132 +145,11 @@ pub State is saved_state.Stored {
       corrections: _,
     } = after
 
-    kept_times =
-      tx.keeps_rule("a candidate's interview time never changes", rules.keeps_times(before, after))
-    proved require kept_times
-
-    kept_panels = tx.keeps_rule(
-      "an interview keeps the seats that it was booked with",
-      rules.keeps_panels_whole(before, after),
-    )
-    proved require kept_panels
-
-    kept_candidates = tx.keeps_rule(
-      "only a correction changes a candidate, and for the whole panel",
-      rules.keeps_candidates(before, after),
-    )
-    proved require kept_candidates
-
-    kept_to_names = tx.keeps_rule(
-      "a correction changes nothing about any seat but its candidate",
-      rules.corrects_only_names(before, after),
-    )
-    proved require kept_to_names
-
     time_zone = settings.Given<zone.Zone>.get()
-    kept_weeks = tx.keeps_rule(
-      "an interview counts in the week that it starts",
-      rules.books_right_weeks(before, after, time_zone),
-    )
-    proved require kept_weeks
-
-    kept_begun_panels = tx.keeps_rule(
-      "an interview that has begun keeps its panel",
-      rules.keeps_begun_panels(before, after, tx.now),
-    )
-    proved require kept_begun_panels
-
-    kept_limits = tx.keeps_rule(
-      "nobody is put over their weekly limit",
-      rules.keeps_limits(before, after, tx.now),
-    )
-    proved require kept_limits
-
-    kept_holders_fit = tx.keeps_rule(
-      "nobody has a seat that they aren't qualified for, or are absent for",
-      rules.keeps_holders_fit(before, after, tx.now),
-    )
-    proved require kept_holders_fit
-
-    kept_terms = tx.keeps_rule(
-      "a chain's moves never change, and nor does a chain that has ended",
-      rules.keeps_terms(before, after),
-    )
-    proved require kept_terms
-
-    tx.guard_rule(
-      "a firm chain doesn't give way to another seat's",
-      rules.keeps_firm_chains(before, after, tx.now),
-    )
-
-    kept_own_confirmations = tx.keeps_rule(
-      "nobody confirms for someone else",
-      rules.confirms_only_for(tx.user_id, before, after),
-    )
-    proved require kept_own_confirmations
-
-    kept_own_declines = tx.keeps_rule(
-      "nobody declines for someone else",
-      rules.declines_only_for(tx.user_id, before, after),
-    )
-    proved require kept_own_declines
-
-    kept_declines = tx.keeps_rule(
-      "a decline is remembered until its interview is canceled",
-      rules.remembers_declines(before, after),
-    )
-    proved require kept_declines
-
-    kept_withdrawals = tx.keeps_rule(
-      "a withdrawal ends only with a cancellation, or an ask for that person",
-      rules.remembers_withdrawals(before, after),
-    )
-    proved require kept_withdrawals
-
-    kept_out = tx.keeps_rule(
-      "nobody is moved into an interview that they're ruled out of",
-      rules.seats_nobody_ruled_out(before, after),
-    )
-    proved require kept_out
-
-    tx.guard_rule(
-      "nobody is offered an interview that they're ruled out of",
-      rules.offers_nothing_ruled_out(before, after),
-    )
-
-    tx.guard_rule(
-      "only a lead commits a chain",
-      tx.role >= Role.lead.rank or rules.commits_nothing(before, after),
-    )
-
-    kept_chains_whole = tx.keeps_rule(
-      "a chain is committed whole, once it's confirmed",
-      rules.commits_whole(before, after),
-    )
-    proved require kept_chains_whole
-
-    kept_to_offers = tx.keeps_rule(
-      "a chain is committed as it was offered",
-      rules.commits_as_offered(before, after),
-    )
-    proved require kept_to_offers
-
-    kept_moves_to_chains = tx.keeps_rule(
-      "a booked seat goes to someone else only by a chain",
-      rules.moves_by_chain(before, after),
-    )
-    proved require kept_moves_to_chains
-
-    kept_seats_filled = tx.keeps_rule(
-      "a seat that's properly filled is never emptied",
-      rules.keeps_seats_filled(before, after),
-    )
-    proved require kept_seats_filled
-
-    tx.guard_rule(
-      "an interviewer stays with their own account",
-      rules.keeps_accounts(before, after),
-    )
+    check_interviews(before, after, edit tx, time_zone)
+    check_interviewers(before, after, edit tx)
+    check_chains(before, after, edit tx)
+    check_declines_and_withdrawals(before, after, edit tx)
 
     tx.guard_rule(
       "there's room for every interviewer",
@@ -292,4 +170,136 @@ pub State is saved_state.Stored {
       proved require if before.has_fit_holders(tx.now) { after.has_fit_holders(tx.now) }
     }
   }
+}
+
+// These follow the groups in rules.stet, and are `inline` so that a route's proof sees each rule.
+// `keeps_rule` tests a rule on every write and is also proved. `guard_rule` only tests it.
+
+inline fn check_interviews(before: State, after: State, edit tx: Tx, time_zone: zone.Zone) {
+  kept_times =
+    tx.keeps_rule("a candidate's interview time never changes", rules.keeps_times(before, after))
+  proved require kept_times
+
+  kept_candidates = tx.keeps_rule(
+    "only a correction changes a candidate, and for the whole panel",
+    rules.keeps_candidates(before, after),
+  )
+  proved require kept_candidates
+
+  kept_to_names = tx.keeps_rule(
+    "a correction changes nothing about any seat but its candidate",
+    rules.corrects_only_names(before, after),
+  )
+  proved require kept_to_names
+
+  kept_panels = tx.keeps_rule(
+    "an interview keeps the seats that it was booked with",
+    rules.keeps_panels_whole(before, after),
+  )
+  proved require kept_panels
+
+  kept_weeks = tx.keeps_rule(
+    "an interview counts in the week that it starts",
+    rules.books_right_weeks(before, after, time_zone),
+  )
+  proved require kept_weeks
+
+  kept_begun_panels = tx.keeps_rule(
+    "an interview that has begun keeps its panel",
+    rules.keeps_begun_panels(before, after, tx.now),
+  )
+  proved require kept_begun_panels
+
+  kept_seats_filled = tx.keeps_rule(
+    "a seat that's properly filled is never emptied",
+    rules.keeps_seats_filled(before, after),
+  )
+  proved require kept_seats_filled
+}
+
+inline fn check_interviewers(before: State, after: State, edit tx: Tx) {
+  kept_limits = tx.keeps_rule(
+    "nobody is put over their weekly limit",
+    rules.keeps_limits(before, after, tx.now),
+  )
+  proved require kept_limits
+
+  kept_holders_fit = tx.keeps_rule(
+    "nobody has a seat that they aren't qualified for, or are absent for",
+    rules.keeps_holders_fit(before, after, tx.now),
+  )
+  proved require kept_holders_fit
+
+  tx.guard_rule("an interviewer stays with their own account", rules.keeps_accounts(before, after))
+}
+
+inline fn check_chains(before: State, after: State, edit tx: Tx) {
+  kept_terms = tx.keeps_rule(
+    "a chain's moves never change, and nor does a chain that has ended",
+    rules.keeps_terms(before, after),
+  )
+  proved require kept_terms
+
+  tx.guard_rule(
+    "a firm chain doesn't give way to another seat's",
+    rules.keeps_firm_chains(before, after, tx.now),
+  )
+
+  kept_own_confirmations = tx.keeps_rule(
+    "nobody confirms for someone else",
+    rules.confirms_only_for(tx.user_id, before, after),
+  )
+  proved require kept_own_confirmations
+
+  tx.guard_rule(
+    "only a lead commits a chain",
+    tx.role >= Role.lead.rank or rules.commits_nothing(before, after),
+  )
+
+  kept_chains_whole = tx.keeps_rule(
+    "a chain is committed whole, once it's confirmed",
+    rules.commits_whole(before, after),
+  )
+  proved require kept_chains_whole
+
+  kept_to_offers =
+    tx.keeps_rule("a chain is committed as it was offered", rules.commits_as_offered(before, after))
+  proved require kept_to_offers
+
+  kept_moves_to_chains = tx.keeps_rule(
+    "a booked seat goes to someone else only by a chain",
+    rules.moves_by_chain(before, after),
+  )
+  proved require kept_moves_to_chains
+}
+
+inline fn check_declines_and_withdrawals(before: State, after: State, edit tx: Tx) {
+  kept_own_declines = tx.keeps_rule(
+    "nobody declines for someone else",
+    rules.declines_only_for(tx.user_id, before, after),
+  )
+  proved require kept_own_declines
+
+  kept_declines = tx.keeps_rule(
+    "a decline is remembered until its interview is canceled",
+    rules.remembers_declines(before, after),
+  )
+  proved require kept_declines
+
+  kept_withdrawals = tx.keeps_rule(
+    "a withdrawal ends only with a cancellation, or an ask for that person",
+    rules.remembers_withdrawals(before, after),
+  )
+  proved require kept_withdrawals
+
+  tx.guard_rule(
+    "nobody is offered an interview that they're ruled out of",
+    rules.offers_nothing_ruled_out(before, after),
+  )
+
+  kept_out = tx.keeps_rule(
+    "nobody is moved into an interview that they're ruled out of",
+    rules.seats_nobody_ruled_out(before, after),
+  )
+  proved require kept_out
 }
