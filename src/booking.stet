@@ -69,8 +69,7 @@ fn book(edit state: State, interview: NewInterview, time_zone: zone.Zone, path: 
 
   slot = Slot { candidate, start, end, week: week_of(start, time_zone) }
   if candidate_seat_during(state, slot) is not none {
-    busy = error.conflict("the candidate has another interview at that time", code: "double_booked")
-    fail error.with_field(busy, "{path}.candidate")
+    fail error.with_field(busy_candidate_error(), "{path}.candidate")
   }
 
   for number, seat in seats {
@@ -93,6 +92,10 @@ fn book(edit state: State, interview: NewInterview, time_zone: zone.Zone, path: 
       }
     }
   }
+}
+
+pub fn busy_candidate_error() -> error.Error {
+  error.conflict("the candidate has another interview at that time", code: "double_booked")
 }
 
 // A seat in an interview that the slot's candidate has, and that overlaps it.

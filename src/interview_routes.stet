@@ -8,9 +8,10 @@ import server/verbs { Verbs }
 import ./access { Coordinator }
 import ./booking { NewInterview }
 import ./correcting { Clash }
+import ./correction_errors
 import ./replanning
 import ./schedule { Name }
-import ./staffing { Conflict }
+import ./staffing
 import ./state { State, database }
 import ./views { SeatView }
 
@@ -19,7 +20,10 @@ pub fn add_routes(edit router: http.Router<Text>) {
   router.read("GET /interviews", list)
   router.read("GET /interviews/:id", show)
   router.write("DELETE /interviews/:id", cancel)
-  router.with_errors(spell_out, group => group.write("PUT /interviews/:id/candidate", correct))
+  router.with_errors(correction_errors.spell_out, group => {
+    group.write("PUT /interviews/:id/candidate", correct)
+  })
+
   router.read("GET /me/seats", list_own_seats)
 }
 
@@ -49,40 +53,12 @@ data Correction is Json { candidate: Name }
 fn correct(by: Coordinator, request: Request, id: Name, correction: Correction) -> Response {
   database.write(request, by.caller, (state, tx) => {
     has_changed = correcting.correct(edit state, id, correction.candidate) catch Clash(clash) {
-      fail error.with_field(refusal_for(clash), "candidate")
+      fail correction_errors.refusal_for(clash)
     }
 
     if has_changed { replanning.replan(edit state, edit tx) }
     http.json_of(200, error.found(find_interview(state, id)))
   })
-}
-
-// An error's own message is logged, and so can't have names in it. They go in its sentence.
-fn refusal_for(clash: Clash) -> error.Error {
-  match clash {
-    :double_booked((other, _)) => error.with_sentence(
-      error.conflict("the candidate has another interview at that time", code: "double_booked"),
-      `the candidate has another interview at that time, {interview}`,
-      [("interview", other)],
-    )
-    :same_candidate(person, (other, _)) => error.with_sentence(
-      Conflict.same_candidate.to_error(),
-      `{person} already has a seat with that candidate, in interview {interview}`,
-      [("person", person), ("interview", other)],
-    )
-  }
-}
-
-data Refusal is Json { error: Text, message: Text, field: Text }
-
-// Sends a clash as `http.coded_errors` would, but with its sentence as the message.
-fn spell_out(_: Request, failure: error.Error) -> Response {
-  field = error.field_of(failure)
-  if failure.status != 409 or field.is_empty() { fail failure }
-  (sentence, values) = failure.sentence() else fail failure
-  var message = "{field}: {sentence}"
-  for (name, value) in values { message = message.replace("\{{name}\}", value) }
-  http.json(409, json.encode(Refusal { error: failure.client_code(), message, field }))
 }
 
 data PanelSeat { skill: Text, interviewer: Text? }

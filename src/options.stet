@@ -62,7 +62,10 @@ fn option_for(state: State, id: SeatId, seat: Seat, name: Text) -> Option? {
   if state.declines.has((id.0, name)) { obstacles.push(:declined) }
   if state.withdrawals.has((id.0, name)) { obstacles.push(:withdrawn) }
   if staffing.is_absent(state, name, seat.slot) { obstacles.push(:absent) }
-  if staffing.has_candidate(state, name, candidate) { obstacles.push(:same_candidate) }
+  if staffing.seat_with_candidate(state, name, candidate) is not none {
+    obstacles.push(:same_candidate)
+  }
+
   if not staffing.seats_during(state, name, start, end).is_empty() {
     obstacles.push(:double_booked)
   }

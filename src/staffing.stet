@@ -55,22 +55,13 @@ fn conflict(state: State, name: Text, skill: Name, slot: Slot) -> Conflict? {
   interviewer = state.interviewers.get(name) else return :not_an_interviewer
   if not interviewer.skills.has(skill) { return :not_qualified }
   if is_absent(state, name, slot) { return :absent }
-  if has_candidate(state, name, slot.candidate) { return :same_candidate }
+  if seat_with_candidate(state, name, slot.candidate) is not none { return :same_candidate }
   if not seats_during(state, name, slot.start, slot.end).is_empty() { return :double_booked }
   if load(state, name, slot.week) >= interviewer.weekly_limit { return :over_limit }
   none
 }
 
-// Whether someone has a seat in any of a candidate's interviews.
-pub fn has_candidate(state: State, name: Text, candidate: Name) -> Bool {
-  claim result == any id: SeatId {
-    state.seats.row(id) is some(seat) and seat.holder == name and seat.slot.candidate == candidate
-  }
-
-  state.seats.count_by(it => it.holder_candidate, (name, candidate)) > 0
-}
-
-// That seat, if they have one.
+// Someone's seat in any of a candidate's interviews, if they have one.
 pub fn seat_with_candidate(state: State, name: Text, candidate: Name) -> SeatId? {
   claim match result {
     some(id) =>
