@@ -6,7 +6,9 @@ import ./chain { Move }
 import ./schedule { Absence, Name, Seat, SeatId, Slot }
 import ./state { State }
 
-// Seats that started longer ago than this can't share a week with one that's to come.
+// Seats that started longer ago than this can't share a week with one that's to come. It isn't 7
+// days, because a week is longer if the clocks go back in it. A real zone stays within a day of
+// UTC, so that adds two days at most.
 const look_back = 9 * 24h
 
 // `person` takes `seat`. In a chain, they give up the seat of the next step, if there is one.
@@ -47,45 +49,59 @@ pub type Board {
 
 pub fn Board.new(state: State, now: Moment) -> Board {
   var board = Board {}
-  for (name, interviewer) in state.interviewers.all().to_list() {
-    person = board.people.size
-    board.person_named[name] = person
-    board.people.push(Person { name, weekly_limit: interviewer.weekly_limit })
-    for skill in interviewer.skills {
-      board.with_skill.get_or_insert(skill, []).push_unique(person)
-    }
-  }
+  board.add_people(state)
+  board.add_seats(state, now)
+  board.add_absences(state, now)
+  board
+}
 
+fn Board.add_people(edit self, state: State) {
+  for (name, interviewer) in state.interviewers.all().to_list() {
+    person = @people.size
+    @person_named[name] = person
+    @people.push(Person { name, weekly_limit: interviewer.weekly_limit })
+    for skill in interviewer.skills { @with_skill.get_or_insert(skill, []).push_unique(person) }
+  }
+}
+
+fn Board.add_seats(edit self, state: State, now: Moment) {
   var candidate_numbers = Map<Text, Size>()
   for (id, seat) in relevant_seats(state, now) {
-    Slot { candidate, start, end, week } = seat.slot
-    number = candidate_numbers.get(candidate) else board.places.size
-    candidate_numbers[candidate] = number
-    board.spans.push(Span { start, end, week, candidate: number })
-    if seat.holder is some(name) {
-      board.people[board.find_person(name)].held.push(board.places.size)
-    }
-
-    board.place_of[id] = board.places.size
-    keys = state.declines.keys_in(:under(id.0)) + state.withdrawals.keys_in(:under(id.0))
-    ruled_out = keys.map(((_, name)) => board.find_person(name))
-    board.places.push(Place { id, seat, is_locked: seat.slot.start <= now, ruled_out })
+    position = @places.size
+    @place_of[id] = position
+    @spans.push(span_of(seat.slot, edit candidate_numbers))
+    if seat.holder is some(name) { @people[@find_person(name)].held.push(position) }
+    ruled_out = @ruled_out_of(state, id.0)
+    @places.push(Place { id, seat, is_locked: seat.slot.start <= now, ruled_out })
   }
+}
 
-  for absence in relevant_absences(state, board.spans.filter(span => now < span.start), now) {
+// Candidates are numbered in the order that they're first seen.
+fn span_of(slot: Slot, edit candidate_numbers: Map<Text, Size>) -> Span {
+  next = candidate_numbers.size
+  candidate = candidate_numbers.get_or_insert(slot.candidate, next)
+  Span { start: slot.start, end: slot.end, week: slot.week, candidate }
+}
+
+// The people who declined an interview, or are withdrawn from it.
+fn Board.ruled_out_of(self, state: State, interview: Str) -> List<Size> {
+  keys = state.declines.keys_in(:under(interview)) + state.withdrawals.keys_in(:under(interview))
+  keys.map(((_, name)) => @find_person(name))
+}
+
+fn Board.add_absences(edit self, state: State, now: Moment) {
+  for absence in relevant_absences(state, @spans.filter(span => now < span.start), now) {
     away = Away { end: absence.end, earliest_start: absence.start }
-    board.people[board.find_person(absence.interviewer)].absences.push(away)
+    @people[@find_person(absence.interviewer)].absences.push(away)
   }
 
-  for edit person in board.people {
-    edit absences = person.absences
-    for i in reverse 1..absences.size {
-      absences[i - 1].earliest_start =
-        min(absences[i - 1].earliest_start, absences[i].earliest_start)
-    }
-  }
+  for edit person in @people { set_earliest_starts(edit person.absences) }
+}
 
-  board
+fn set_earliest_starts(edit absences: [Away]) {
+  for i in reverse 1..absences.size {
+    absences[i - 1].earliest_start = min(absences[i - 1].earliest_start, absences[i].earliest_start)
+  }
 }
 
 // The absences that overlap any of `upcoming`, by their ends. Planning never sees the others, so

@@ -5,7 +5,9 @@ import zone
 import ./schedule { SeatId, week_of }
 import ./state { State }
 
-// An interview that started longer ago than this may be in any week.
+// An interview that started longer ago than this may be in any week. 7 days wouldn't do, since
+// the old zone and the new may each be a day from UTC. README.md promises 14, which is more than
+// that needs, and `limits_count_the_real_week` proves that it's enough.
 const look_back = 14 * 24h
 
 // Fails if `time_zone` would put a recent or upcoming interview in another week.
