@@ -1,7 +1,5 @@
 // Runs the built server at its largest sizes: 1,000 interviewers, 10,000 seats and 10,000 absences.
-// Half of the interviewers then drop out at once, a chain is taken through to its commit, and a
-// candidate is corrected. Other servers have all of those seats and absences for one person, many
-// pins that break at once, or many seats that everyone is kept from by two offers.
+// Each scenario starts with no data.
 import exec
 import io
 import json { Json }
@@ -29,14 +27,14 @@ data Move { interviewer: Text, takes: Place }
 data Chain is Json { id: Text, is_pinned: Bool, moves: List<Move> }
 data Unfilled { seat: Place, reason: Text }
 data Plan is Json { chains: List<Chain>, unfilled: List<Unfilled> }
-data Option is Json { interviewer: Text }
+data Ask is Json { interviewer: Text }
+data Option { interviewer: Text }
 data Options is Json { options: List<Option> }
 data People is Json { people: List<Named> }
 
-// A Monday in 2100.
-fn hour(number: Int) -> Moment { Moment.from_seconds(4_102_704_000) + 1h * number }
+// The server, and requests to it
 
-fn start(data: Setting = "data") -> exec.Child {
+fn start() -> exec.Child {
   program = settings.program("PROGRAM") else panic("PROGRAM isn't set")
   options = exec.Start {
     output: :pipe,
@@ -44,13 +42,18 @@ fn start(data: Setting = "data") -> exec.Child {
     settings: [
       exec.EnvVar { name: "ADMIN_NAME", value: "root" },
       exec.EnvVar { name: "ADMIN_PASSWORD", value: "root password" },
-      exec.EnvVar { name: "DATA", value: data },
+      exec.EnvVar { name: "DATA", value: "data" },
     ],
   }
 
   :started(server) = exec.start(program, options) else panic("the server didn't start")
   if Exec.stream(server, :output)?.next() is none { panic("the server didn't start") }
   server
+}
+
+fn stop_and_erase(take server: exec.Child) {
+  if exec.stop(server, :term, 10s) is not :exited(0) { panic("the server didn't stop cleanly") }
+  io.remove_tree("data")
 }
 
 fn guest() -> web.Client {
@@ -66,6 +69,37 @@ fn log_in(name: Str) -> web.Client {
 }
 
 fn post(body: Str) -> web.Request { web.Request { method: "POST", body: :json(body) } }
+
+fn put_profile(root: web.Client, name: Str, profile: Profile) {
+  _ = root.request("/interviewers/{name}", web.Request {
+    method: "PUT",
+    body: :json(json.encode(profile)),
+  })
+}
+
+fn enroll(root: web.Client, name: Text, profile: Profile) {
+  _ = root.request("/people", post(json.encode(Named { name })))
+  put_profile(root, name, profile)
+}
+
+fn book_all(root: web.Client, interviews: [Interview]) {
+  for batch in interviews.chunks(1_000) {
+    _ = root.request("/interviews", post(json.encode(Bookings { interviews: copy batch })))
+  }
+}
+
+// Returns the body, even of a refusal.
+fn ask_for(root: web.Client, person: Int, seat: Place) -> List<u8> {
+  wanted = json.encode(Ask { interviewer: "p{person}" })
+  sent = root.send("/interviews/{seat.interview}/seats/{seat.seat}/ask", post(wanted))
+  :response(response) = sent else panic("the server didn't answer")
+  response.body
+}
+
+// The schedule that the scenarios share
+
+// A Monday in 2100.
+fn hour(number: Int) -> Moment { Moment.from_seconds(4_102_704_000) + 1h * number }
 
 fn set_limit(root: web.Client, person: Int, weekly_limit: Int) {
   profile = Profile { skills: ["s{person % skills}", "s{(person + 1) % skills}"], weekly_limit }
@@ -117,59 +151,12 @@ fn away(count: Int, start: Int, end: Int) -> Text {
   json.encode(Upload { absences })
 }
 
-fn book_all(root: web.Client, interviews: [Interview]) {
-  for batch in interviews.chunks(1_000) {
-    _ = root.request("/interviews", post(json.encode(Bookings { interviews: copy batch })))
-  }
-}
-
-// Where someone's short absences are, beside their seats at the even hours from 0 to 20,000.
-table Placing | first_hour: Int {
-  earlier     | -20_001
-  between     | 1
-  later       | 20_001
-}
-
-// One person has every seat and absence, and then goes on leave. Giving or emptying a seat mustn't
-// read all of their absences, wherever those are and whichever were uploaded first.
-fn load_one_person(placing: Placing, books_first: Bool, leave_ends: Int) {
-  server = start("one-person")
-  root = log_in("root")
-  put_profile(root, "root", Profile { skills: ["s0"], weekly_limit: 1_000 })
-
-  seats: List<Seat> = [Seat { skill: "s0", interviewer: "root" }]
-  interviews = List.filled_by(10_000, i => Interview {
-    id: "i{i}",
-    candidate: "c{i}",
-    start: hour(2 * i),
-    end: hour(2 * i + 1),
-    seats,
-  })
-
-  absences = List.filled_by(9_999, i => Absence {
-    interviewer: "root",
-    start: hour(placing.first_hour + 2 * i),
-    end: hour(placing.first_hour + 2 * i + 1),
-  })
-
-  if books_first { book_all(root, interviews) }
-  for batch in absences.chunks(1_000) {
-    _ = root.request("/absences", post(json.encode(Upload { absences: copy batch })))
-  }
-
-  if not books_first { book_all(root, interviews) }
-
-  leave = Absence { interviewer: "root", start: hour(0), end: hour(leave_ends) }
-  plan = root.post_json<Plan>("/absences", json.encode(Upload { absences: [leave] }))
-  if plan.unfilled.size != 10_000 { panic("only {plan.unfilled.size} seats were emptied") }
-  if exec.stop(server, :term, 10s) is not :exited(0) { panic("the server didn't stop cleanly") }
-  io.remove_tree("one-person")
-}
+// The scenarios
 
 // Everyone is at their limit, so whoever is asked for has to hand a seat to one of a few who get
 // more room. When those leave, every pin breaks, and each search is long and finds nothing.
 fn break_many_pins() {
-  server = start("pins")
+  server = start()
   root = log_in("root")
   _ = hire_everyone(root, rounds)
   book_everyone(root)
@@ -198,20 +185,7 @@ fn break_many_pins() {
     panic("a hopeless ask wasn't cut short")
   }
 
-  if exec.stop(server, :term, 10s) is not :exited(0) { panic("the server didn't stop cleanly") }
-  io.remove_tree("pins")
-}
-
-fn put_profile(root: web.Client, name: Str, profile: Profile) {
-  _ = root.request("/interviewers/{name}", web.Request {
-    method: "PUT",
-    body: :json(json.encode(profile)),
-  })
-}
-
-fn enroll(root: web.Client, name: Text, profile: Profile) {
-  _ = root.request("/people", post(json.encode(Named { name })))
-  put_profile(root, name, profile)
+  stop_and_erase(server)
 }
 
 fn two_empty_hours(id: Text, start: Int, skill: Text) -> Interview {
@@ -223,7 +197,7 @@ fn two_empty_hours(id: Text, start: Int, skill: Text) -> Interview {
 // the last person can take over only one pair for each time. Everyone has lunch hours in later
 // weeks.
 fn move_two_offers() {
-  server = start("pairs")
+  server = start()
   root = log_in("root")
   busy = people - 1
   for person in 0..busy {
@@ -238,13 +212,8 @@ fn move_two_offers() {
   enroll(root, "spare", Profile { skills: ["coding"], weekly_limit: 20 })
 
   // Sooner seats that can't be filled use up the work before the last is tried.
-  book_all(
-    root,
-    List.filled_by(
-      10,
-      i => two_empty_hours("d{i}", if i < 9 { 1 + i / 3 * 4 } else { 17 }, "design"),
-    ),
-  )
+  starts = [1, 1, 1, 5, 5, 5, 9, 9, 9, 17]
+  book_all(root, List.filled_by(starts.size, i => two_empty_hours("d{i}", starts[i], "design")))
   if not root.get_json<Plan>("/plan").unfilled.any(row => row.seat.interview == "d9") {
     panic("the work didn't run out")
   }
@@ -255,41 +224,54 @@ fn move_two_offers() {
     panic("a seat lost its chain")
   }
 
-  if exec.stop(server, :term, 10s) is not :exited(0) { panic("the server didn't stop cleanly") }
-  io.remove_tree("pairs")
+  stop_and_erase(server)
 }
 
-fn ask_for(root: web.Client, person: Int, seat: Place) -> List<u8> {
-  wanted = json.encode(Option { interviewer: "p{person}" })
-  sent = root.send("/interviews/{seat.interview}/seats/{seat.seat}/ask", post(wanted))
-  :response(response) = sent else panic("the server didn't answer")
-  response.body
+// Where someone's short absences are, beside their seats at the even hours from 0 to 20,000.
+table Placing | first_hour: Int {
+  earlier     | -20_001
+  between     | 1
+  later       | 20_001
 }
 
-fn correct_an_offered_interview(root: web.Client) {
-  before = root.get_json<Plan>("/plan").chains
-  (id, candidate) = (before[0].moves[0].takes.interview, "k".repeat(64))
-  body = json.encode(Correction { candidate })
-  _ = root.request("/interviews/{id}/candidate", web.Request { method: "PUT", body: :json(body) })
-  if root.get_json<Interview>("/interviews/{id}").candidate != candidate {
-    panic("the correction is lost")
+// One person has every seat and absence, and then goes on leave. Giving or emptying a seat mustn't
+// read all of their absences, wherever those are and whichever were uploaded first.
+fn load_one_person(placing: Placing, books_first: Bool, leave_ends: Int) {
+  server = start()
+  root = log_in("root")
+  put_profile(root, "root", Profile { skills: ["s0"], weekly_limit: 1_000 })
+
+  seats: List<Seat> = [Seat { skill: "s0", interviewer: "root" }]
+  interviews = List.filled_by(10_000, i => Interview {
+    id: "i{i}",
+    candidate: "c{i}",
+    start: hour(2 * i),
+    end: hour(2 * i + 1),
+    seats,
+  })
+
+  absences = List.filled_by(9_999, i => Absence {
+    interviewer: "root",
+    start: hour(placing.first_hour + 2 * i),
+    end: hour(placing.first_hour + 2 * i + 1),
+  })
+
+  if books_first { book_all(root, interviews) }
+  for batch in absences.chunks(1_000) {
+    _ = root.request("/absences", post(json.encode(Upload { absences: copy batch })))
   }
 
-  after = root.get_json<Plan>("/plan").chains
-  if after.size != before.size or after.any(chain => chain.id == before[0].id) {
-    panic("the chain wasn't worked out again")
-  }
+  if not books_first { book_all(root, interviews) }
+
+  leave = Absence { interviewer: "root", start: hour(0), end: hour(leave_ends) }
+  plan = root.post_json<Plan>("/absences", json.encode(Upload { absences: [leave] }))
+  if plan.unfilled.size != 10_000 { panic("only {plan.unfilled.size} seats were emptied") }
+  stop_and_erase(server)
 }
 
-fn main() {
-  break_many_pins()
-  move_two_offers()
-  for placing in Placing.all {
-    for books_first in [true, false] {
-      for leave_ends in [20_000, 50_000] { load_one_person(placing, books_first, leave_ends) }
-    }
-  }
-
+// Half of the interviewers drop out at once. A chain is taken through to its commit, which outlasts
+// a kill, and a candidate is corrected.
+fn send_half_away() {
   var server = start()
   root = log_in("root")
   codes = hire_everyone(root, 18)
@@ -326,5 +308,32 @@ fn main() {
   if root.get_json<Plan>("/plan").chains.size != 3_999 { panic("the other chains are lost") }
   correct_an_offered_interview(root)
 
-  if exec.stop(server, :term, 10s) is not :exited(0) { panic("the server didn't stop cleanly") }
+  stop_and_erase(server)
+}
+
+fn correct_an_offered_interview(root: web.Client) {
+  before = root.get_json<Plan>("/plan").chains
+  (id, candidate) = (before[0].moves[0].takes.interview, "k".repeat(64))
+  body = json.encode(Correction { candidate })
+  _ = root.request("/interviews/{id}/candidate", web.Request { method: "PUT", body: :json(body) })
+  if root.get_json<Interview>("/interviews/{id}").candidate != candidate {
+    panic("the correction is lost")
+  }
+
+  after = root.get_json<Plan>("/plan").chains
+  if after.size != before.size or after.any(chain => chain.id == before[0].id) {
+    panic("the chain wasn't worked out again")
+  }
+}
+
+fn main() {
+  break_many_pins()
+  move_two_offers()
+  for placing in Placing.all {
+    for books_first in [true, false] {
+      for leave_ends in [20_000, 50_000] { load_one_person(placing, books_first, leave_ends) }
+    }
+  }
+
+  send_half_away()
 }
