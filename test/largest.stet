@@ -1,105 +1,25 @@
 // Runs the built server at its largest sizes: 1,000 interviewers, 10,000 seats and 10,000 absences.
 // Each scenario starts with no data.
 import exec
-import io
 import json { Json }
-import settings
 import web
+import ./driver {
+  Absence, Bookings, Chain, Interview, Move, Named, Plan, Profile, Seat, Unfilled, Upload, ask_for,
+  book_all, enroll, guest, hour, log_in, post, put_profile, start, stop_and_erase,
+}
 
 const people = 1_000
 const skills = 4   // Each panel has a seat for each, and each person has two.
 const rounds = 10  // In each, everyone is on a panel.
 
-data Login is Json { name: Text, password: Text }
-data Session is Json { token: Text }
-data Named is Json { name: Text }
 data Invitation is Json { code: Text }
 data Acceptance is Json { code: Text, password: Text }
-data Profile is Json { skills: List<Text>, weekly_limit: Int }
-data Seat { skill: Text, interviewer: Text? }
-data Interview is Json { id: Text, candidate: Text, start: Moment, end: Moment, seats: List<Seat> }
-data Bookings is Json { interviews: List<Interview> }
 data Correction is Json { candidate: Text }
-data Absence { interviewer: Text, start: Moment, end: Moment }
-data Upload is Json { absences: List<Absence> }
-data Place { interview: Text, seat: Size }
-data Move { interviewer: Text, takes: Place }
-data Chain is Json { id: Text, is_pinned: Bool, moves: List<Move> }
-data Unfilled { seat: Place, reason: Text }
-data Plan is Json { chains: List<Chain>, unfilled: List<Unfilled> }
-data Ask is Json { interviewer: Text }
 data Option { interviewer: Text }
 data Options is Json { options: List<Option> }
 data People is Json { people: List<Named> }
 
-// The server, and requests to it
-
-fn start() -> exec.Child {
-  program = settings.program("PROGRAM") else panic("PROGRAM isn't set")
-  options = exec.Start {
-    output: :pipe,
-    overrides: exec.any_environment(),
-    settings: [
-      exec.EnvVar { name: "ADMIN_NAME", value: "root" },
-      exec.EnvVar { name: "ADMIN_PASSWORD", value: "root password" },
-      exec.EnvVar { name: "DATA", value: "data" },
-    ],
-  }
-
-  :started(server) = exec.start(program, options) else panic("the server didn't start")
-  if Exec.stream(server, :output)?.next() is none { panic("the server didn't start") }
-  server
-}
-
-fn stop_and_erase(take server: exec.Child) {
-  if exec.stop(server, :term, 10s) is not :exited(0) { panic("the server didn't stop cleanly") }
-  io.remove_tree("data")
-}
-
-fn guest() -> web.Client {
-  web.Client { site: web.site(settings.url("URL") else panic("URL isn't set")) }
-}
-
-fn log_in(name: Str) -> web.Client {
-  var api = guest()
-  login = Login { name, password: "{name} password" }
-  token = api.post_json<Session>("/login", json.encode(login)).token
-  api.auth = web.bearer_from_secret(token, settings.url("URL") else panic("URL isn't set"))
-  api
-}
-
-fn post(body: Str) -> web.Request { web.Request { method: "POST", body: :json(body) } }
-
-fn put_profile(root: web.Client, name: Str, profile: Profile) {
-  _ = root.request("/interviewers/{name}", web.Request {
-    method: "PUT",
-    body: :json(json.encode(profile)),
-  })
-}
-
-fn enroll(root: web.Client, name: Text, profile: Profile) {
-  _ = root.request("/people", post(json.encode(Named { name })))
-  put_profile(root, name, profile)
-}
-
-fn book_all(root: web.Client, interviews: [Interview]) {
-  for batch in interviews.chunks(1_000) {
-    _ = root.request("/interviews", post(json.encode(Bookings { interviews: copy batch })))
-  }
-}
-
-// Returns the body, even of a refusal.
-fn ask_for(root: web.Client, person: Int, seat: Place) -> List<u8> {
-  wanted = json.encode(Ask { interviewer: "p{person}" })
-  sent = root.send("/interviews/{seat.interview}/seats/{seat.seat}/ask", post(wanted))
-  :response(response) = sent else panic("the server didn't answer")
-  response.body
-}
-
 // The schedule that the scenarios share
-
-// A Monday in 2100.
-fn hour(number: Int) -> Moment { Moment.from_seconds(4_102_704_000) + 1h * number }
 
 fn set_limit(root: web.Client, person: Int, weekly_limit: Int) {
   profile = Profile { skills: ["s{person % skills}", "s{(person + 1) % skills}"], weekly_limit }
@@ -227,48 +147,6 @@ fn move_two_offers() {
   stop_and_erase(server)
 }
 
-// Where someone's short absences are, beside their seats at the even hours from 0 to 20,000.
-table Placing | first_hour: Int {
-  earlier     | -20_001
-  between     | 1
-  later       | 20_001
-}
-
-// One person has every seat and absence, and then goes on leave. Giving or emptying a seat mustn't
-// read all of their absences, wherever those are and whichever were uploaded first.
-fn load_one_person(placing: Placing, books_first: Bool, leave_ends: Int) {
-  server = start()
-  root = log_in("root")
-  put_profile(root, "root", Profile { skills: ["s0"], weekly_limit: 1_000 })
-
-  seats: List<Seat> = [Seat { skill: "s0", interviewer: "root" }]
-  interviews = List.filled_by(10_000, i => Interview {
-    id: "i{i}",
-    candidate: "c{i}",
-    start: hour(2 * i),
-    end: hour(2 * i + 1),
-    seats,
-  })
-
-  absences = List.filled_by(9_999, i => Absence {
-    interviewer: "root",
-    start: hour(placing.first_hour + 2 * i),
-    end: hour(placing.first_hour + 2 * i + 1),
-  })
-
-  if books_first { book_all(root, interviews) }
-  for batch in absences.chunks(1_000) {
-    _ = root.request("/absences", post(json.encode(Upload { absences: copy batch })))
-  }
-
-  if not books_first { book_all(root, interviews) }
-
-  leave = Absence { interviewer: "root", start: hour(0), end: hour(leave_ends) }
-  plan = root.post_json<Plan>("/absences", json.encode(Upload { absences: [leave] }))
-  if plan.unfilled.size != 10_000 { panic("only {plan.unfilled.size} seats were emptied") }
-  stop_and_erase(server)
-}
-
 // Half of the interviewers drop out at once. A chain is taken through to its commit, which outlasts
 // a kill, and a candidate is corrected.
 fn send_half_away() {
@@ -329,11 +207,5 @@ fn correct_an_offered_interview(root: web.Client) {
 fn main() {
   break_many_pins()
   move_two_offers()
-  for placing in Placing.all {
-    for books_first in [true, false] {
-      for leave_ends in [20_000, 50_000] { load_one_person(placing, books_first, leave_ends) }
-    }
-  }
-
   send_half_away()
 }
